@@ -1,0 +1,32 @@
+// Converters, and what a chain of them does to a format.
+import json { Json }
+import ./format { Format, Pattern }
+
+// A cost is in whatever unit the maintainer likes, such as microseconds or shader instructions.
+pub type Cost = Int where 0 <= it <= 1_000_000, "Give a whole number from 0 to 1,000,000."
+
+// It takes what `takes` accepts, changes the parts that `gives` names, and keeps the others.
+pub data Converter is Json { name: Text, cost: Cost, takes: Pattern, gives: Pattern }
+
+pub fn Converter.new(name: Str, cost: Cost, takes: Pattern, gives: Pattern) -> Converter {
+  Converter { name, cost, takes, gives }
+}
+
+// A converter that's fed the wrong format can't tell, and carries on as if it were the right one.
+pub fn Converter.output(self, input: Format) -> Format {
+  claim if @takes.accepts(input) {
+    result.curve == (@gives.curve else input.curve)
+      and result.depth == (@gives.depth else input.depth)
+      and result.alpha == (@gives.alpha else input.alpha)
+  }
+
+  @gives.laid_over(@takes.reading_of(input))
+}
+
+pub fn total_cost(chain: [Converter]) -> Int { chain.sum(converter => Int(converter.cost)) }
+
+// Returns the format that comes out of the end of a chain.
+pub fn format_after(start: Format, chain: [Converter]) -> Format {
+  last = chain.last() else return start
+  last.output(format_after(start, chain[..chain.size - 1]))
+}
