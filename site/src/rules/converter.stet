@@ -23,7 +23,13 @@ pub fn Converter.output(self, input: Format) -> Format {
   @gives.laid_over(@takes.reading_of(input))
 }
 
-pub fn total_cost(chain: [Converter]) -> Int { chain.sum(converter => Int(converter.cost)) }
+pub spec fn cost_of(chain: [Converter]) -> Int { chain.sum(converter => Int(converter.cost)) }
+
+pub fn total_cost(chain: [Converter]) -> Int {
+  claim result == cost_of(chain)
+
+  chain.sum(converter => Int(converter.cost))
+}
 
 // Returns the format that comes out of the end of a chain.
 pub fn format_after(start: Format, chain: [Converter]) -> Format {

@@ -1,0 +1,167 @@
+// Finds the cheapest chain of converters that does a job.
+import ./converter { Converter, format_after, cost_of }
+import ./format { Depth, Format }
+import ./job { Job }
+
+// Between chains of equal cost, the one that spends fewer steps at a low depth wins. So a chain
+// widens before it decodes, and packs last.
+table coarseness(depth: Depth) -> Int {
+  :half  => 1
+  :ten   => 2
+  :eight => 4
+  :six   => 8
+}
+
+// The best way to one format that has been found so far.
+data Route { chain: List<Converter> = [], cost: Int = 0, coarseness: Int = 0 }
+
+fn Route.then(self, converter: Converter, depth: Depth) -> Route {
+  Route {
+    chain: @chain + [converter],
+    cost: @cost + converter.cost,
+    coarseness: @coarseness + coarseness(depth),
+  }
+}
+
+fn Route.beats(self, other: Route) -> Bool {
+  @cost < other.cost or (@cost == other.cost and @coarseness < other.coarseness)
+}
+
+fn may_use(job: Job, converter: Converter, input: Format) -> Bool {
+  converter.takes.accepts(input)
+    and (converter.output(input).has_transparency() or not job.must_keep_transparency())
+}
+
+pub spec fn is_made_from(chain: [Converter], converters: [Converter]) -> Bool {
+  every converter in chain { converters.has(converter) }
+}
+
+pub fn cheapest_chain(job: Job, converters: [Converter]) -> List<Converter>? {
+  claim if result is some(chain) { is_made_from(chain, converters) and job.is_done_by(chain) }
+
+  // Whenever some chain would do, one is proposed, and it costs no more.
+  claim every other: List<Converter> {
+    if is_made_from(other, converters) and job.is_done_by(other) {
+      result is some(chain) and cost_of(chain) <= cost_of(other)
+    }
+  }
+
+  // The harm: a see-through window never meets a converter that makes it solid before its blend.
+  claim if result is some(chain) and job.feeds_blend and job.start.alpha != :opaque {
+    every converter in chain { converter.gives.alpha != :opaque }
+  }
+
+  routes = best_routes(job, converters)
+  prove every other: List<Converter> {
+    if is_made_from(other, converters) and job.allows(other) {
+      reaches_within(routes, format_after(job.start, other), cost_of(other))
+    }
+  } by {
+    no_chain_is_cheaper(job, converters, routes, other)
+  }
+
+  var best: Route? = none
+  for format, route in routes {
+    invariant if best is some(known) {
+      is_made_from(known.chain, converters)
+        and job.is_done_by(known.chain)
+        and known.cost == cost_of(known.chain)
+    }
+
+    invariant every seen, other in routes {
+      if job.socket.accepts(seen) and not _rest.has(seen) {
+        best is some(known) and known.cost <= other.cost
+      }
+    }
+
+    if not job.socket.accepts(format) { continue }
+    if best is some(known) and not route.beats(known) { continue }
+    best = copy route
+  }
+
+  best?.chain
+}
+
+// Returns the best route to every format that can be reached. There are only 48 formats, so it
+// simply tries every converter on every route until nothing improves.
+fn best_routes(job: Job, converters: [Converter]) -> Map<Format, Route> {
+  claim are_sound(job, converters, result) and are_settled(job, converters, result)
+
+  var routes = Map<Format, Route>()
+  routes[job.start] = Route {}
+  loop {
+    invariant are_sound(job, converters, routes)
+
+    (format, route) = find_improvement(job, converters, routes) else return routes
+    routes[format] = route
+  }
+}
+
+fn find_improvement(
+  job: Job,
+  converters: [Converter],
+  routes: Map<Format, Route>,
+) -> (Format, Route)? {
+  proved require are_sound(job, converters, routes)
+  claim if result is some((format, route)) { leads_to(job, converters, route, format) }
+  claim if result is some((format, route)) and routes.get(format) is some(known) {
+    route.cost <= known.cost
+  }
+
+  claim if result is none { are_settled(job, converters, routes) }
+
+  for input, route in routes {
+    for converter in converters {
+      if not may_use(job, converter, input) { continue }
+      output = converter.output(input)
+      longer = route.then(converter, output.depth)
+      if routes.get(output) is some(known) and not longer.beats(known) { continue }
+      return (output, longer)
+    }
+  }
+
+  none
+}
+
+spec fn leads_to(job: Job, converters: [Converter], route: Route, format: Format) -> Bool {
+  is_made_from(route.chain, converters)
+    and job.allows(route.chain)
+    and format_after(job.start, route.chain) == format
+    and route.cost == cost_of(route.chain)
+}
+
+spec fn reaches_within(routes: Map<Format, Route>, format: Format, cost: Int) -> Bool {
+  routes.get(format) is some(route) and route.cost <= cost
+}
+
+spec fn are_sound(job: Job, converters: [Converter], routes: Map<Format, Route>) -> Bool {
+  reaches_within(routes, job.start, 0)
+    and every format, route in routes { leads_to(job, converters, route, format) }
+}
+
+// No converter leads to a new format, or to a known one for less.
+spec fn are_settled(job: Job, converters: [Converter], routes: Map<Format, Route>) -> Bool {
+  every input, route in routes {
+    every converter in converters {
+      if may_use(job, converter, input) {
+        reaches_within(routes, converter.output(input), route.cost + converter.cost)
+      }
+    }
+  }
+}
+
+proof fn no_chain_is_cheaper(
+  job: Job,
+  converters: [Converter],
+  routes: Map<Format, Route>,
+  chain: [Converter],
+) {
+  require reaches_within(routes, job.start, 0) and are_settled(job, converters, routes)
+  claim if is_made_from(chain, converters) and job.allows(chain) {
+    reaches_within(routes, format_after(job.start, chain), cost_of(chain))
+  }
+
+  if chain.size > 0 {
+    no_chain_is_cheaper(job, converters, routes, chain[..chain.size - 1])
+  }
+}

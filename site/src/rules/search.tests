@@ -1,0 +1,57 @@
+import ./converter { total_cost }
+import ./format { Pattern }
+import ./helpers { stock_chain }
+import ./stock { stock_converters }
+
+const client = Format(:srgb, :eight, :premultiplied)
+const linear_blend = Pattern { curve: :linear, depth: :half, alpha: :premultiplied }
+
+fn names_for(start: Format, socket: Pattern, feeds_blend: Bool = true) -> Text? {
+  chain = try cheapest_chain(Job { start, socket, feeds_blend }, stock_converters)
+  chain.map(it => it.name).join(", ")
+}
+
+test "a format that's accepted needs no converters" {
+  expect names_for(client, Pattern { curve: :srgb }) == ""
+}
+
+test "premultiplied color is divided out before its curve is changed" {
+  expect names_for(client, linear_blend) == "Unpremultiply, sRGB sampler, Premultiply"
+}
+
+test "among chains of equal cost, the work is done at the greater depth" {
+  expect names_for(Format(:pq, :ten, :opaque), linear_blend) == "Widen to 16F, Decode PQ"
+  screen = Pattern { curve: :srgb, depth: :eight, alpha: :opaque }
+  expect names_for(Format(:linear, :half, :opaque), screen) == "Encode sRGB, Pack to 8-bit"
+}
+
+test "dropping alpha is cheaper, and is proposed only if no blend follows" {
+  expect names_for(client, linear_blend, feeds_blend: false) == "Drop alpha, sRGB sampler"
+  expect names_for(client, Pattern { alpha: :opaque }, feeds_blend: false) == "Drop alpha"
+  expect names_for(client, Pattern { alpha: :opaque }) is none
+}
+
+test "nothing is proposed if the list lacks a converter" {
+  job = Job { start: client, socket: linear_blend, feeds_blend: true }
+  expect cheapest_chain(job, []) is none
+  expect cheapest_chain(job, stock_chain(["sRGB sampler", "Premultiply"])) is none
+}
+
+test "if every converter is free, the chain is the most precise one, with no padding" {
+  free = stock_converters.map(it => Converter { ..it, cost: 0 })
+  job = Job { start: client, socket: linear_blend, feeds_blend: true }
+  chain = cheapest_chain(job, free) else []
+  expect chain.map(it => it.name) == ["Widen to 16F", "Unpremultiply", "Decode sRGB", "Premultiply"]
+}
+
+test "the search ends, and the order of the list doesn't change the cost" (
+  job: Job,
+  converters: List<Converter>,
+) {
+  forward = cheapest_chain(job, converters).map(chain => total_cost(chain))
+  expect forward == cheapest_chain(job, converters.reversed()).map(chain => total_cost(chain))
+}
+
+test "the stock list turns any format into any other" (start: Format, socket: Pattern) {
+  expect names_for(start, socket, feeds_blend: false) is not none
+}
