@@ -1,9 +1,8 @@
 import ./converter { total_cost }
 import ./format { Pattern }
-import ./helpers { stock_chain }
+import ./helpers { client, stock_chain }
 import ./stock { stock_converters }
 
-const client = Format(:srgb, :eight, :premultiplied)
 const linear_blend = Pattern { curve: :linear, depth: :half, alpha: :premultiplied }
 
 fn names_for(start: Format, socket: Pattern, feeds_blend: Bool = true) -> Text? {

@@ -1,0 +1,113 @@
+// The stages, the wires between them, and the maintainer's list of converters.
+import json { Json }
+import ./converter { Converter }
+import ./stage { Inlet, Stage }
+import ./stock { stock_converters }
+
+pub data Socket is Json { stage: Int, inlet: Inlet }
+
+pub fn Socket.new(stage: Int, inlet: Inlet) -> Socket { Socket { stage, inlet } }
+
+// `chain` has the converters that have been inserted in the wire.
+pub data Wire is Json { from: Int, chain: List<Converter> = [] }
+
+pub type Refusal = no_such_end | would_loop
+
+// Wires are kept by their socket, so that a socket can't have two.
+pub type Diagram {
+  pub readonly stages: Map<Int, Stage>,
+  pub readonly wires: Map<Socket, Wire>,
+  pub readonly converters: List<Converter>,
+}
+  // No wire has a loose end.
+  claim every socket, wire in @wires { @stages.has(socket.stage) and @stages.has(wire.from) }
+
+pub Diagram is Json
+
+pub fn Diagram.new(converters: [Converter] = stock_converters) -> Diagram {
+  Diagram { stages: Map(), wires: Map(), converters }
+}
+
+pub fn Diagram.stage(self, id: Int) -> read Stage {
+  require @stages.has(id)
+
+  @stages.get(id) else panic("the stage exists")
+}
+
+// Returns the new stage's id.
+pub fn Diagram.add_stage(edit self, stage: Stage) -> Int {
+  var id = 1
+  while @stages.has(id) { id += 1 }
+  @stages[id] = stage
+  id
+}
+
+pub fn Diagram.replace_stage(edit self, id: Int, stage: Stage) {
+  if @stages.has(id) { @stages[id] = stage }
+}
+
+pub fn Diagram.remove_stage(edit self, id: Int) {
+  @wires.retain((socket, wire) => socket.stage != id and wire.from != id)
+  @stages.retain((other, _) => other != id)
+}
+
+// Returns why there can't be such a wire, or none if there can.
+pub fn Diagram.refusal(self, from: Int, socket: Socket) -> Refusal? {
+  source = @stages.get(from) else return :no_such_end
+  target = @stages.get(socket.stage) else return :no_such_end
+  if not source.kind.has_outlet() or not target.kind.inlets().has(socket.inlet) {
+    return :no_such_end
+  }
+
+  if @leading_to([from]).has(socket.stage) { :would_loop } else { none }
+}
+
+// A wire from another stage gives way to the new one, along with its converters.
+pub fn Diagram.connect(edit self, from: Int, socket: Socket) {
+  claim if fails { identical(self, old self) } else { @wires.get(socket)?.from == from }
+
+  if @refusal(from, socket) is some(reason) { fail reason }
+  if @wires.get(socket)?.from != from { @wires[socket] = Wire { from } }
+}
+
+pub fn Diagram.disconnect(edit self, socket: Socket) {
+  @wires.retain((other, _) => other != socket)
+}
+
+pub fn Diagram.set_chain(edit self, socket: Socket, chain: [Converter]) {
+  from = @wires.get(socket)?.from else return
+  @wires[socket] = Wire { from, chain }
+}
+
+// Returns these stages, and every stage whose pixels reach one of them.
+pub fn Diagram.leading_to(self, targets: [Int]) -> Set<Int> {
+  claim every id in targets { result.has(id) }
+  claim every socket, wire in @wires {
+    if result.has(socket.stage) { result.has(wire.from) }
+  }
+
+  var found = Set.of(targets)
+  loop {
+    invariant every id in targets { found.has(id) }
+
+    found.add(@feeder_outside(found) else return found)
+  }
+}
+
+// Returns a stage that's wired to one of the group, and isn't in it.
+fn Diagram.feeder_outside(self, group: Set<Int>) -> Int? {
+  for socket, wire in @wires {
+    if group.has(socket.stage) and not group.has(wire.from) { return wire.from }
+  }
+
+  none
+}
+
+// A blend reads the opacity of both its layers, so it's needed on every way into one.
+pub fn Diagram.feeds_blend(self, id: Int) -> Bool { @leading_to(@blends()).has(id) }
+
+pub fn Diagram.blends(self) -> List<Int> {
+  claim every id, stage in @stages { result.has(id) == (stage.kind is :blend(_)) }
+
+  @stages.keys().filter(id => @stages.get(id)?.kind is some(:blend(_)))
+}

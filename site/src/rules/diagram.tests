@@ -1,0 +1,66 @@
+import ./helpers { client, in_a_row, screen, stock_chain }
+import ./stage { Kind }
+
+fn pipeline() -> Diagram {
+  in_a_row([
+    (:buffer(:icon), client),
+    (:scale(200), client),
+    (:blend(100), client),
+    (:output, screen),
+  ])
+}
+
+test "a wire can't close a loop, however long" {
+  var diagram = pipeline()
+  expect diagram.connect(2, Socket(2, :main)) fails Refusal.would_loop
+  expect diagram.connect(3, Socket(2, :main)) fails Refusal.would_loop
+  expect diagram == pipeline()
+}
+
+test "a wire needs an outlet and a socket" {
+  diagram = pipeline()
+  expect diagram.refusal(4, Socket(3, :bottom)) == :no_such_end
+  expect diagram.refusal(1, Socket(2, :top)) == :no_such_end
+  expect diagram.refusal(9, Socket(2, :main)) == :no_such_end
+  expect diagram.refusal(1, Socket(3, :bottom)) is none
+}
+
+test "a wire keeps its converters if it's drawn again, but not if it's replaced" {
+  var diagram = pipeline()
+  socket = Socket(4, :main)
+  diagram.set_chain(socket, stock_chain(["Drop alpha"]))
+  diagram.connect(3, socket)
+  expect diagram.wires.get(socket)?.chain.size == 1
+  diagram.connect(2, socket)
+  expect diagram.wires.get(socket) == Wire { from: 2 }
+}
+
+test "removing a stage removes its wires and no others" {
+  var diagram = pipeline()
+  diagram.remove_stage(2)
+  expect diagram.stages.keys() == [1, 3, 4] and diagram.wires.keys() == [Socket(4, :main)]
+}
+
+type Id = Int where 1 <= it <= 6
+type Edit = add(Kind) | remove(Id) | connect(Id, Id, Inlet) | disconnect(Id, Inlet)
+
+// A slow model that walks forward, and would never end if there were a loop.
+fn reaches_blend(diagram: Diagram, id: Int) -> Bool {
+  onward =
+    diagram.wires.count((socket, wire) => wire.from == id and reaches_blend(diagram, socket.stage))
+  onward > 0 or diagram.stage(id).kind is :blend(_)
+}
+
+test "no edits make a loop, and just the stages that reach a blend feed one" (edits: List<Edit>) {
+  var diagram = pipeline()
+  for change in edits {
+    match change {
+      :add(kind) => _ = diagram.add_stage(Stage { name: "", kind, format: client })
+      :remove(id) => diagram.remove_stage(id)
+      :connect(from, to, inlet) => diagram.connect(from, Socket(to, inlet)) catch _ { continue }
+      :disconnect(to, inlet) => diagram.disconnect(Socket(to, inlet))
+    }
+  }
+
+  for id, _ in diagram.stages { expect diagram.feeds_blend(id) == reaches_blend(diagram, id) }
+}

@@ -1,0 +1,70 @@
+// One of a compositor's drawing stages.
+import json { Json }
+import ./format { Format, Pattern }
+
+// The test picture that a window buffer holds.
+pub table Card | label: Str {
+  wallpaper    | "Wallpaper"
+  window       | "Glass window"
+  icon         | "White icon"
+  video        | "Color bars"
+  lines        | "Fine lines"
+  night        | "Dark gradient"
+}
+
+// Both of these are percentages.
+pub type Zoom = Int where 25 <= it <= 400
+pub type Opacity = Int where 0 <= it <= 100
+
+pub type Kind = buffer(Card) | scale(Zoom) | blend(Opacity) | output
+
+pub table Inlet | label: Str {
+  main          | "input"
+  top           | "top layer"
+  bottom        | "bottom layer"
+}
+
+pub Card is Json
+pub Kind is Json
+pub Inlet is Json
+
+pub fn Kind.label(self) -> Str {
+  match self {
+    :buffer(_) => "Window buffer"
+    :scale(_) => "Scale"
+    :blend(_) => "Blend"
+    :output => "Output"
+  }
+}
+
+pub fn Kind.inlets(self) -> List<Inlet> {
+  match self {
+    :buffer(_) => []
+    :blend(_) => [:top, :bottom]
+    :scale(_) | :output => [:main]
+  }
+}
+
+pub fn Kind.has_outlet(self) -> Bool { self != :output }
+
+pub data Point is Json { x: F64 = 0.0, y: F64 = 0.0 }
+
+// A stage reads, works in and writes its one format. With `reads_any_depth` it reads other depths
+// too, as a texture sampler does, and still writes its own.
+pub data Stage is Json {
+  name: Text,
+  kind: Kind,
+  format: Format,
+  reads_any_depth: Bool = false,
+  place: Point = Point {},
+}
+
+pub fn Stage.title(self) -> Text {
+  if @name.is_blank() { @kind.label() } else { @name.trim() }
+}
+
+// What each of the stage's sockets accepts.
+pub fn Stage.takes(self) -> Pattern {
+  depth = if @reads_any_depth { none } else { some(@format.depth) }
+  Pattern { curve: @format.curve, depth, alpha: @format.alpha }
+}
