@@ -1,0 +1,64 @@
+import ./format { Format }
+import ./helpers { client, in_a_row, linear, screen, stock_chain }
+import ./stage { Stage }
+
+const second = Socket(2, :main)
+
+test "wires that match have no findings" {
+  expect check_wires(in_a_row([(:buffer(:icon), client), (:scale(200), client)])) == []
+  expect check_wires(Diagram()) == []
+}
+
+test "a stage that reads any depth still minds the curve" {
+  var diagram =
+    in_a_row([(:buffer(:icon), Format { ..client, depth: :ten }), (:scale(200), client)])
+  expect check_wire(diagram, second)?.proposal == stock_chain(["Pack to 8-bit"])
+  diagram.replace_stage(2, Stage { ..diagram.stage(2), reads_any_depth: true })
+  expect check_wire(diagram, second) is none
+  diagram.replace_stage(2, Stage { ..diagram.stage(2), format: linear })
+  expect check_wire(diagram, second)?.fault == :socket_misreads
+}
+
+test "a blend three stages on rules out the cheaper chain" {
+  diagram = in_a_row([
+    (:buffer(:icon), client),
+    (:scale(200), linear),
+    (:scale(50), linear),
+    (:blend(100), linear),
+  ])
+  finding = check_wire(diagram, second) else panic("a mismatch")
+  expect finding.proposal == stock_chain(["Unpremultiply", "sRGB sampler", "Premultiply"])
+  expect finding.passed_over == stock_chain(["Drop alpha", "sRGB sampler"])
+}
+
+test "an opaque stage before a blend gets no chain" {
+  var diagram = in_a_row([(:buffer(:icon), client), (:scale(200), screen), (:blend(100), client)])
+  expect check_wire(diagram, second)?.passed_over == stock_chain(["Drop alpha"])
+  insert_proposal(edit diagram, second)
+  expect diagram.wires.get(second) == Wire { from: 1 }
+}
+
+test "a chain that dropped alpha becomes a fault once a blend is wired after it" {
+  var diagram = in_a_row([(:buffer(:icon), client), (:scale(200), linear)])
+  insert_proposal(edit diagram, second)
+  expect check_wires(diagram) == []
+  blend = diagram.add_stage(Stage { name: "", kind: :blend(100), format: linear })
+  diagram.connect(2, Socket(blend, :bottom))
+  expect check_wire(diagram, second)?.fault == :drops_transparency(0)
+  insert_proposal(edit diagram, second)
+  expect check_wires(diagram) == []
+}
+
+test "a converter misreads once the buffer before it changes" {
+  var diagram = in_a_row([(:buffer(:icon), client), (:scale(200), linear)])
+  insert_proposal(edit diagram, second)
+  diagram.replace_stage(1, Stage { ..diagram.stage(1), format: Format { ..client, curve: :pq } })
+  expect check_wire(diagram, second)?.fault == :converter_misreads(1)
+}
+
+test "a chain that works but costs more gets a proposal and no fault" {
+  var diagram = in_a_row([(:buffer(:wallpaper), screen), (:scale(200), linear)])
+  diagram.set_chain(second, stock_chain(["Widen to 16F", "Decode sRGB"]))
+  finding = check_wire(diagram, second) else panic("a saving")
+  expect finding.fault is none and finding.proposal == stock_chain(["sRGB sampler"])
+}
