@@ -1,0 +1,78 @@
+// Follows the bit depth through every converter and stage, to list those that reduce it.
+import ./converter { format_after }
+import ./diagram { Diagram, Socket, Wire }
+import ./format { Depth, Format }
+
+// What one converter or stage does to the depth. `position` counts along the chain of the wire
+// into `socket`, and the position just past the last converter is the socket's own stage.
+pub data Step { socket: Socket, position: Int, from: Depth, to: Depth }
+
+fn steps_along(diagram: Diagram, socket: Socket, wire: Wire) -> List<Step> {
+  start = diagram.stage(wire.from).format
+  end = diagram.stage(socket.stage).format
+  List.filled_by(wire.chain.size + 1, position => {
+    input = format_after(start, wire.chain[..position])
+    output = wire.chain.get(position)?.output(input) else end
+    Step { socket, position, from: input.depth, to: output.depth }
+  })
+}
+
+// The depth after this many steps along a wire, of which the last is the stage at its end.
+spec fn depth_after(start: Format, wire: Wire, end: Format, steps: Int) -> Depth {
+  if 0 <= steps <= wire.chain.size {
+    format_after(start, wire.chain[..steps]).depth
+  } else {
+    end.depth
+  }
+}
+
+spec fn lists_all(losses: [Step], socket: Socket, start: Format, wire: Wire, end: Format) -> Bool {
+  every position in 0..=wire.chain.size {
+    from = depth_after(start, wire, end, position)
+    to = depth_after(start, wire, end, position + 1)
+    if to.bits < from.bits { losses.has(Step { socket, position, from, to }) }
+  }
+}
+
+pub fn depth_losses(diagram: Diagram) -> List<Step> {
+  // The third rule: every converter and stage that reduces bit depth is listed, whatever follows.
+  claim every socket, wire in diagram.wires {
+    if diagram.stages.get(wire.from) is some(source)
+        and diagram.stages.get(socket.stage) is some(target) {
+      lists_all(result, socket, source.format, wire, target.format)
+    }
+  }
+
+  claim every loss in result { loss.to.bits < loss.from.bits }
+
+  var losses = List<Step>()
+  for socket, wire in diagram.wires {
+    losses += steps_along(diagram, socket, wire).filter(step => step.to.bits < step.from.bits)
+  }
+
+  losses
+}
+
+// Returns the name of the step's converter or stage.
+pub fn Step.name(self, diagram: Diagram) -> Text {
+  diagram.wires.get(@socket)?.chain.get(@position)?.name else diagram.stage(@socket.stage).title()
+}
+
+// Returns the nearest later step that widens the pixels again, and so disguises the loss.
+pub fn later_widening(diagram: Diagram, loss: Step) -> Step? {
+  var sockets: List<Socket> = [loss.socket], next = 0
+  while next < sockets.size {
+    socket = sockets[next]
+    next += 1
+    for step in steps_along(diagram, socket, try diagram.wires.get(socket)) {
+      is_later = socket != loss.socket or step.position > loss.position
+      if is_later and step.to.bits > step.from.bits { return step }
+    }
+
+    for onward, wire in diagram.wires {
+      if wire.from == socket.stage and not sockets.has(onward) { sockets.push(onward) }
+    }
+  }
+
+  none
+}
