@@ -6,7 +6,7 @@ import ./format { Format, Pattern }
 pub table Card | label: Str {
   wallpaper    | "Wallpaper"
   window       | "Glass window"
-  icon         | "White icon"
+  icon         | "Cloud icon"
   video        | "Color bars"
   lines        | "Fine lines"
   night        | "Dark gradient"

@@ -1,0 +1,64 @@
+import ../rules/findings { check_wires, insert_proposal }
+import ../rules/helpers { client, in_a_row, linear, screen, stock_chain }
+
+// The window's glass is white at 55% here, and the second color bar is #d0b830.
+fn at_glass(picture: Picture) -> Pixel { picture.at(20, 24) }
+
+fn last_frame(diagram: Diagram, id: Int = 2) -> Frame {
+  render(diagram).get(id) else panic("every stage is rendered")
+}
+
+fn glass_over_bars(window: Format, blend: Format, opacity: stage.Opacity = 100) -> Diagram {
+  var diagram = in_a_row([(:buffer(:window), window), (:blend(opacity), blend)])
+  bars = diagram.add_stage(Stage { name: "", kind: :buffer(:video), format: blend })
+  diagram.connect(bars, Socket(2, :bottom))
+  diagram
+}
+
+test "a blend mixes the numbers that it's given, and the reference mixes light" {
+  frame = last_frame(glass_over_bars(client, client))
+
+  // 140 + 48 * (1 - 140 / 255) is 161.6, and 0x30 is 0.02956 as light.
+  expect at_glass(frame.stored).blue == 162.0 / 255.0
+  expect at_glass(frame.reference).blue.is_near(0.55 + 0.45 * 0.02956, 0.00001)
+}
+
+test "a blend's opacity fades its top layer" {
+  frame = last_frame(glass_over_bars(linear, linear, opacity: 20))
+  expect at_glass(frame.stored).blue.is_near(0.11 + 0.89 * 0.02956, 0.0002)
+  expect at_glass(frame.reference).blue.is_near(0.11 + 0.89 * 0.02956, 0.00001)
+}
+
+test "premultiplied pixels that are read as straight are multiplied twice" {
+  frame = last_frame(glass_over_bars(client, Format { ..client, alpha: :straight }))
+
+  // 140 * 140 / 255 + 48 * (1 - 140 / 255) is 98.51.
+  expect at_glass(frame.stored).blue == 99.0 / 255.0
+}
+
+test "what a narrow converter rounds away doesn't come back" {
+  var diagram = in_a_row([(:buffer(:video), screen), (:output, screen)])
+  diagram.set_chain(Socket(2, :main), stock_chain(["Pack to 6-bit", "Pack to 8-bit"]))
+
+  // 208 / 255 rounds to 51 / 63, which is 206.4 / 255.
+  expect at_glass(last_frame(diagram).stored).red == 206.0 / 255.0
+}
+
+test "a socket with no wire gets clear pixels" {
+  var diagram = in_a_row([(:buffer(:video), screen), (:scale(200), client)])
+  diagram.disconnect(Socket(2, :main))
+  expect last_frame(diagram).stored == Picture.filled(Pixel {})
+}
+
+test "with its proposed chain, a window in any format blends close to the reference" {
+  window = Format(
+    each(format.Curve.linear, :srgb, :gamma22, :pq),
+    :ten,
+    each(format.Alpha.straight, :premultiplied, :opaque),
+  )
+  var diagram = glass_over_bars(window, linear)
+  insert_proposal(edit diagram, Socket(2, :top))
+  expect check_wires(diagram) == []
+  frame = last_frame(diagram)
+  expect at_glass(frame.stored).blue.is_near(at_glass(frame.reference).blue, 0.01)
+}
