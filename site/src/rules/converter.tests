@@ -1,4 +1,4 @@
-import ./helpers { stock_chain }
+import ./stock { stock_chain }
 
 const window = Format(:srgb, :eight, :straight)
 

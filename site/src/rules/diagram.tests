@@ -1,4 +1,5 @@
-import ./helpers { client, in_a_row, screen, stock_chain }
+import ./helpers { client, in_a_row, screen }
+import ./stock { stock_chain }
 import ./stage { Kind }
 
 fn pipeline() -> Diagram {

@@ -1,5 +1,6 @@
 import ./format { Format }
-import ./helpers { client, in_a_row, linear, screen, stock_chain }
+import ./helpers { client, in_a_row, linear, screen }
+import ./stock { stock_chain }
 import ./stage { Stage }
 
 const second = Socket(2, :main)

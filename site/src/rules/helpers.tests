@@ -1,12 +1,6 @@
-import ./converter { Converter }
 import ./diagram { Diagram, Socket }
 import ./format { Format }
 import ./stage { Kind, Stage }
-import ./stock { stock_converters }
-
-pub fn stock_chain(names: [Str]) -> List<Converter> {
-  names.map(name => stock_converters.first_where(it => it.name == name) else panic("not in stock"))
-}
 
 pub const client = Format(:srgb, :eight, :premultiplied)
 pub const linear = Format(:linear, :half, :premultiplied)

@@ -1,7 +1,7 @@
 import ./converter { total_cost }
 import ./format { Pattern }
-import ./helpers { client, stock_chain }
-import ./stock { stock_converters }
+import ./helpers { client }
+import ./stock { stock_chain, stock_converters }
 
 const linear_blend = Pattern { curve: :linear, depth: :half, alpha: :premultiplied }
 

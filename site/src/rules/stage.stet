@@ -49,6 +49,8 @@ pub fn Kind.has_outlet(self) -> Bool { self != :output }
 
 pub data Point is Json { x: F64 = 0.0, y: F64 = 0.0 }
 
+pub fn Point.moved(self, right: F64, down: F64) -> Point { Point { x: @x + right, y: @y + down } }
+
 // A stage reads, works in and writes its one format. With `reads_any_depth` it reads other depths
 // too, as a texture sampler does, and still writes its own.
 pub data Stage is Json {

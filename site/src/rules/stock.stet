@@ -28,3 +28,7 @@ pub const stock_converters: List<Converter> = [
 fn curve_converter(name: Str, cost: converter.Cost, from: Curve, to: Curve) -> Converter {
   Converter(name, cost, Pattern { curve: from, alpha: :straight }, Pattern { curve: to })
 }
+
+pub fn stock_chain(names: [Str]) -> List<Converter> {
+  names.map(name => stock_converters.first_where(it => it.name == name) else panic("not in stock"))
+}

@@ -1,0 +1,28 @@
+import test_tabs { css, open_tab }
+
+with test_tabs
+
+test "each stage is drawn with its format" {
+  tab = open_tab("/")
+  expect tab.texts(css(".stage strong"))
+    == ["Weather icon", "Notes window", "Wallpaper", "Icon zoom", "Desktop", "Overlay", "Monitor"]
+  expect tab.texts(css(".stage .format-tag"))[1..4]
+    == ["sRGB 8-bit premul", "sRGB 8-bit opaque", "Linear 16F premul"]
+}
+
+test "a wire is drawn in the format that it has on each side of its converters" {
+  tab = open_tab("/")
+  before = tab.attribute(css(".wire:nth-child(6) .pipe:first-child"), "class")
+  after = tab.attribute(css(".wire:nth-child(6) .pipe:last-child"), "class")
+  expect before == "pipe curve-linear depth-half alpha-premultiplied"
+  expect after == "pipe curve-srgb depth-eight alpha-opaque"
+  expect tab.attribute(css(".wire:nth-child(3) .wall"), "d")
+    == "M 144 380 C 224 380 224 326 304 326"
+}
+
+test "the sockets and the converter that are misfed are marked" {
+  tab = open_tab("/")
+  expect tab.count(css(".socket.faulty")) == 3
+  expect tab.count(css("#socket-4-main.faulty, #socket-5-top.faulty, #socket-5-bottom.faulty")) == 3
+  expect tab.texts(css(".fitting.faulty")) == ["sRGB sampler"]
+}

@@ -1,0 +1,50 @@
+// A stage as it's drawn on the board.
+import ../format_tag { FormatTag }
+import ../rules/diagram { Socket }
+import ../rules/stage { Kind, Stage }
+import ../workspace
+import ./layout { inlet_offset, stage_height, stage_width }
+
+fn caption(kind: Kind) -> Text {
+  match kind {
+    :scale(zoom) => "Scale to {zoom}%"
+    :blend(opacity) if opacity < 100 => "Blend at {opacity}%"
+    else => kind.label()
+  }
+}
+
+pub view StageBox(id: Int, stage: Stage) {
+  <div
+    class="stage"
+    style.left="{stage.place.x}px"
+    style.top="{stage.place.y}px"
+    style.width="{stage_width}px"
+    style.height="{stage_height}px"
+  >
+    <div class="face">
+      <small>{caption(stage.kind)}</small>
+      <strong>{stage.title()}</strong>
+      <FormatTag format={stage.format}/>
+    </div>
+    for inlet in stage.kind.inlets() {
+      <SocketDot socket={Socket(id, inlet)}/>
+    }
+    if stage.kind.has_outlet() {
+      <span
+        class="port outlet curve-{stage.format.curve.name}"
+        id="outlet-{id}"
+        style.top="{inlet_offset(:main)}px"
+      ></span>
+    }
+  </div>
+}
+
+view SocketDot(socket: Socket) {
+  <span
+    class="port socket"
+    id="socket-{socket.stage}-{socket.inlet.name}"
+    class.wired={workspace.diagram.wires.has(socket)}
+    class.faulty={workspace.findings.any(it => it.socket == socket and it.fault is not none)}
+    style.top="{inlet_offset(socket.inlet)}px"
+  ></span>
+}

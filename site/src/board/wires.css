@@ -1,0 +1,23 @@
+.fittings {
+  position: absolute;
+  display: block;
+  overflow: hidden;
+  border-radius: 6px;
+  background: var(--raised);
+  box-shadow: 0 0 0 1px var(--edge), 0 4px 12px #0008;
+}
+
+.fitting {
+  display: block;
+  overflow: hidden;
+  padding-inline: 7px 2px;
+  border-right: 4px solid var(--curve);
+  font-size: 12px;
+  line-height: 20px;
+  text-align: start;
+  text-overflow: ellipsis;
+  white-space: nowrap;
+}
+
+.fitting + .fitting { border-top: 1px solid var(--edge); }
+.fitting.faulty { background: var(--fault); color: #20060a; }
