@@ -10,8 +10,20 @@
   overflow: clip;
   background-image: radial-gradient(#ffffff14 1px, transparent 1.5px);
   background-size: 22px 22px;
+  cursor: grab;
+  touch-action: none;
   user-select: none;
 }
 
 .sheet { position: absolute; transform-origin: 0 0; }
 .sheet > svg { position: absolute; width: 1px; max-width: none; height: 1px; overflow: visible; }
+
+.zoom {
+  position: absolute;
+  top: 0.6rem;
+  right: 0.6rem;
+  display: flex;
+  border: 1px solid var(--edge);
+  border-radius: var(--radius);
+  background: var(--panel);
+}

@@ -1,8 +1,13 @@
 // The board that the diagram is drawn on.
+import browser
+import icons
+import extra/gestures
+import ../icon_button { IconButton }
 import ../workspace
 import ./layout { inlet_point, outlet_point }
 import ./pipe { Legend }
 import ./stage_box { StageBox }
+import ./viewport
 import ./wires { Fittings, Pipes, Run }
 
 live runs = workspace.diagram.wires.map((socket, wire) => {
@@ -12,16 +17,40 @@ live runs = workspace.diagram.wires.map((socket, wire) => {
   Run { socket, wire, format: source.format, start, end }
 })
 
+var pointers = gestures.Pointers.new()
+
+fn watch_size(board: HTMLElement) {
+  ResizeObserver(_ => viewport.resize(F64(board.client_width), F64(board.client_height)))
+    .observe(board)
+}
+
 pub view Board() {
   <section class="diagram" aria-label="Diagram">
-    <div id="board">
-      <div class="sheet">
+    <div
+      id="board"
+      on.mount={watch_size(element)}
+      on.pointerdown={if event.target_is_self { @pointers.press(event) }}
+      on.pointermove={if @pointers.move(event) is some(motion) { viewport.follow(motion) }}
+      on.pointerup={@pointers.lift(event)}
+      on.pointercancel={@pointers.cancel(event)}
+      on.wheel.prevent={viewport.follow(gestures.wheel(event))}
+    >
+      <div
+        class="sheet"
+        style.translate="{viewport.placement.x}px {viewport.placement.y}px"
+        style.scale="{viewport.placement.scale}"
+      >
         <svg aria-hidden="true">
           for run in @runs { <Pipes run={run}/> }
         </svg>
         for run in @runs { <Fittings run={run}/> }
         for id, stage in workspace.diagram.stages key id { <StageBox id={id} stage={stage}/> }
       </div>
+    </div>
+    <div class="zoom">
+      <IconButton label="Zoom out" icon={icons.minus} on.click={viewport.zoom(0.8)}/>
+      <IconButton label="Zoom in" icon={icons.plus} on.click={viewport.zoom(1.25)}/>
+      <IconButton label="Show everything" icon={icons.scan} on.click={viewport.show_all()}/>
     </div>
     <Legend/>
   </section>

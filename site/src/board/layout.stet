@@ -35,3 +35,14 @@ pub fn pipe_path(start: Point, end: Point) -> Text {
   reach = max((end.x - start.x).abs() / 2.0, 20.0)
   "M {start.x} {start.y} C {start.x + reach} {start.y} {end.x - reach} {end.y} {end.x} {end.y}"
 }
+
+pub data Bounds { left: F64, top: F64, width: F64, height: F64 }
+
+// Returns the smallest box that holds stages at these places.
+pub fn bounds_of(places: [Point]) -> Bounds {
+  left = places.min_by(it => it.x)?.x else 0.0
+  top = places.min_by(it => it.y)?.y else 0.0
+  right = places.max_by(it => it.x)?.x else 0.0
+  bottom = places.max_by(it => it.y)?.y else 0.0
+  Bounds { left, top, width: right - left + stage_width, height: bottom - top + stage_height }
+}

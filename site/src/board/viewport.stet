@@ -1,0 +1,57 @@
+// Which part of the board is in view.
+import extra/gestures { Motion, Placement }
+import ../rules/stage { Point }
+import ../workspace
+import ./layout { Bounds, bounds_of }
+
+const margin = 20.0
+const least_scale = 0.15
+const greatest_scale = 2.5
+const greatest_fitted_scale = 1.25
+
+var width = 1000.0
+var height = 500.0
+
+// The view keeps `framed` in the middle, whatever the window's size, until it's moved by hand.
+var framed = diagram_bounds()
+var moved_to: Placement? = none
+
+pub live placement = @moved_to else fitted(@framed, @width, @height)
+
+fn diagram_bounds() -> Bounds {
+  bounds_of(workspace.diagram.stages.map((_, stage) => stage.place))
+}
+
+fn fitted(bounds: Bounds, across: F64, down: F64) -> Placement {
+  room = min((across - 2.0 * margin) / bounds.width, (down - 2.0 * margin) / bounds.height)
+  scale = room.clamp(least_scale, greatest_fitted_scale)
+  x = across / 2.0 - (bounds.left + bounds.width / 2.0) * scale
+  y = down / 2.0 - (bounds.top + bounds.height / 2.0) * scale
+  Placement { x, y, scale }
+}
+
+pub fn resize(across: F64, down: F64) {
+  @width = across
+  @height = down
+}
+
+pub fn show_all() {
+  @framed = diagram_bounds()
+  @moved_to = none
+}
+
+pub fn follow(motion: Motion) {
+  var next = @placement
+  next.follow(motion, min_scale: least_scale, max_scale: greatest_scale)
+  @moved_to = next
+}
+
+pub fn zoom(factor: F64) {
+  follow(Motion { x: @width / 2.0, y: @height / 2.0, scale: factor })
+}
+
+// Returns the point of the diagram that's drawn this far from the board's top left corner.
+pub fn point_under(across: F64, down: F64) -> Point {
+  (x, y) = @placement.point_under(across, down)
+  Point { x, y }
+}

@@ -1,0 +1,33 @@
+import test_tabs { BrowserTab, css, open_tab }
+
+with test_tabs
+
+fn shows_every_stage(tab: BrowserTab) -> Bool {
+  board = tab.bounding_box(css("#board"))
+  tab.bounding_boxes(css(".stage")).all(box => {
+    board.x <= box.x <= board.x + board.width - box.width
+      and board.y <= box.y <= board.y + board.height - box.height
+  })
+}
+
+test "the whole diagram is in view at first, in a smaller window, and after Show everything" {
+  tab = open_tab("/")
+  expect shows_every_stage(tab)
+  tab.resize(1000, 700)
+  expect shows_every_stage(tab)
+  tab.click("Zoom in")
+  expect not shows_every_stage(tab)
+  tab.click("Show everything")
+  expect shows_every_stage(tab)
+}
+
+test "dragging the background pans the diagram" {
+  tab = open_tab("/")
+  before = tab.bounding_box(css("#outlet-1"))
+  tab.point_at(css("#board"), 5.0, 5.0)
+  tab.pointer_down()
+  tab.point_at(css("#board"), 65.0, 35.0)
+  tab.pointer_up()
+  after = tab.bounding_box(css("#outlet-1"))
+  expect after.x.is_near(before.x + 60.0, 0.1) and after.y.is_near(before.y + 30.0, 0.1)
+}
