@@ -23,4 +23,15 @@
 .format-tag { color: var(--curve); font-size: 0.86em; white-space: nowrap; }
 
 .app { display: grid; grid-template: auto minmax(0, 1fr) / minmax(0, 1fr); height: 100dvh; background: var(--panel); }
-.app > main { display: grid; }
+.app > main { display: grid; grid-template: minmax(0, 1fr) / minmax(0, 1fr) 23.5rem; }
+.app aside { overflow-y: auto; border-left: 1px solid var(--edge); }
+
+/* The side panel's lists. */
+.entries { display: grid; grid-template-columns: minmax(0, 1fr); gap: 0.8rem; padding: 0.8rem 1rem; outline: none; }
+.entry { display: grid; gap: 0.4rem; padding-top: 0.8rem; border-top: 1px solid var(--edge); overflow-wrap: anywhere; }
+.entries :is(h3, p) { margin: 0; font-size: 1em; }
+.entry p { color: #c2c9d6; font-size: 0.93em; }
+.entry h3::before { content: "●" / ""; margin-right: 0.45em; color: var(--tone, var(--muted-foreground)); }
+.entry.fault { --tone: var(--fault); }
+.spread { display: flex; align-items: center; justify-content: space-between; gap: 0.5rem; }
+.all-clear { padding: 0.7rem 0.8rem; border-radius: var(--radius); background: #6fe0a514; color: var(--good); }

@@ -1,10 +1,12 @@
 import widgets/tooltips
 import ./board/board { Board }
+import ./panels/mismatches { Mismatches }
+import ./toolbar { Toolbar }
 
 view Page() {
   <div class="app dark">
-    <header><h1>"Pixel Format Plumbing"</h1></header>
-    <main><Board/></main>
+    <Toolbar/>
+    <main><Board/><aside><Mismatches/></aside></main>
     <tooltips.Tooltips/>
   </div>
 }

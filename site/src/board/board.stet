@@ -14,7 +14,8 @@ live runs = workspace.diagram.wires.map((socket, wire) => {
   source = workspace.diagram.stage(wire.from)
   start = outlet_point(source.place)
   end = inlet_point(workspace.diagram.stage(socket.stage).place, socket.inlet)
-  Run { socket, wire, format: source.format, start, end }
+  finding = workspace.findings.first_where(it => it.socket == socket)
+  Run { socket, wire, format: source.format, start, end, finding }
 })
 
 var pointers = gestures.Pointers.new()

@@ -16,8 +16,10 @@ test "a wire is drawn in the format that it has on each side of its converters" 
   after = tab.attribute(css(".wire:nth-child(6) .pipe:last-child"), "class")
   expect before == "pipe curve-linear depth-half alpha-premultiplied"
   expect after == "pipe curve-srgb depth-eight alpha-opaque"
-  expect tab.attribute(css(".wire:nth-child(3) .wall"), "d")
-    == "M 144 380 C 224 380 224 326 304 326"
+  expect tab.attribute(css(".wire:nth-child(3) .pipe:first-child .wall"), "d")
+    == "M 144 380 C 164 380 150 353 170 353"
+  expect tab.attribute(css(".wire:nth-child(3) .pipe:last-child .wall"), "d")
+    == "M 278 353 C 298 353 284 326 304 326"
 }
 
 test "the sockets and the converter that are misfed are marked" {

@@ -21,3 +21,6 @@
 
 .fitting + .fitting { border-top: 1px solid var(--edge); }
 .fitting.faulty { background: var(--fault); color: #20060a; }
+
+.proposed { background: var(--board); box-shadow: none; outline: 1.5px dashed var(--fault); color: #ffc2c8; cursor: pointer; }
+.proposed:is(:hover, :focus-visible) { background: var(--raised); outline: 2px solid var(--good); color: white; }

@@ -1,42 +1,64 @@
 // A wire, and the converters that are stacked on it.
-import ../rules/converter { format_after }
+import ../rules/converter { Converter, format_after }
 import ../rules/diagram { Socket, Wire }
+import ../rules/findings { Finding }
 import ../rules/format { Format }
 import ../rules/stage { Point }
+import ../rules/wording { wire_name }
 import ../workspace
 import ./layout { fitting_height, fitting_width, pipe_path, stack_corner, stack_ends }
 import ./pipe { Pipe }
 
 // A wire as it lies on the board. `format` is what its source puts into it.
-pub data Run { key socket: Socket, wire: Wire, format: Format, start: Point, end: Point }
+pub data Run {
+  key socket: Socket,
+  wire: Wire,
+  format: Format,
+  start: Point,
+  end: Point,
+  finding: Finding?,
+}
+
+// A bare wire shows the chain that's proposed for it, in outline.
+fn Run.shown_chain(self) -> List<Converter> {
+  if @wire.chain.is_empty() { @finding?.proposal else [] } else { @wire.chain }
+}
 
 pub view Pipes(run: Run) {
-  chain = run.wire.chain
+  count = run.shown_chain().size
 
   <g class="wire">
-    if chain.is_empty() {
+    if count == 0 {
       <Pipe path={pipe_path(run.start, run.end)} format={run.format}/>
     } else {
-      (entry, exit) = stack_ends(run.start, run.end, chain.size)
+      (entry, exit) = stack_ends(run.start, run.end, count)
       <Pipe path={pipe_path(run.start, entry)} format={run.format}/>
-      <Pipe path={pipe_path(exit, run.end)} format={format_after(run.format, chain)}/>
+      <Pipe path={pipe_path(exit, run.end)} format={format_after(run.format, run.wire.chain)}/>
     }
   </g>
 }
 
 pub view Fittings(run: Run) {
-  chain = run.wire.chain
+  chain = run.shown_chain()
 
   if chain.is_empty() { return }
 
-  fault = workspace.findings.first_where(it => it.socket == run.socket)?.fault
+  is_proposed = run.wire.chain.is_empty()
+  fault = run.finding?.fault
+  name = wire_name(workspace.diagram, run.socket)
   corner = stack_corner(run.start, run.end, chain.size)
 
-  <div
-    class="fittings"
+  <button
+    class="plain fittings"
+    class.proposed={is_proposed}
+    aria-label={
+      if is_proposed { "Insert the missing converters on {name}" } else { "Converters on {name}" }
+    }
+    data-tip={if is_proposed { some("Missing. Click to insert.") } else { none }}
     style.left="{corner.x}px"
     style.top="{corner.y}px"
     style.width="{fitting_width}px"
+    on.click={if is_proposed { workspace.insert_proposals([run.socket]) }}
   >
     for at, converter in chain key at {
       <span
@@ -47,5 +69,5 @@ pub view Fittings(run: Run) {
         {converter.name}
       </span>
     }
-  </div>
+  </button>
 }

@@ -1,0 +1,17 @@
+.chain { display: grid; gap: 2px; margin: 0; padding: 0; list-style: none; }
+.chain:empty { display: none; }
+
+li {
+  display: flex;
+  align-items: baseline;
+  gap: 0.5rem;
+  margin: 0;
+  padding: 0.15rem 0.55rem;
+  border-left: 3px solid var(--curve);
+  border-radius: 3px;
+  background: var(--raised);
+}
+
+.name { flex: 1; overflow-wrap: anywhere; }
+.loss { color: var(--loss); }
+.cost { min-width: 1em; text-align: end; font-variant-numeric: tabular-nums; }

@@ -1,0 +1,21 @@
+import ../format_tag { FormatTag }
+import ../rules/converter { Converter, format_after }
+import ../rules/format { Format }
+
+// Lists a chain's converters, each with the format that it puts out and its cost.
+pub view ChainList(start: Format, chain: [Converter]) {
+  <ol class="chain">
+    for at, converter in chain key at {
+      input = format_after(start, chain[..at])
+      output = converter.output(input)
+      <li class="curve-{output.curve.name}">
+        <span class="name">
+          {converter.name}
+          if output.depth.bits < input.depth.bits { <small class="loss">" loses depth"</small> }
+        </span>
+        <FormatTag format={output}/>
+        <span class="cost">"{converter.cost}"</span>
+      </li>
+    }
+  </ol>
+}

@@ -1,0 +1,64 @@
+// The wires that need attention, each with its proposed chain.
+import ../rules/converter { total_cost }
+import ../rules/findings { Finding }
+import ../rules/wording { problem_text, proposal_note, wire_name }
+import ../workspace
+import ./chain_list { ChainList }
+
+pub view Mismatches() {
+  live fixable = workspace.findings.filter(it => it.proposal is not none).map(it => it.socket)
+  live inserted_cost = workspace.diagram.wires.values().sum(wire => total_cost(wire.chain))
+
+  <div class="entries" tabindex="-1">
+    <div class="spread">
+      <span class="muted" id="inserted-cost">"Inserted converters cost {@inserted_cost}"</span>
+      if not @fixable.is_empty() {
+        <button class="primary" on.click={workspace.insert_proposals(@fixable)}>
+          "Insert all chains"
+        </button>
+      }
+    </div>
+    if workspace.diagram.wires.is_empty() {
+      <p class="muted">"There are no wires to check yet."</p>
+    } else if workspace.mismatch_count == 0 {
+      <p class="all-clear">"Every wire carries a format that its socket accepts."</p>
+    }
+    for finding in workspace.findings { <Mismatch finding={finding}/> }
+  </div>
+}
+
+view Mismatch(finding: Finding) {
+  name = wire_name(workspace.diagram, finding.socket)
+
+  <article class="entry finding" class.fault={finding.fault is not none}>
+    <h3>{name}</h3>
+    <p>{problem_text(workspace.diagram, finding)}</p>
+    if finding.proposal is some(chain) {
+      verb = if finding.wire.chain.is_empty() {
+        "Insert"
+      } else if chain.is_empty() {
+        "Remove"
+      } else {
+        "Replace"
+      }
+      <ChainList start={finding.job.start} chain={chain}/>
+      <div class="spread">
+        <strong>
+          if chain.is_empty() {
+            "It needs no converters"
+          } else {
+            "Cheapest chain: {total_cost(chain)}"
+          }
+        </strong>
+        <button
+          class="small"
+          aria-label="{verb} chain on {name}"
+          on.click={workspace.insert_proposals([finding.socket])}
+        >
+          "{verb} chain"
+        </button>
+      </div>
+    }
+    if proposal_note(finding) is some(note) { <small class="muted note">{note}</small> }
+  </article>
+}

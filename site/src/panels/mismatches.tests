@@ -1,0 +1,46 @@
+import test_tabs { css, open_tab }
+
+with test_tabs
+
+test "each mismatch is explained, with its chain, its formats and its cost" {
+  tab = open_tab("/")
+  expect tab.texts(css(".finding h3")) == [
+    "Weather icon → Icon zoom",
+    "Notes window → Desktop, top layer",
+    "Wallpaper → Desktop, bottom layer",
+  ]
+  expect tab.texts(css(".finding p"))[..2] == [
+    "sRGB sampler takes sRGB 8-bit straight, but gets sRGB 8-bit premultiplied. Expect dark fringes.",
+    "Desktop takes Linear 16F premultiplied, but gets sRGB 8-bit premultiplied. Expect washed-out colors.",
+  ]
+  expect tab.texts(css(".chain .name"))[3..]
+    == ["Unpremultiply", "sRGB sampler", "Premultiply", "sRGB sampler"]
+  expect tab.texts(css(".chain .format-tag"))[3..]
+    == ["sRGB 8-bit straight", "Linear 16F straight", "Linear 16F premul", "Linear 16F opaque"]
+  expect tab.texts(css(".chain .cost"))[3..] == ["3", "1", "2", "1"]
+  expect tab.texts(css(".finding strong"))[1..] == ["Cheapest chain: 6", "Cheapest chain: 1"]
+  expect tab.texts(css(".note"))[0]
+    == "Drop alpha + sRGB sampler would cost 2, but drops transparency that a blend needs."
+}
+
+test "chains are inserted one at a time, from the list or from the board" {
+  tab = open_tab("/")
+  expect tab.is_visible("Inserted converters cost 9")
+  tab.click("Replace chain on Weather icon → Icon zoom")
+  expect tab.is_visible("Inserted converters cost 12")
+  tab.double_click("Insert the missing converters on Wallpaper → Desktop, bottom layer")
+  expect tab.is_visible("Inserted converters cost 13")
+  expect tab.texts(css(".finding h3")) == ["Notes window → Desktop, top layer"]
+  expect tab.texts(css(".proposed .fitting")) == ["Unpremultiply", "sRGB sampler", "Premultiply"]
+}
+
+test "inserting every chain is one step to undo" {
+  tab = open_tab("/")
+  tab.click("Insert all chains")
+  expect tab.is_visible("Every wire carries a format that its socket accepts.")
+  expect tab.is_visible("Inserted converters cost 19")
+  tab.click("Undo")
+  expect tab.count(css(".finding")) == 3 and tab.is_disabled("Undo")
+  tab.click("Redo")
+  expect tab.count(css(".finding")) == 0 and tab.is_disabled("Redo")
+}
