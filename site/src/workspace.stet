@@ -1,5 +1,6 @@
 // The diagram that's open, and every way to change it.
 import extra/undo
+import ./pixels/swatch { make_swatches }
 import ./rules/diagram { Diagram, Socket }
 import ./rules/examples { Example }
 import ./rules/findings { check_wires, insert_proposal }
@@ -9,6 +10,10 @@ pub var history = undo.History<Diagram>.new()
 
 pub live findings = check_wires(@diagram)
 pub live mismatch_count = @findings.count(it => it.fault is not none)
+
+// Rendering is the slow part, so it isn't repeated when a stage is only moved or renamed.
+live essentials = @diagram.essentials()
+pub live swatches = make_swatches(@essentials)
 
 // Makes one change that Undo can take back.
 fn change(make_change: fn(edit Diagram)) {

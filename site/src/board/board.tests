@@ -1,6 +1,8 @@
-import test_tabs { css, open_tab }
+import test_tabs { TestColor, css, open_tab }
 
 with test_tabs
+
+const hill = TestColor { r: 0x35, g: 0x40, b: 0x7f, a: 255 }
 
 test "each stage is drawn with its format" {
   tab = open_tab("/")
@@ -27,4 +29,15 @@ test "the sockets and the converter that are misfed are marked" {
   expect tab.count(css(".socket.faulty")) == 3
   expect tab.count(css("#socket-4-main.faulty, #socket-5-top.faulty, #socket-5-bottom.faulty")) == 3
   expect tab.texts(css(".fitting.faulty")) == ["sRGB sampler"]
+}
+
+test "a stage's thumbnail shows its own pixels, and follows a change" {
+  tab = open_tab("/")
+
+  // The near hill is #35407f, which is lifted to #7e89bb if it's taken for linear light.
+  expect tab.color_at(css("#stage-3 canvas"), 90.0, 58.0) == hill
+  expect tab.color_at(css("#stage-5 canvas"), 90.0, 58.0)
+    == TestColor { r: 0x7e, g: 0x89, b: 0xbb, a: 255 }
+  tab.click("Insert all chains")
+  expect tab.color_at(css("#stage-5 canvas"), 90.0, 58.0) == hill
 }

@@ -2,6 +2,7 @@
 import ../format_tag { FormatTag }
 import ../rules/diagram { Socket }
 import ../rules/stage { Kind, Stage }
+import ../swatches/image_canvas { ImageCanvas }
 import ../workspace
 import ./layout { inlet_offset, stage_height, stage_width }
 
@@ -21,9 +22,12 @@ pub view StageBox(id: Int, stage: Stage) {
     style.width="{stage_width}px"
     style.height="{stage_height}px"
   >
-    <div class="face">
+    <div class="face" id="stage-{id}">
       <small>{caption(stage.kind)}</small>
       <strong>{stage.title()}</strong>
+      if workspace.swatches.get(id) is some(swatch) {
+        <ImageCanvas image={swatch.result} aria-hidden="true"/>
+      }
       <FormatTag format={stage.format}/>
     </div>
     for inlet in stage.kind.inlets() {

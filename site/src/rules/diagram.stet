@@ -1,7 +1,7 @@
 // The stages, the wires between them, and the maintainer's list of converters.
 import json { Json }
 import ./converter { Converter }
-import ./stage { Inlet, Stage }
+import ./stage { Inlet, Point, Stage }
 import ./stock { stock_converters }
 
 pub data Socket is Json { stage: Int, inlet: Inlet }
@@ -110,4 +110,14 @@ pub fn Diagram.blends(self) -> List<Int> {
   claim every id, stage in @stages { result.has(id) == (stage.kind is :blend(_)) }
 
   @stages.keys().filter(id => @stages.get(id)?.kind is some(:blend(_)))
+}
+
+// Returns the diagram without the names, places and spare converters, which affect no pixel.
+pub fn Diagram.essentials(self) -> Diagram {
+  var bare = Diagram { ..self, converters: [] }
+  for id, stage in @stages {
+    bare.replace_stage(id, Stage { ..stage, name: "", place: Point {} })
+  }
+
+  bare
 }

@@ -1,0 +1,25 @@
+import ../rules/examples { Example }
+import ../rules/findings { insert_proposal }
+import ./pixel { Pixel }
+
+const gray = Color(100, 100, 100)
+
+test "a pixel's error is its worst channel's, and one level is let off" {
+  first_row = [Color(101, 99, 100), Color(103, 70, 100), Color(100, 100, 102), Color(105, 100, 100)]
+  swatch = Swatch {
+    stored: Picture.filled(Pixel {}),
+    result: Image.drawn_by((x, y) => if y == 0 and x < 4 { first_row[x] } else { gray }),
+    reference: Image.drawn_by((_, _) => gray),
+  }
+
+  expect swatch.errors() == Errors { too_dark: 1, too_bright: 2, worst: 30 }
+  expect swatch.difference().colors[..3] == [Color(0, 0, 0), Color(43, 86, 130), Color(74, 49, 18)]
+}
+
+test "the first example is wrong both ways, and matches at every stage once it's mended" {
+  var diagram = Example.fringes.diagram()
+  before = make_swatches(diagram).get(7)?.errors() else panic("the monitor")
+  expect before.too_dark > 0 and before.too_bright > 0
+  for socket in diagram.wires.keys() { insert_proposal(edit diagram, socket) }
+  for _, swatch in make_swatches(diagram) { expect swatch.errors().worst <= 1 }
+}
