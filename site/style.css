@@ -23,8 +23,8 @@
 .format-tag { color: var(--curve); font-size: 0.86em; white-space: nowrap; }
 
 .app { display: grid; grid-template: auto minmax(0, 1fr) / minmax(0, 1fr); height: 100dvh; background: var(--panel); }
-.app > main { display: grid; grid-template: minmax(0, 1fr) / minmax(0, 1fr) 23.5rem; }
-.app aside { overflow-y: auto; border-left: 1px solid var(--edge); }
+.app > main { display: grid; grid-template: minmax(0, 1fr) auto / minmax(0, 1fr) 23.5rem; }
+.app aside { grid-area: 1 / 2 / 3; overflow-y: auto; border-left: 1px solid var(--edge); }
 
 /* The side panel's lists. */
 .entries { display: grid; grid-template-columns: minmax(0, 1fr); gap: 0.8rem; padding: 0.8rem 1rem; outline: none; }
