@@ -79,8 +79,8 @@ fn window_contents(x: F64, y: F64) -> Pixel {
 
 // It's white with clear black round it, which bleeds in if straight alpha is scaled.
 fn cloud(x: F64, y: F64) -> Pixel {
-  base = distance_to_box(x - 75.0, y - 34.5, 7.0, 2.5, 2.5)
-  puffs = min(length(x - 73.0, y - 31.5) - 3.0, length(x - 77.0, y - 31.0) - 3.7)
+  base = distance_to_box(x - 81.0, y - 34.6, 11.5, 3.9, 3.9)
+  puffs = min(length(x - 76.5, y - 30.7) - 4.2, length(x - 83.5, y - 29.3) - 5.8)
   white.times(coverage(min(base, puffs)))
 }
 

@@ -31,10 +31,11 @@ fn Backdrop.at(self, x: Int, y: Int) -> Pixel {
 
 // Shows a picture as a reader that knows its format would. Light brighter than white is clipped.
 pub fn appearance(picture: Picture, format: Format, backdrop: Backdrop) -> Image {
-  Image.drawn_by((x, y) => {
-    seen = picture.at(x, y).recoded(format, light).over(backdrop.at(x, y))
-    Color(level_of(seen.red), level_of(seen.green), level_of(seen.blue))
-  })
+  as_light = picture.map(pixel => pixel.recoded(format, light))
+  seen = Picture.drawn_by((x, y) => as_light.at(x, y).over(backdrop.at(x, y)))
+  Image {
+    colors: seen.map_to_list(it => Color(level_of(it.red), level_of(it.green), level_of(it.blue))),
+  }
 }
 
 fn level_of(amount: F64) -> Int {

@@ -18,7 +18,18 @@ pub fn Picture.at(self, x: Int, y: Int) -> Pixel {
 }
 
 pub fn Picture.map(self, change: fn(Pixel) -> Pixel) -> Picture {
-  Picture { pixels: @pixels.map(pixel => change(pixel)) }
+  Picture { pixels: @map_to_list(change) }
+}
+
+// Most pixels are the same as the one before, so `change` is called just once for each run.
+pub fn Picture.map_to_list<T: Copy>(self, change: fn(Pixel) -> T) -> List<T> {
+  var changed = List<T>()
+  for i, pixel in @pixels {
+    is_repeat = i > 0 and pixel == @pixels[i - 1]
+    changed.push(if is_repeat { changed[i - 1] } else { change(pixel) })
+  }
+
+  changed
 }
 
 pub fn Picture.paired_with(self, other: Picture, combine: fn(Pixel, Pixel) -> Pixel) -> Picture {

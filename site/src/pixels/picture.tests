@@ -13,3 +13,8 @@ test "zooming out leaves a clear border" {
   expect small.at(32, 18) == Pixel(0.5, 0.5, 0.0, 1.0)
   expect small.at(31, 18) == Pixel {} and small.at(32, 17) == Pixel {}
 }
+
+test "mapping runs of pixels is the same as mapping each one" {
+  stripes = Picture.drawn_by((x, _) => Pixel { red: F64(x / 3), alpha: F64(x / 2) })
+  expect stripes.map(it => it.times(2.0)).pixels == stripes.pixels.map(it => it.times(2.0))
+}

@@ -1,21 +1,20 @@
 // A stage's result beside its reference, and how far apart they are.
 import ../rules/diagram { Diagram }
 import ./image { Backdrop, Color, Image, appearance }
-import ./picture { Picture, height, width }
+import ./picture { height, width }
 import ./render { render }
 import ./pixel
 
 // Errors are in levels of an 8-bit screen. Rounding to 8 bits can cause this much by itself.
 pub const tolerance = 1
 
-pub data Swatch { stored: Picture, result: Image, reference: Image }
+pub data Swatch { result: Image, reference: Image }
 
 pub fn make_swatches(diagram: Diagram) -> Map<Int, Swatch> {
   var swatches = Map<Int, Swatch>()
   for id, frame in render(diagram) {
     backdrop = backdrop_for(diagram, id)
     swatches[id] = Swatch {
-      stored: frame.stored,
       result: appearance(frame.stored, diagram.stage(id).format, backdrop),
       reference: appearance(frame.reference, pixel.light, backdrop),
     }

@@ -1,13 +1,11 @@
 import ../rules/examples { Example }
 import ../rules/findings { insert_proposal }
-import ./pixel { Pixel }
 
 const gray = Color(100, 100, 100)
 
 test "a pixel's error is its worst channel's, and one level is let off" {
   first_row = [Color(101, 99, 100), Color(103, 70, 100), Color(100, 100, 102), Color(105, 100, 100)]
   swatch = Swatch {
-    stored: Picture.filled(Pixel {}),
     result: Image.drawn_by((x, y) => if y == 0 and x < 4 { first_row[x] } else { gray }),
     reference: Image.drawn_by((_, _) => gray),
   }

@@ -35,7 +35,7 @@ fn add_fringes(edit diagram: Diagram) {
   icon = diagram.add_stage(stage_at(0, 0, "Weather icon", :buffer(:icon), client))
   window = diagram.add_stage(stage_at(0, 2, "Notes window", :buffer(:window), client))
   wallpaper = diagram.add_stage(stage_at(0, 4, "Wallpaper", :buffer(:wallpaper), screen))
-  zoom = diagram.add_stage(stage_at(1, 0, "Icon zoom", :scale(300), linear))
+  zoom = diagram.add_stage(stage_at(1, 0, "Icon zoom", :scale(200), linear))
   desktop = diagram.add_stage(stage_at(1, 3, "Desktop", :blend(100), linear))
   overlay = diagram.add_stage(stage_at(2, 2, "Overlay", :blend(100), linear))
   monitor = diagram.add_stage(stage_at(3, 2, "Monitor", :output, screen))
@@ -75,7 +75,7 @@ fn add_matching(edit diagram: Diagram) {
   straight = Format(:srgb, :eight, :straight)
   icon = diagram.add_stage(stage_at(0, 0, "Weather icon", :buffer(:icon), straight))
   wallpaper = diagram.add_stage(stage_at(1, 3, "Wallpaper", :buffer(:wallpaper), screen))
-  zoom = diagram.add_stage(stage_at(1, 0, "Icon zoom", :scale(300), straight))
+  zoom = diagram.add_stage(stage_at(1, 0, "Icon zoom", :scale(200), straight))
   desktop = diagram.add_stage(stage_at(2, 1, "Desktop", :blend(100), straight))
   monitor = diagram.add_stage(stage_at(3, 1, "Monitor", :output, screen))
   join(edit diagram, icon, zoom, :main, [])

@@ -9,8 +9,8 @@ import ./scanline { Scanline }
 var chosen: Int? = none
 
 // The probe starts on the edge of the first example's cloud.
-var probe_x = 78
-var probe_y = 28
+var probe_x = 75
+var probe_y = 31
 
 // Until a stage is chosen, or once it's gone, the first output is shown.
 live watched = {
