@@ -35,3 +35,4 @@
 .entry.fault { --tone: var(--fault); }
 .spread { display: flex; align-items: center; justify-content: space-between; gap: 0.5rem; }
 .all-clear { padding: 0.7rem 0.8rem; border-radius: var(--radius); background: #6fe0a514; color: var(--good); }
+.app [role="tablist"] { padding-inline: 1rem; }

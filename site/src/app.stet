@@ -1,6 +1,6 @@
 import widgets/tooltips
 import ./board/board { Board }
-import ./panels/mismatches { Mismatches }
+import ./panels/side_panel { SidePanel }
 import ./swatches/bench { Bench }
 import ./toolbar { Toolbar }
 
@@ -10,7 +10,7 @@ view Page() {
     <main>
       <Board/>
       <Bench/>
-      <aside><Mismatches/></aside>
+      <SidePanel/>
     </main>
     <tooltips.Tooltips/>
   </div>

@@ -1,5 +1,8 @@
-import icons
+import icons { Icon }
+import widgets/menus
+import ./board/viewport
 import ./icon_button { IconButton }
+import ./rules/examples { Example }
 import ./workspace
 
 pub view Toolbar() {
@@ -7,6 +10,7 @@ pub view Toolbar() {
     <h1>"Pixel Format Plumbing"</h1>
     <p class="muted">"Wire up a compositor, and find the conversions that it's missing."</p>
     <div class="tools">
+      <ExampleMenu/>
       <IconButton
         label="Undo"
         icon={icons.undo_2}
@@ -21,4 +25,22 @@ pub view Toolbar() {
       />
     </div>
   </header>
+}
+
+view ExampleMenu() {
+  fn open(example: Example) {
+    workspace.open(example.diagram(converters: workspace.diagram.converters))
+    viewport.show_all()
+  }
+
+  <menus.Menu class="ghost">
+    view label() { "Examples" <Icon name={icons.chevron_down}/> }
+    for example in Example.all {
+      <menus.MenuItem on.click={open(example)}>
+        <span class="example">
+          <strong>{example.title}</strong><small class="muted">{example.summary}</small>
+        </span>
+      </menus.MenuItem>
+    }
+  </menus.Menu>
 }

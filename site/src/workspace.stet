@@ -1,6 +1,7 @@
 // The diagram that's open, and every way to change it.
 import extra/undo
 import ./pixels/swatch { make_swatches }
+import ./rules/depth_steps { depth_losses }
 import ./rules/diagram { Diagram, Socket }
 import ./rules/examples { Example }
 import ./rules/findings { check_wires, insert_proposal }
@@ -10,6 +11,7 @@ pub var history = undo.History<Diagram>.new()
 
 pub live findings = check_wires(@diagram)
 pub live mismatch_count = @findings.count(it => it.fault is not none)
+pub live losses = depth_losses(@diagram)
 
 // Rendering is the slow part, so it isn't repeated when a stage is only moved or renamed.
 live essentials = @diagram.essentials()
@@ -27,6 +29,8 @@ fn change(make_change: fn(edit Diagram)) {
 pub fn undo_change() { @history.undo(edit @diagram) }
 
 pub fn redo_change() { @history.redo(edit @diagram) }
+
+pub fn open(other: Diagram) { change(it => it = other) }
 
 pub fn insert_proposals(sockets: [Socket]) {
   change(it => for socket in sockets { insert_proposal(edit it, socket) })

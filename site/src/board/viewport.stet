@@ -12,11 +12,10 @@ const greatest_fitted_scale = 1.25
 var width = 1000.0
 var height = 500.0
 
-// The view keeps `framed` in the middle, whatever the window's size, until it's moved by hand.
-var framed = diagram_bounds()
+// The whole diagram is kept in view until the view is moved by hand.
 var moved_to: Placement? = none
 
-pub live placement = @moved_to else fitted(@framed, @width, @height)
+pub live placement = @moved_to else fitted(diagram_bounds(), @width, @height)
 
 fn diagram_bounds() -> Bounds {
   bounds_of(workspace.diagram.stages.map((_, stage) => stage.place))
@@ -35,10 +34,7 @@ pub fn resize(across: F64, down: F64) {
   @height = down
 }
 
-pub fn show_all() {
-  @framed = diagram_bounds()
-  @moved_to = none
-}
+pub fn show_all() { @moved_to = none }
 
 pub fn follow(motion: Motion) {
   var next = @placement

@@ -1,4 +1,5 @@
 // The wires that need attention, each with its proposed chain.
+import ../rules/cautions { cautions }
 import ../rules/converter { total_cost }
 import ../rules/findings { Finding }
 import ../rules/wording { problem_text, proposal_note, wire_name }
@@ -24,7 +25,16 @@ pub view Mismatches() {
       <p class="all-clear">"Every wire carries a format that its socket accepts."</p>
     }
     for finding in workspace.findings { <Mismatch finding={finding}/> }
+    <Cautions texts={cautions(workspace.diagram)}/>
   </div>
+}
+
+view Cautions(texts: [Text]) {
+  if texts.is_empty() { return }
+  <article class="entry cautions">
+    <h3>"Also worth a look"</h3>
+    for i, text in texts key i { <p>{text}</p> }
+  </article>
 }
 
 view Mismatch(finding: Finding) {

@@ -1,0 +1,32 @@
+// Every stage and converter that reduces bit depth.
+import ../rules/depth_steps { Step, later_widening }
+import ../rules/wording { wire_name }
+import ../workspace
+
+pub view Losses() {
+  <div class="entries">
+    if workspace.losses.is_empty() {
+      <p class="all-clear">"No stage or inserted converter reduces bit depth."</p>
+    } else {
+      <p class="muted">
+        "Each of these stages and inserted converters puts out fewer bits than it's given."
+      </p>
+    }
+    for loss in workspace.losses key (loss.socket, loss.position) { <Loss loss={loss}/> }
+  </div>
+}
+
+view Loss(loss: Step) {
+  <article class="entry depth-loss">
+    <h3>"{loss.name(workspace.diagram)}: {loss.from.label} → {loss.to.label}"</h3>
+    <div class="bits" aria-hidden="true">
+      for bit in 0..loss.from.bits { <span class.lost={bit >= loss.to.bits}></span> }
+    </div>
+    <p>"On {wire_name(workspace.diagram, loss.socket)}."</p>
+    if later_widening(workspace.diagram, loss) is some(later) {
+      <p>
+        "{later.name(workspace.diagram)} comes later, but its {later.to.bits} bits can't bring back what's lost here."
+      </p>
+    }
+  </article>
+}

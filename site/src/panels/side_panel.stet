@@ -1,0 +1,42 @@
+import widgets/tabs
+import ../workspace
+import ./losses { Losses }
+import ./mismatches { Mismatches }
+
+type Topic = mismatches | losses
+
+var topic = Topic.mismatches
+
+pub view SidePanel() {
+  <aside aria-label="Report">
+    <tabs.Tabs
+      id="topics"
+      aria-label="Topics"
+      items={Topic.all}
+      selected={@topic}
+      on.select={@topic = value}
+    >
+      view label(tab) {
+        match tab {
+          :mismatches => <Counted
+            label="Mismatches"
+            count={workspace.mismatch_count}
+            tone="danger"
+          />
+          :losses => <Counted label="Depth losses" count={workspace.losses.size} tone="warning"/>
+        }
+      }
+    </tabs.Tabs>
+    <tabs.Panel id="topics">
+      match @topic {
+        :mismatches => <Mismatches/>
+        :losses => <Losses/>
+      }
+    </tabs.Panel>
+  </aside>
+}
+
+view Counted(label: Str, count: Int, tone: Literal) {
+  "{label} "
+  <span class="badge {if count == 0 { "success" } else { tone }}">"{count}"</span>
+}

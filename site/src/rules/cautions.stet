@@ -1,0 +1,58 @@
+// What can spoil the picture even though every wire matches. No chain is proposed for these.
+import ./converter { format_after }
+import ./diagram { Diagram, Socket, Wire }
+import ./format { Format }
+import ./stage { Stage }
+import ./wording { wire_name }
+
+pub fn cautions(diagram: Diagram) -> List<Text> {
+  var found = List<Text>()
+  for id, stage in diagram.stages {
+    for inlet in stage.kind.inlets() {
+      if not diagram.wires.has(Socket(id, inlet)) {
+        found.push("{stage.title()} has no wire to its {inlet.label}.")
+      }
+    }
+
+    found += stage_cautions(stage)
+  }
+
+  for socket, wire in diagram.wires {
+    if narrowest_linear(diagram, wire) is some(format) {
+      found.push(banding("The chain on {wire_name(diagram, socket)}", format))
+    }
+  }
+
+  found
+}
+
+fn stage_cautions(stage: Stage) -> List<Text> {
+  var found = List<Text>()
+  is_filtering = stage.kind is :scale(zoom) and zoom != 100
+  if is_filtering and stage.format.alpha == :straight {
+    found.push("{stage.title()} filters straight alpha, so clear pixels bleed in as a dark fringe.")
+  }
+
+  if (is_filtering or stage.kind is :blend(_)) and stage.format.curve != :linear {
+    found.push(
+      "{stage.title()} mixes {stage.format.curve.label} values instead of light, so mixtures come out dark."
+    )
+  }
+
+  if will_band(stage.format) { found.push(banding(stage.title(), stage.format)) }
+  found
+}
+
+fn will_band(format: Format) -> Bool { format.curve == :linear and format.depth != :half }
+
+fn banding(holder: Str, format: Format) -> Text {
+  "{holder} holds linear light in {format.depth.bits} bits, so shadows band."
+}
+
+// The format at the chain's end is left out, since that's its stage's to answer for.
+fn narrowest_linear(diagram: Diagram, wire: Wire) -> Format? {
+  start = diagram.stage(wire.from).format
+  between =
+    List.filled_by(max(wire.chain.size - 1, 0), i => format_after(start, wire.chain[..i + 1]))
+  between.filter(will_band).min_by(format => format.depth.bits)
+}
