@@ -1,3 +1,4 @@
+import widgets/toasts
 import widgets/tooltips
 import ./board/board { Board }
 import ./panels/side_panel { SidePanel }
@@ -12,6 +13,7 @@ view Page() {
       <Bench/>
       <SidePanel/>
     </main>
+    <toasts.ToastList/>
     <tooltips.Tooltips/>
   </div>
 }

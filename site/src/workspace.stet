@@ -1,13 +1,23 @@
 // The diagram that's open, and every way to change it.
 import extra/undo
+import widgets/toasts
 import ./pixels/swatch { make_swatches }
 import ./rules/depth_steps { depth_losses }
 import ./rules/diagram { Diagram, Socket }
 import ./rules/examples { Example }
 import ./rules/findings { check_wires, insert_proposal }
+import ./rules/stage { Stage }
+
+pub type Selection = stage(Int) | wire(Socket)
+
+// A run of small changes of one of these kinds, to one selection, is a single step to undo.
+pub type Burst = typing | sliding
 
 pub var diagram = Example.fringes.diagram()
 pub var history = undo.History<Diagram>.new()
+pub var selection: Selection? = none
+pub var tested_stage: Int? = none
+var last_burst: Burst? = none
 
 pub live findings = check_wires(@diagram)
 pub live mismatch_count = @findings.count(it => it.fault is not none)
@@ -18,20 +28,74 @@ live essentials = @diagram.essentials()
 pub live swatches = make_swatches(@essentials)
 
 // Makes one change that Undo can take back.
-fn change(make_change: fn(edit Diagram)) {
-  var next = @diagram
+fn change(make_change: fn(edit Diagram), burst: Burst? = none) {
+  var next = copy @diagram
   make_change(edit next)
   if next == @diagram { return }
-  @history.record(@diagram)
-  @diagram = next
+  if burst is none or burst != @last_burst { @history.record(@diagram) }
+  show(next)
+  @last_burst = burst
 }
 
-pub fn undo_change() { @history.undo(edit @diagram) }
+// Ids are reused, so nothing may go on naming a stage or a wire that has gone.
+fn show(next: Diagram) {
+  @diagram = next
+  @last_burst = none
+  if @tested_stage is some(id) and not next.stages.has(id) { @tested_stage = none }
+  if @selection is some(:stage(id)) and not next.stages.has(id) { @selection = none }
+  if @selection is some(:wire(socket)) and not next.wires.has(socket) { @selection = none }
+}
 
-pub fn redo_change() { @history.redo(edit @diagram) }
+pub fn undo_change() {
+  var next = copy @diagram
+  if @history.undo(edit next) { show(next) }
+}
 
-pub fn open(other: Diagram) { change(it => it = other) }
+pub fn redo_change() {
+  var next = copy @diagram
+  if @history.redo(edit next) { show(next) }
+}
+
+pub fn open(other: Diagram) {
+  change(it => it = other)
+  select(none)
+  @tested_stage = none
+}
 
 pub fn insert_proposals(sockets: [Socket]) {
   change(it => for socket in sockets { insert_proposal(edit it, socket) })
+}
+
+pub fn select(chosen: Selection?) {
+  @selection = chosen
+  @last_burst = none
+}
+
+pub fn test_stage(id: Int) { @tested_stage = id }
+
+pub fn add_stage(stage: Stage) {
+  var id = 0
+  change(it => id = it.add_stage(stage))
+  select(:stage(id))
+}
+
+pub fn edit_stage(id: Int, make_change: fn(edit Stage), burst: Burst? = none) {
+  var stage = copy @diagram.stages.get(id) else return
+  make_change(edit stage)
+  change(it => it.replace_stage(id, stage), burst: burst)
+}
+
+pub fn connect(from: Int, socket: Socket) {
+  change(it => it.connect(from, socket) catch refusal {
+    toasts.show(refusal.message, kind: :warning)
+  })
+}
+
+pub fn disconnect(socket: Socket) { change(it => it.disconnect(socket)) }
+
+pub fn delete_selection() {
+  match @selection else return {
+    :stage(id) => change(it => it.remove_stage(id))
+    :wire(socket) => disconnect(socket)
+  }
 }

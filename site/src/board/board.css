@@ -18,10 +18,14 @@
 .sheet { position: absolute; transform-origin: 0 0; }
 .sheet > svg { position: absolute; width: 1px; max-width: none; height: 1px; overflow: visible; }
 
-.zoom {
+#board > p { position: absolute; inset: 45% 2rem auto; text-align: center; pointer-events: none; }
+
+.adding { left: 0.6rem; }
+.zoom { right: 0.6rem; }
+
+.tray {
   position: absolute;
   top: 0.6rem;
-  right: 0.6rem;
   display: flex;
   border: 1px solid var(--edge);
   border-radius: var(--radius);

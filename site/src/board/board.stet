@@ -5,6 +5,7 @@ import extra/gestures
 import ../icon_button { IconButton }
 import ../workspace
 import ./layout { inlet_point, outlet_point }
+import ./palette { Palette }
 import ./pipe { Legend }
 import ./stage_box { StageBox }
 import ./viewport
@@ -36,6 +37,11 @@ pub view Board() {
       on.pointercancel={@pointers.cancel(event)}
       on.wheel.prevent={viewport.follow(gestures.wheel(event))}
     >
+      if workspace.diagram.stages.is_empty() {
+        <p class="muted">
+          "Add a window buffer and an output, then drag a wire from one's dot to the other's."
+        </p>
+      }
       <div
         class="sheet"
         style.translate="{viewport.placement.x}px {viewport.placement.y}px"
@@ -48,7 +54,8 @@ pub view Board() {
         for id, stage in workspace.diagram.stages key id { <StageBox id={id} stage={stage}/> }
       </div>
     </div>
-    <div class="zoom">
+    <div class="tray adding"><Palette/></div>
+    <div class="tray zoom">
       <IconButton label="Zoom out" icon={icons.minus} on.click={viewport.zoom(0.8)}/>
       <IconButton label="Zoom in" icon={icons.plus} on.click={viewport.zoom(1.25)}/>
       <IconButton label="Show everything" icon={icons.scan} on.click={viewport.show_all()}/>

@@ -22,14 +22,19 @@ pub view StageBox(id: Int, stage: Stage) {
     style.width="{stage_width}px"
     style.height="{stage_height}px"
   >
-    <div class="face" id="stage-{id}">
+    <button
+      class="plain face"
+      id="stage-{id}"
+      aria-pressed={workspace.selection == :stage(id)}
+      on.click={workspace.select(:stage(id))}
+    >
       <small>{caption(stage.kind)}</small>
       <strong>{stage.title()}</strong>
       if workspace.swatches.get(id) is some(swatch) {
         <ImageCanvas image={swatch.result} aria-hidden="true"/>
       }
       <FormatTag format={stage.format}/>
-    </div>
+    </button>
     for inlet in stage.kind.inlets() {
       <SocketDot socket={Socket(id, inlet)}/>
     }

@@ -4,7 +4,8 @@ import ../rules/stage { Point }
 import ../workspace
 import ./layout { Bounds, bounds_of }
 
-const margin = 20.0
+const margin = 16.0
+const tray_height = 36.0
 const least_scale = 0.15
 const greatest_scale = 2.5
 const greatest_fitted_scale = 1.25
@@ -22,10 +23,11 @@ fn diagram_bounds() -> Bounds {
 }
 
 fn fitted(bounds: Bounds, across: F64, down: F64) -> Placement {
-  room = min((across - 2.0 * margin) / bounds.width, (down - 2.0 * margin) / bounds.height)
+  room =
+    min((across - 2.0 * margin) / bounds.width, (down - tray_height - 2.0 * margin) / bounds.height)
   scale = room.clamp(least_scale, greatest_fitted_scale)
   x = across / 2.0 - (bounds.left + bounds.width / 2.0) * scale
-  y = down / 2.0 - (bounds.top + bounds.height / 2.0) * scale
+  y = (down + tray_height) / 2.0 - (bounds.top + bounds.height / 2.0) * scale
   Placement { x, y, scale }
 }
 

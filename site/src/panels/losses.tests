@@ -1,11 +1,11 @@
 import test_tabs { css, open_tab }
+import ../helpers { open_example }
 
 with test_tabs
 
 test "every loss is listed in a pipeline that ends as deep as it began" {
   tab = open_tab("/")
-  tab.click("Examples")
-  tab.click(css("[role=menuitem] strong", text: "Hidden bottleneck"))
+  open_example(tab, "Hidden bottleneck")
   expect tab.is_visible("Mismatches 0")
   expect tab.is_visible("Old scaler holds linear light in 8 bits, so shadows band.")
   tab.click("Depth losses 2")
@@ -22,8 +22,7 @@ test "every loss is listed in a pipeline that ends as deep as it began" {
 
 test "a pipeline of one depth has no losses" {
   tab = open_tab("/")
-  tab.click("Examples")
-  tab.click(css("[role=menuitem] strong", text: "Matched but wrong"))
+  open_example(tab, "Matched but wrong")
   tab.click("Depth losses 0")
   expect tab.is_visible("No stage or inserted converter reduces bit depth.")
 }

@@ -1,5 +1,6 @@
 import widgets/tabs
 import ../workspace
+import ./inspector { Inspector }
 import ./losses { Losses }
 import ./mismatches { Mismatches }
 
@@ -9,6 +10,7 @@ var topic = Topic.mismatches
 
 pub view SidePanel() {
   <aside aria-label="Report">
+    <Inspector/>
     <tabs.Tabs
       id="topics"
       aria-label="Topics"

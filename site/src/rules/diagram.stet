@@ -11,7 +11,10 @@ pub fn Socket.new(stage: Int, inlet: Inlet) -> Socket { Socket { stage, inlet } 
 // `chain` has the converters that have been inserted in the wire.
 pub data Wire is Json { from: Int, chain: List<Converter> = [] }
 
-pub type Refusal = no_such_end | would_loop
+pub table Refusal | message: Str {
+  no_such_end     | "A wire has to run from an outlet to a socket."
+  would_loop      | "That wire would feed a stage its own output."
+}
 
 // Wires are kept by their socket, so that a socket can't have two.
 pub type Diagram {

@@ -70,3 +70,11 @@ pub fn Stage.takes(self) -> Pattern {
   depth = if @reads_any_depth { none } else { some(@format.depth) }
   Pattern { curve: @format.curve, depth, alpha: @format.alpha }
 }
+
+// Each kind of stage as it starts out.
+pub const new_stages: List<Stage> = [
+  Stage { name: "Window", kind: :buffer(:window), format: Format(:srgb, :eight, :premultiplied) },
+  Stage { name: "Scale", kind: :scale(150), format: Format(:linear, :half, :premultiplied) },
+  Stage { name: "Blend", kind: :blend(100), format: Format(:linear, :half, :premultiplied) },
+  Stage { name: "Output", kind: :output, format: Format(:srgb, :eight, :opaque) },
+]

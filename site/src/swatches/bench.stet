@@ -6,16 +6,14 @@ import ../workspace
 import ./image_canvas { ImageCanvas }
 import ./scanline { Scanline }
 
-var chosen: Int? = none
-
 // The probe starts on the edge of the first example's cloud.
 var probe_x = 75
 var probe_y = 31
 
-// Until a stage is chosen, or once it's gone, the first output is shown.
+// Until a stage is chosen, the first output is shown.
 live watched = {
   stages = workspace.diagram.stages
-  if @chosen is some(id) and stages.has(id) {
+  if workspace.tested_stage is some(id) {
     some(id)
   } else {
     stages.keys().min_by(id => if workspace.diagram.stage(id).kind == :output { 0 } else { 1 })
@@ -27,7 +25,7 @@ pub view Bench() {
     if @watched is some(id) and workspace.swatches.get(id) is some(swatch) {
       <header>
         <h2>"Test swatches at"</h2>
-        <select aria-label="Stage to test" value={id} on.change={@chosen = value}>
+        <select aria-label="Stage to test" value={id} on.change={workspace.test_stage(value)}>
           for other, stage in workspace.diagram.stages key other {
             <option value={other}>{stage.title()}</option>
           }

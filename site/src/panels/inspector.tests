@@ -1,0 +1,72 @@
+import test_tabs { css, open_tab }
+import ../helpers { open_example }
+
+with test_tabs
+
+test "a pipeline is built from nothing, without dragging" {
+  tab = open_tab("/")
+  open_example(tab, "Empty diagram")
+  expect tab.is_visible("There are no wires to check yet.")
+  tab.click("Add Window buffer")
+  tab.type("Test picture", "Color bars")
+  tab.click("PQ")
+  tab.click("16F")
+  tab.click("opaque")
+  tab.click("Add Output")
+  expect tab.is_visible("Output 1 has no wire to its input.")
+  tab.type("Input", "Window 1")
+  expect tab.texts(css(".finding .name"))
+    == ["Decode PQ", "Encode sRGB", "Pack to 8-bit loses depth"]
+  expect tab.is_visible("Cheapest chain: 12")
+  tab.click("Insert all chains")
+  expect tab.is_visible("Matches the reference to within 1 level in 255")
+  expect tab.texts(css(".reading"))[0] == "R 176 G 64 B 160"
+  tab.type("Input", "Not wired")
+  expect tab.count(css(".wire")) == 0
+}
+
+test "a stage is offered no source that would make a loop" {
+  tab = open_tab("/")
+  tab.click(css("#stage-4"))
+  expect tab.texts(css("#inspector option"))
+    == ["Not wired", "Weather icon", "Notes window", "Wallpaper", "Desktop"]
+}
+
+test "a name that's half typed is kept when another stage is picked, and is one step to undo" {
+  tab = open_tab("/")
+  tab.click(css("#stage-1"))
+  tab.type("Name", "Cur")
+  tab.type("Name", "Cursor")
+  tab.click(css("#stage-2"))
+  expect tab.value("Name") == "Notes window"
+  tab.type("Name", " ")
+  expect tab.texts(css(".stage strong"))[..2] == ["Cursor", "Window buffer"]
+  tab.click("Undo")
+  expect tab.texts(css(".stage strong"))[..2] == ["Cursor", "Notes window"]
+  tab.click("Undo")
+  expect tab.texts(css("#stage-1 strong")) == ["Weather icon"] and tab.is_disabled("Undo")
+}
+
+test "a scaler's zoom and its reading of other depths can be changed" {
+  tab = open_tab("/")
+  open_example(tab, "Hidden bottleneck")
+  tab.click(css("#stage-2"))
+  tab.type("Zoom", "50")
+  expect tab.is_visible("Scale to 50%")
+  tab.click("Also reads other depths")
+  expect tab.texts(css(".finding p"))
+    == ["Old scaler takes Linear 8-bit opaque, but gets Linear 16F opaque."]
+}
+
+test "a deleted stage's wires go too, and a new stage doesn't inherit its swatches" {
+  tab = open_tab("/")
+  open_example(tab, "Hidden bottleneck")
+  tab.type("Stage to test", "Old scaler")
+  tab.click(css("#stage-2"))
+  tab.click("Delete stage")
+  expect tab.count(css(".wire")) == 0 and tab.count(css("#inspector")) == 0
+  tab.click("Add Blend")
+  tab.type("Opacity", "40")
+  expect tab.is_visible("Blend at 40%") and tab.value("Stage to test") == "3"
+  expect not tab.bounding_box(css("#stage-2")).overlaps(tab.bounding_box(css("#stage-3")))
+}
