@@ -31,3 +31,5 @@
   border-radius: var(--radius);
   background: var(--panel);
 }
+
+.loose { fill: none; stroke: white; stroke-width: 3; stroke-dasharray: 2 7; stroke-linecap: round; }

@@ -4,7 +4,8 @@ import icons
 import extra/gestures
 import ../icon_button { IconButton }
 import ../workspace
-import ./layout { inlet_point, outlet_point }
+import ./dragging
+import ./layout { inlet_point, outlet_point, pipe_path }
 import ./palette { Palette }
 import ./pipe { Legend }
 import ./stage_box { StageBox }
@@ -13,8 +14,9 @@ import ./wires { Fittings, Pipes, Run }
 
 live runs = workspace.diagram.wires.map((socket, wire) => {
   source = workspace.diagram.stage(wire.from)
-  start = outlet_point(source.place)
-  end = inlet_point(workspace.diagram.stage(socket.stage).place, socket.inlet)
+  target = workspace.diagram.stage(socket.stage)
+  start = outlet_point(dragging.place_of(wire.from, source.place))
+  end = inlet_point(dragging.place_of(socket.stage, target.place), socket.inlet)
   finding = workspace.findings.first_where(it => it.socket == socket)
   Run { socket, wire, format: source.format, start, end, finding }
 })
@@ -26,15 +28,31 @@ fn watch_size(board: HTMLElement) {
     .observe(board)
 }
 
+fn move(event: PointerEvent) {
+  dragging.follow(event)
+  if @pointers.move(event) is some(motion) { viewport.follow(motion) }
+}
+
+fn lift(event: PointerEvent) {
+  dragging.let_go(event)
+  is_background_tap = @pointers.lift(event)
+  if is_background_tap { workspace.select(none) }
+}
+
+fn cancel(event: PointerEvent) {
+  dragging.cancel()
+  @pointers.cancel(event)
+}
+
 pub view Board() {
   <section class="diagram" aria-label="Diagram">
     <div
       id="board"
       on.mount={watch_size(element)}
       on.pointerdown={if event.target_is_self { @pointers.press(event) }}
-      on.pointermove={if @pointers.move(event) is some(motion) { viewport.follow(motion) }}
-      on.pointerup={@pointers.lift(event)}
-      on.pointercancel={@pointers.cancel(event)}
+      on.pointermove={move(event)}
+      on.pointerup={lift(event)}
+      on.pointercancel={cancel(event)}
       on.wheel.prevent={viewport.follow(gestures.wheel(event))}
     >
       if workspace.diagram.stages.is_empty() {
@@ -52,6 +70,9 @@ pub view Board() {
         </svg>
         for run in @runs { <Fittings run={run}/> }
         for id, stage in workspace.diagram.stages key id { <StageBox id={id} stage={stage}/> }
+        if dragging.loose_wire() is some((start, end)) {
+          <svg aria-hidden="true"><path class="loose" d={pipe_path(start, end)}/></svg>
+        }
       </div>
     </div>
     <div class="tray adding"><Palette/></div>

@@ -46,3 +46,9 @@ pub fn bounds_of(places: [Point]) -> Bounds {
   bottom = places.max_by(it => it.y)?.y else 0.0
   Bounds { left, top, width: right - left + stage_width, height: bottom - top + stage_height }
 }
+
+// Whether a point is on a stage, or close enough to be on one of its ports.
+pub fn is_near_stage(point: Point, stage: Point) -> Bool {
+  reach = 24.0
+  -reach <= point.x - stage.x <= stage_width + reach and 0.0 <= point.y - stage.y <= stage_height
+}

@@ -13,6 +13,7 @@
   background: var(--raised);
   box-shadow: 0 0 0 1px var(--edge), 0 8px 20px #0007;
   font-size: 13px;
+  cursor: grab;
   white-space: nowrap;
 }
 
@@ -32,3 +33,7 @@
 .socket { left: 0; background: var(--board); border: 2px solid #aab3c5; }
 .socket.wired { background: #aab3c5; border-color: var(--board); }
 .socket.faulty { background: var(--fault); box-shadow: 0 0 0 2px var(--fault), 0 0 14px 3px #ff6b7a99; }
+
+/* A port is easier to grab than it looks. */
+.port::after { content: ""; position: absolute; inset: -12px; cursor: crosshair; }
+.port:hover { outline: 2px solid white; }

@@ -1,9 +1,11 @@
 // A stage as it's drawn on the board.
 import ../format_tag { FormatTag }
 import ../rules/diagram { Socket }
+import ../rules/format { Pattern }
 import ../rules/stage { Kind, Stage }
 import ../swatches/image_canvas { ImageCanvas }
 import ../workspace
+import ./dragging
 import ./layout { inlet_offset, stage_height, stage_width }
 
 fn caption(kind: Kind) -> Text {
@@ -14,11 +16,15 @@ fn caption(kind: Kind) -> Text {
   }
 }
 
+// Each part that can be dragged has an empty on.pointermove, which makes it hold on to the pointer.
+// The moves themselves bubble up to the board.
 pub view StageBox(id: Int, stage: Stage) {
+  live place = dragging.place_of(id, stage.place)
+
   <div
     class="stage"
-    style.left="{stage.place.x}px"
-    style.top="{stage.place.y}px"
+    style.left="{@place.x}px"
+    style.top="{@place.y}px"
     style.width="{stage_width}px"
     style.height="{stage_height}px"
   >
@@ -27,6 +33,8 @@ pub view StageBox(id: Int, stage: Stage) {
       id="stage-{id}"
       aria-pressed={workspace.selection == :stage(id)}
       on.click={workspace.select(:stage(id))}
+      on.pointerdown={dragging.grab(:stage(id), event)}
+      on.pointermove={}
     >
       <small>{caption(stage.kind)}</small>
       <strong>{stage.title()}</strong>
@@ -36,24 +44,29 @@ pub view StageBox(id: Int, stage: Stage) {
       <FormatTag format={stage.format}/>
     </button>
     for inlet in stage.kind.inlets() {
-      <SocketDot socket={Socket(id, inlet)}/>
+      <SocketDot socket={Socket(id, inlet)} takes={stage.takes()}/>
     }
     if stage.kind.has_outlet() {
       <span
         class="port outlet curve-{stage.format.curve.name}"
         id="outlet-{id}"
         style.top="{inlet_offset(:main)}px"
+        on.pointerdown={dragging.grab(:outlet(id), event)}
+        on.pointermove={}
       ></span>
     }
   </div>
 }
 
-view SocketDot(socket: Socket) {
+view SocketDot(socket: Socket, takes: Pattern) {
   <span
     class="port socket"
     id="socket-{socket.stage}-{socket.inlet.name}"
     class.wired={workspace.diagram.wires.has(socket)}
     class.faulty={workspace.findings.any(it => it.socket == socket and it.fault is not none)}
     style.top="{inlet_offset(socket.inlet)}px"
+    data-tip="The {socket.inlet.label} takes {takes.label()}"
+    on.pointerdown={dragging.grab(:socket(socket), event)}
+    on.pointermove={}
   ></span>
 }

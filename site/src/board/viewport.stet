@@ -38,6 +38,9 @@ pub fn resize(across: F64, down: F64) {
 
 pub fn show_all() { @moved_to = none }
 
+// Stops fitting the view, so that a stage stays where it's dropped.
+pub fn hold_still() { @moved_to = @placement }
+
 pub fn follow(motion: Motion) {
   var next = @placement
   next.follow(motion, min_scale: least_scale, max_scale: greatest_scale)
