@@ -31,6 +31,7 @@
 .entry { display: grid; gap: 0.4rem; padding-top: 0.8rem; border-top: 1px solid var(--edge); overflow-wrap: anywhere; }
 .entries :is(h3, p) { margin: 0; font-size: 1em; }
 .entry p { color: #c2c9d6; font-size: 0.93em; }
+.entry h3 { display: flex; }
 .entry h3::before { content: "●" / ""; margin-right: 0.45em; color: var(--tone, var(--muted-foreground)); }
 .entry.fault { --tone: var(--fault); }
 .spread { display: flex; align-items: center; justify-content: space-between; gap: 0.5rem; }

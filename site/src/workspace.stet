@@ -2,6 +2,7 @@
 import extra/undo
 import widgets/toasts
 import ./pixels/swatch { make_swatches }
+import ./rules/converter { Converter }
 import ./rules/depth_steps { depth_losses }
 import ./rules/diagram { Diagram, Socket }
 import ./rules/examples { Example }
@@ -90,6 +91,8 @@ pub fn connect(from: Int, socket: Socket) {
     toasts.show(refusal.message, kind: :warning)
   })
 }
+
+pub fn set_chain(socket: Socket, chain: [Converter]) { change(it => it.set_chain(socket, chain)) }
 
 pub fn disconnect(socket: Socket) { change(it => it.disconnect(socket)) }
 

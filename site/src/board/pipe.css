@@ -1,4 +1,6 @@
 .pipe { fill: none; }
+.grip { stroke: transparent; stroke-width: 20px; }
+.wall, .core { pointer-events: none; }
 .wall { stroke: var(--pipe-color, var(--curve)); stroke-width: var(--bore); }
 .core { stroke: var(--board); stroke-width: calc(var(--bore) * 0.42); }
 

@@ -3,6 +3,7 @@ import ../rules/format { Alpha, Curve, Depth, Format }
 
 pub view Pipe(path: Str, format: Format) {
   <g class="pipe curve-{format.curve.name} depth-{format.depth.name} alpha-{format.alpha.name}">
+    <path class="grip" d={path}/>
     <path class="wall" d={path}/>
     <path class="core" d={path}/>
   </g>

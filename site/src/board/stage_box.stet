@@ -66,6 +66,7 @@ view SocketDot(socket: Socket, takes: Pattern) {
     class.faulty={workspace.findings.any(it => it.socket == socket and it.fault is not none)}
     style.top="{inlet_offset(socket.inlet)}px"
     data-tip="The {socket.inlet.label} takes {takes.label()}"
+    on.click={if workspace.diagram.wires.has(socket) { workspace.select(:wire(socket)) }}
     on.pointerdown={dragging.grab(:socket(socket), event)}
     on.pointermove={}
   ></span>

@@ -24,3 +24,9 @@
 
 .proposed { background: var(--board); box-shadow: none; outline: 1.5px dashed var(--fault); color: #ffc2c8; cursor: pointer; }
 .proposed:is(:hover, :focus-visible) { background: var(--raised); outline: 2px solid var(--good); color: white; }
+
+.wire { cursor: pointer; }
+.wire:is(:hover, .selected) :global(.grip) { stroke: #ffffff30; }
+.fittings.selected { box-shadow: 0 0 0 2px white; }
+.fitting.lossy:not(.faulty) { color: var(--loss); }
+.fitting.lossy::before { content: "▾ "; }

@@ -27,7 +27,11 @@ fn Run.shown_chain(self) -> List<Converter> {
 pub view Pipes(run: Run) {
   count = run.shown_chain().size
 
-  <g class="wire">
+  <g
+    class="wire"
+    class.selected={workspace.selection == :wire(run.socket)}
+    on.pointerdown={workspace.select(:wire(run.socket))}
+  >
     if count == 0 {
       <Pipe path={pipe_path(run.start, run.end)} format={run.format}/>
     } else {
@@ -50,6 +54,7 @@ pub view Fittings(run: Run) {
 
   <button
     class="plain fittings"
+    class.selected={workspace.selection == :wire(run.socket)}
     class.proposed={is_proposed}
     aria-label={
       if is_proposed { "Insert the missing converters on {name}" } else { "Converters on {name}" }
@@ -58,12 +63,22 @@ pub view Fittings(run: Run) {
     style.left="{corner.x}px"
     style.top="{corner.y}px"
     style.width="{fitting_width}px"
-    on.click={if is_proposed { workspace.insert_proposals([run.socket]) }}
+    on.click={
+      if is_proposed {
+        workspace.insert_proposals([run.socket])
+      } else {
+        workspace.select(:wire(run.socket))
+      }
+    }
   >
     for at, converter in chain key at {
       <span
         class="fitting curve-{format_after(run.format, chain[..at + 1]).curve.name}"
         class.faulty={fault == :converter_misreads(at) or fault == :drops_transparency(at)}
+        class.lossy={
+          not is_proposed
+            and workspace.losses.any(it => it.socket == run.socket and it.position == at)
+        }
         style.height="{fitting_height}px"
       >
         {converter.name}

@@ -3,7 +3,7 @@
 
 li {
   display: flex;
-  align-items: baseline;
+  align-items: center;
   gap: 0.5rem;
   margin: 0;
   padding: 0.15rem 0.55rem;

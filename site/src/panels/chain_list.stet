@@ -3,7 +3,7 @@ import ../rules/converter { Converter, format_after }
 import ../rules/format { Format }
 
 // Lists a chain's converters, each with the format that it puts out and its cost.
-pub view ChainList(start: Format, chain: [Converter]) {
+pub view ChainList(start: Format, chain: [Converter], button: view(Int)) {
   <ol class="chain">
     for at, converter in chain key at {
       input = format_after(start, chain[..at])
@@ -15,6 +15,7 @@ pub view ChainList(start: Format, chain: [Converter]) {
         </span>
         <FormatTag format={output}/>
         <span class="cost">"{converter.cost}"</span>
+        button(at)
       </li>
     }
   </ol>

@@ -41,7 +41,9 @@ view Mismatch(finding: Finding) {
   name = wire_name(workspace.diagram, finding.socket)
 
   <article class="entry finding" class.fault={finding.fault is not none}>
-    <h3>{name}</h3>
+    <h3>
+      <button class="plain" on.click={workspace.select(:wire(finding.socket))}>{name}</button>
+    </h3>
     <p>{problem_text(workspace.diagram, finding)}</p>
     if finding.proposal is some(chain) {
       verb = if finding.wire.chain.is_empty() {

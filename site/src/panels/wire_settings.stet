@@ -1,0 +1,39 @@
+// A wire's chain, which can also be put together by hand to match what a compositor does today.
+import icons { Icon }
+import widgets/menus
+import ../format_tag { FormatTag }
+import ../rules/diagram { Socket, Wire }
+import ../workspace
+import ./chain_list { ChainList }
+
+pub view WireSettings(socket: Socket, wire: Wire) {
+  source = workspace.diagram.stage(wire.from)
+  target = workspace.diagram.stage(socket.stage)
+
+  <div class="spread end-format">
+    <span>"{source.title()} gives"</span><FormatTag format={source.format}/>
+  </div>
+  <ChainList start={source.format} chain={wire.chain}>
+    view button(at) {
+      <button
+        class="icon ghost small"
+        aria-label="Take out {wire.chain[at].name}"
+        on.click={workspace.set_chain(socket, wire.chain[..at] + wire.chain[at + 1..])}
+      >
+        <Icon name={icons.x}/>
+      </button>
+    }
+  </ChainList>
+  <div class="spread end-format">
+    <span>"{target.title()} takes"</span>
+    <span class="format-tag curve-{target.format.curve.name}">{target.takes().label()}</span>
+  </div>
+  <menus.Menu class="small" disabled={workspace.diagram.converters.is_empty()}>
+    view label() { "Add a converter by hand" }
+    for i, converter in workspace.diagram.converters key i {
+      <menus.MenuItem on.click={workspace.set_chain(socket, wire.chain + [converter])}>
+        {converter.name}
+      </menus.MenuItem>
+    }
+  </menus.Menu>
+}
