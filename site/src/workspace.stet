@@ -8,6 +8,7 @@ import ./rules/diagram { Diagram, Socket }
 import ./rules/examples { Example }
 import ./rules/findings { check_wires, insert_proposal }
 import ./rules/stage { Stage }
+import ./rules/stock { stock_converters }
 
 pub type Selection = stage(Int) | wire(Socket)
 
@@ -95,6 +96,16 @@ pub fn connect(from: Int, socket: Socket) {
 pub fn set_chain(socket: Socket, chain: [Converter]) { change(it => it.set_chain(socket, chain)) }
 
 pub fn disconnect(socket: Socket) { change(it => it.disconnect(socket)) }
+
+pub fn put_converter(name: Str, converter: Converter) {
+  change(it => it.put_converter(name, converter))
+}
+
+pub fn remove_converter(name: Str) { change(it => it.remove_converter(name)) }
+
+pub fn restore_stock() {
+  change(it => for converter in stock_converters { it.put_converter(converter.name, converter) })
+}
 
 pub fn delete_selection() {
   match @selection else return {

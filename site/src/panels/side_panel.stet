@@ -1,10 +1,11 @@
 import widgets/tabs
 import ../workspace
+import ./converter_list { ConverterList }
 import ./inspector { Inspector }
 import ./losses { Losses }
 import ./mismatches { Mismatches }
 
-type Topic = mismatches | losses
+type Topic = mismatches | losses | converters
 
 var topic = Topic.mismatches
 
@@ -26,6 +27,7 @@ pub view SidePanel() {
             tone="danger"
           />
           :losses => <Counted label="Depth losses" count={workspace.losses.size} tone="warning"/>
+          :converters => "Converters"
         }
       }
     </tabs.Tabs>
@@ -33,6 +35,7 @@ pub view SidePanel() {
       match @topic {
         :mismatches => <Mismatches/>
         :losses => <Losses/>
+        :converters => <ConverterList/>
       }
     </tabs.Panel>
   </aside>

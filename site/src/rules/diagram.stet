@@ -82,6 +82,24 @@ pub fn Diagram.set_chain(edit self, socket: Socket, chain: [Converter]) {
   @wires[socket] = Wire { from, chain }
 }
 
+// Replaces the converter of that name, in the list and in every wire, or else adds it to the list.
+pub fn Diagram.put_converter(edit self, name: Str, converter: Converter) {
+  if @converters.find_where(it => it.name == name) is some(at) {
+    @converters[at] = converter
+  } else {
+    @converters.push(converter)
+  }
+
+  for socket, wire in copy @wires {
+    @set_chain(socket, wire.chain.map(it => if it.name == name { converter } else { it }))
+  }
+}
+
+pub fn Diagram.remove_converter(edit self, name: Str) {
+  @converters.retain(it => it.name != name)
+  for socket, wire in copy @wires { @set_chain(socket, wire.chain.filter(it => it.name != name)) }
+}
+
 // Returns these stages, and every stage whose pixels reach one of them.
 pub fn Diagram.leading_to(self, targets: [Int]) -> Set<Int> {
   claim every id in targets { result.has(id) }

@@ -65,3 +65,12 @@ test "no edits make a loop, and just the stages that reach a blend feed one" (ed
 
   for id, _ in diagram.stages { expect diagram.feeds_blend(id) == reaches_blend(diagram, id) }
 }
+
+test "a renamed converter keeps its place in the list and in each chain" {
+  var diagram = pipeline()
+  diagram.set_chain(Socket(4, :main), stock_chain(["Drop alpha", "Pack to 8-bit"]))
+  diagram.put_converter("Drop alpha", Converter { ..diagram.converters[2], name: "Flatten" })
+  expect diagram.converters[2].name == "Flatten" and diagram.converters.size == 14
+  expect diagram.wires.get(Socket(4, :main))?.chain.map(it => it.name).join(", ")
+    == "Flatten, Pack to 8-bit"
+}

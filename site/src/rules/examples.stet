@@ -28,6 +28,8 @@ pub fn Example.diagram(self, converters: [Converter] = stock.stock_converters) -
     :blank => {}
   }
 
+  // The wires were given stock converters, which the maintainer may have changed since.
+  for converter in converters { diagram.put_converter(converter.name, converter) }
   diagram
 }
 
