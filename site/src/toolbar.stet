@@ -1,6 +1,7 @@
 import icons { Icon }
 import widgets/menus
 import ./board/viewport
+import ./file_buttons { FileButtons }
 import ./icon_button { IconButton }
 import ./rules/examples { Example }
 import ./workspace
@@ -11,6 +12,7 @@ pub view Toolbar() {
     <p class="muted">"Wire up a compositor, and find the conversions that it's missing."</p>
     <div class="tools">
       <ExampleMenu/>
+      <FileButtons/>
       <IconButton
         label="Undo"
         icon={icons.undo_2}

@@ -1,10 +1,12 @@
 // The diagram that's open, and every way to change it.
+import storage
 import extra/undo
 import widgets/toasts
 import ./pixels/swatch { make_swatches }
 import ./rules/converter { Converter }
 import ./rules/depth_steps { depth_losses }
 import ./rules/diagram { Diagram, Socket }
+import ./rules/diagram_file { read_diagram }
 import ./rules/examples { Example }
 import ./rules/findings { check_wires, insert_proposal }
 import ./rules/stage { Stage }
@@ -15,7 +17,14 @@ pub type Selection = stage(Int) | wire(Socket)
 // A run of small changes of one of these kinds, to one selection, is a single step to undo.
 pub type Burst = typing | sliding
 
-pub var diagram = Example.fringes.diagram()
+live saved = storage.slot(
+  "diagram",
+  Example.fringes.diagram(),
+  from_text: read_diagram,
+  on.outside_change: follow_other_tab(),
+)
+
+pub var diagram = @saved.value
 pub var history = undo.History<Diagram>.new()
 pub var selection: Selection? = none
 pub var tested_stage: Int? = none
@@ -35,8 +44,25 @@ fn change(make_change: fn(edit Diagram), burst: Burst? = none) {
   make_change(edit next)
   if next == @diagram { return }
   if burst is none or burst != @last_burst { @history.record(@diagram) }
-  show(next)
+  save(next)
   @last_burst = burst
+}
+
+fn save(next: Diagram) {
+  show(next)
+  @saved.set(next)
+}
+
+// The history is dropped, or Undo would erase the other tab's work.
+fn follow_other_tab() {
+  show(@saved.value)
+  @history.clear()
+}
+
+task report_damage {
+  if @saved.is_unreadable {
+    toasts.show("The saved diagram couldn't be read, so this is an example.", kind: :warning)
+  }
 }
 
 // Ids are reused, so nothing may go on naming a stage or a wire that has gone.
@@ -50,12 +76,12 @@ fn show(next: Diagram) {
 
 pub fn undo_change() {
   var next = copy @diagram
-  if @history.undo(edit next) { show(next) }
+  if @history.undo(edit next) { save(next) }
 }
 
 pub fn redo_change() {
   var next = copy @diagram
-  if @history.redo(edit next) { show(next) }
+  if @history.redo(edit next) { save(next) }
 }
 
 pub fn open(other: Diagram) {

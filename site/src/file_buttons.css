@@ -1,0 +1,1 @@
+label:has(:focus-visible) { outline: 2px solid var(--primary); }

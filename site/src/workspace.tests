@@ -1,0 +1,32 @@
+import test_tabs { css, open_tab }
+
+with test_tabs
+
+test "a change is kept after a reload, and so is its Undo" {
+  tab = open_tab("/")
+  tab.click("Replace chain on Weather icon → Icon zoom")
+  tab.click("Insert all chains")
+  tab.click("Undo")
+  tab.reload()
+  expect tab.is_visible("Mismatches 2")
+}
+
+test "two tabs build on each other's changes, and neither can undo the other's" {
+  (first, second) = (open_tab("/"), open_tab("/"))
+  first.click("Replace chain on Weather icon → Icon zoom")
+  first.click(css("#stage-3"))
+  second.click(css("#stage-3"))
+  second.click("Delete stage")
+  expect first.is_visible("Mismatches 1") and second.is_visible("Mismatches 1")
+  expect first.is_disabled("Undo") and first.count(css("#inspector")) == 0
+}
+
+test "the page works if what's saved is damaged, or if nothing can be saved" {
+  tab = open_tab("/")
+  tab.store(:local, "diagram", "not JSON")
+  tab.reload()
+  expect tab.is_visible("The saved diagram couldn't be read, so this is an example.")
+  tab.set_storage_full(true)
+  tab.click("Insert all chains")
+  expect tab.is_visible("Mismatches 0")
+}
