@@ -10,6 +10,10 @@
   --panel: #161a23;
   --raised: #212735;
   --edge: #333b4e;
+  --background: var(--panel);
+  --card: var(--panel);
+  --popover: var(--raised);
+  --secondary: #2c3447;
   --fault: #ff6b7a;
   --loss: #ffd166;
   --good: #6fe0a5;
@@ -37,3 +41,10 @@
 .spread { display: flex; align-items: center; justify-content: space-between; gap: 0.5rem; }
 .all-clear { padding: 0.7rem 0.8rem; border-radius: var(--radius); background: #6fe0a514; color: var(--good); }
 .app [role="tablist"] { padding-inline: 1rem; }
+
+/* On a narrow screen, the board, the swatches and the report are one scrolling column. */
+@media (max-width: 960px) {
+  .app { height: auto; min-height: 100dvh; }
+  .app > main { grid-template: clamp(22rem, 70vw, 34rem) auto 1fr / minmax(0, 1fr); }
+  .app aside { grid-area: auto; border-top: 1px solid var(--edge); border-left: 0; }
+}

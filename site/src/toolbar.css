@@ -11,3 +11,8 @@ h1 { margin: 0; font-size: 1.1rem; }
 p { flex: 1 1 0; overflow: hidden; margin: 0; text-overflow: ellipsis; white-space: nowrap; }
 .tools { display: flex; flex-wrap: wrap; gap: 0.2rem; }
 .example { display: grid; padding-block: 0.2rem; }
+
+@media (max-width: 700px) {
+  p { flex-basis: 100%; white-space: normal; }
+  .tools :global(:is(button, .button)) { gap: 0.25rem; padding-inline: 0.3rem; }
+}

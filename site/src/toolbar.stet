@@ -2,6 +2,7 @@ import icons { Icon }
 import widgets/menus
 import ./board/viewport
 import ./file_buttons { FileButtons }
+import ./help { Help }
 import ./icon_button { IconButton }
 import ./rules/examples { Example }
 import ./workspace
@@ -25,6 +26,7 @@ pub view Toolbar() {
         disabled={not workspace.history.can_redo()}
         on.click={workspace.redo_change()}
       />
+      <Help/>
     </div>
   </header>
 }

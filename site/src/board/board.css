@@ -33,3 +33,8 @@
 }
 
 .loose { fill: none; stroke: white; stroke-width: 3; stroke-dasharray: 2 7; stroke-linecap: round; }
+
+@media (max-width: 600px) {
+  .adding :global(button) { gap: 0.2rem; padding-inline: 0.4rem; font-size: 0.9em; }
+  .zoom { grid-area: 1 / 1 / 2 / 2; top: auto; bottom: 0.2rem; }
+}

@@ -13,5 +13,5 @@ li {
 }
 
 .name { flex: 1; overflow-wrap: anywhere; }
-.loss { color: var(--loss); }
+.loss { display: block; line-height: 1.1; color: var(--loss); }
 .cost { min-width: 1em; text-align: end; font-variant-numeric: tabular-nums; }

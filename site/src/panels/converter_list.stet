@@ -26,7 +26,7 @@ pub view ConverterList() {
   live converters = workspace.diagram.converters
   live columns = [
     data_table.column("name", "Converter", cell_class: "wrap"),
-    data_table.column("cost", "Cost"),
+    data_table.column("cost", "Cost", width: 76),
     data_table.actions_column("Edit"),
   ]
   live table =
@@ -44,7 +44,7 @@ pub view ConverterList() {
       label="Converters"
       empty="You have no converters."
       cards={false}
-      style.max-height="46rem"
+      style.max-height="calc(100dvh - 11rem)"
     >
       view cell(row, field) {
         match field {

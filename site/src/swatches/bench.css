@@ -14,7 +14,8 @@ select { width: auto; max-width: 12rem; }
 .figures :global(figcaption) {
   display: flex;
   justify-content: space-between;
-  gap: 0.4rem;
+  flex-wrap: wrap;
+  gap: 0 0.4rem;
   margin-top: 0.25rem;
   font-size: 0.86em;
   font-variant-numeric: tabular-nums;
@@ -25,3 +26,8 @@ select { width: auto; max-width: 12rem; }
 .frame { position: relative; cursor: crosshair; }
 .frame svg { position: absolute; inset: 0; width: 100%; height: 100%; }
 circle { fill: none; stroke: #ff3dc4; stroke-width: 0.6; }
+
+@media (max-width: 700px) {
+  .figures { grid-template-columns: repeat(2, minmax(0, 1fr)); }
+  #verdict { margin-inline-start: 0; }
+}

@@ -22,8 +22,8 @@ test "the swatches, the probe and the plot show a washed-out color beside the tr
   expect corner_color(tab, "Reference") == TestColor { r: 53, g: 64, b: 127, a: 255 }
   expect corner_color(tab, "Difference") == TestColor { r: 216, g: 144, b: 54, a: 255 }
   expect tab.texts(css("figure text")) == ["138", "66"]
-  expect tab.attribute(css("polyline.result"), "points")?.starts_with("0.5,4.0 1.5,4.0") == true
-  expect tab.attribute(css("polyline.reference"), "points")?.ends_with("127.5,68.0") == true
+  expect tab.attribute(css("polyline.result"), "points")?.starts_with("0.5,8.0 1.5,8.0") == true
+  expect tab.attribute(css("polyline.reference"), "points")?.ends_with("127.5,64.0") == true
 }
 
 test "the result matches the reference once the chains are in" {

@@ -3,7 +3,7 @@ import ../pixels/image { Color, Image }
 import ../pixels/picture { height, width }
 import ../pixels/swatch { Swatch }
 
-const margin = 4.0
+const margin = 8.0
 
 // The plot spans at least this many levels, so that plain rounding doesn't look like a fault.
 const least_span = 32.0

@@ -1,0 +1,24 @@
+import test_tabs { css, open_tab, role }
+
+with test_tabs
+
+test "the help opens and closes" {
+  tab = open_tab("/")
+  tab.click("Help")
+  expect tab.has_text(role(:dialog), "Delete the selected stage or wire")
+  tab.click("Got it")
+  expect tab.count(role(:dialog)) == 0
+}
+
+test "the page fits a phone" {
+  tab = open_tab("/")
+  tab.resize(390, 800)
+  tab.click(css("#stage-5"))
+  expect not tab.overflows_horizontally(css("html"))
+    and not tab.overflows_horizontally(css("aside"))
+}
+
+test "random use doesn't break the page" {
+  set_time_limit(5m)
+  open_tab("/").run_random_steps(60)
+}
