@@ -7,7 +7,10 @@ import ../workspace
 import ./chain_list { ChainList }
 
 pub view Mismatches() {
-  live fixable = workspace.findings.filter(it => it.proposal is not none).map(it => it.socket)
+  // A chain that works is left alone, since it may have been chosen for its precision.
+  live fixable = workspace.findings
+    .filter(it => it.fault is not none and it.proposal is not none)
+    .map(it => it.socket)
   live inserted_cost = workspace.diagram.wires.values().sum(wire => total_cost(wire.chain))
 
   <div class="entries" tabindex="-1">

@@ -1,4 +1,5 @@
 import test_tabs { css, open_tab }
+import ../helpers { open_example }
 
 with test_tabs
 
@@ -43,4 +44,14 @@ test "inserting every chain is one step to undo" {
   expect tab.count(css(".finding")) == 3 and tab.is_disabled("Undo")
   tab.click("Redo")
   expect tab.count(css(".finding")) == 0 and tab.is_disabled("Redo")
+}
+
+test "Insert all chains leaves a costly chain that works" {
+  tab = open_tab("/")
+  open_example(tab, "Washed-out video")
+  tab.click("Insert all chains")
+  expect tab.texts(css(".finding p")) == ["This wire works, but its chain costs 5."]
+  expect not tab.is_visible("Insert all chains")
+  tab.click("Replace chain on Wallpaper → Desktop, bottom layer")
+  expect tab.is_visible("Inserted converters cost 15")
 }
