@@ -19,7 +19,7 @@ pub view Help() {
       <p>
         <strong>"Mend it. "</strong>
         "A red socket has a mismatch on its wire. Dashed converters are the cheapest chain from "
-        "your list, and go in when you click them. A yellow one reduces bit depth."
+        "your list, and go in when you click them. Whatever has a yellow name reduces bit depth."
       </p>
       <p>
         <strong>"Check it. "</strong>

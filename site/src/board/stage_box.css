@@ -18,6 +18,8 @@
 }
 
 .face[aria-pressed="true"] { box-shadow: 0 0 0 2px white, 0 8px 20px #0007; }
+.lossy { color: var(--loss); }
+.lossy::before { content: "▾ "; }
 .face small { font-size: 11px; color: var(--muted-foreground); }
 .face strong { max-width: 100%; overflow: hidden; font-size: 14px; text-overflow: ellipsis; }
 

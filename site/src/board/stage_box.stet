@@ -20,6 +20,7 @@ fn caption(kind: Kind) -> Text {
 // The moves themselves bubble up to the board.
 pub view StageBox(id: Int, stage: Stage) {
   live place = dragging.place_of(id, stage.place)
+  live is_lossy = workspace.losses.any(it => it.socket.stage == id and it.is_stage(workspace.diagram))
 
   <div
     class="stage"
@@ -37,7 +38,7 @@ pub view StageBox(id: Int, stage: Stage) {
       on.pointermove={}
     >
       <small>{caption(stage.kind)}</small>
-      <strong>{stage.title()}</strong>
+      <strong class.lossy={@is_lossy}>{stage.title()}</strong>
       if workspace.swatches.get(id) is some(swatch) {
         <ImageCanvas image={swatch.result} aria-hidden="true"/>
       }

@@ -72,13 +72,12 @@ pub view Fittings(run: Run) {
     }
   >
     for at, converter in chain key at {
+      input = format_after(run.format, chain[..at])
+      output = converter.output(input)
       <span
-        class="fitting curve-{format_after(run.format, chain[..at + 1]).curve.name}"
+        class="fitting curve-{output.curve.name}"
         class.faulty={fault == :converter_misreads(at) or fault == :drops_transparency(at)}
-        class.lossy={
-          not is_proposed
-            and workspace.losses.any(it => it.socket == run.socket and it.position == at)
-        }
+        class.lossy={output.depth.bits < input.depth.bits}
         style.height="{fitting_height}px"
       >
         {converter.name}

@@ -18,7 +18,7 @@ test "every loss is listed in a pipeline that ends as deep as it began" {
     "Pack to 10-bit comes later, but its 10 bits can't bring back what's lost here.",
   ]
   expect tab.count(css(".bits .lost")) == 2 + 8
-  expect tab.texts(css(".fitting.lossy")) == ["Pack to 8-bit"]
+  expect tab.texts(css(".lossy")) == ["Pack to 8-bit", "Old scaler"]
 }
 
 test "a pipeline of one depth has no losses" {

@@ -53,6 +53,8 @@ pub fn depth_losses(diagram: Diagram) -> List<Step> {
   losses
 }
 
+pub fn Step.is_stage(self, diagram: Diagram) -> Bool { diagram.wires.get(@socket)?.chain.size == @position }
+
 // Returns the name of the step's converter or stage.
 pub fn Step.name(self, diagram: Diagram) -> Text {
   diagram.wires.get(@socket)?.chain.get(@position)?.name else diagram.stage(@socket.stage).title()
