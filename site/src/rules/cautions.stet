@@ -15,6 +15,9 @@ pub fn cautions(diagram: Diagram) -> List<Text> {
     }
 
     found += stage_cautions(stage)
+    if has_solid_border(stage) and diagram.feeds_blend(id) {
+      found.push("{stage.title()} is opaque, so it leaves black round what it shrinks.")
+    }
   }
 
   for socket, wire in diagram.wires {
@@ -41,6 +44,10 @@ fn stage_cautions(stage: Stage) -> List<Text> {
 
   if will_band(stage.format) { found.push(banding(stage.title(), stage.format)) }
   found
+}
+
+fn has_solid_border(stage: Stage) -> Bool {
+  stage.kind is :scale(zoom) and zoom < 100 and not stage.format.has_transparency()
 }
 
 fn will_band(format: Format) -> Bool { format.curve == :linear and format.depth != :half }

@@ -24,3 +24,10 @@ test "an empty socket is named" {
   diagram.disconnect(Socket(5, :bottom))
   expect cautions(diagram) == ["Desktop has no wire to its bottom layer."]
 }
+
+test "an opaque stage that shrinks a layer is named" {
+  var diagram = Example.video.diagram()
+  expect cautions(diagram) == []
+  diagram.replace_stage(3, Stage { ..diagram.stage(3), format: Format(:linear, :half, :opaque) })
+  expect cautions(diagram) == ["Shrink is opaque, so it leaves black round what it shrinks."]
+}
