@@ -14,10 +14,13 @@ pub const commands: List<Command<Action>> = [
   Command { id: :show_all, label: "Show everything", keys: "f" },
 ]
 
+// A Mac's Delete key is a Backspace.
+const aliases: List<Command<Action>> = [Command { id: :delete, label: "Delete", keys: "backspace" }]
+
 var listener = shortcuts.Listener()
 
 pub fn press(event: KeyEvent) {
-  match @listener.press(event, commands) else return {
+  match @listener.press(event, commands + aliases) else return {
     :undo => workspace.undo_change()
     :redo => workspace.redo_change()
     :delete => workspace.delete_selection()

@@ -11,4 +11,7 @@ test "the keys delete, undo and redo, but leave a field its own Delete" with tes
   expect tab.count(css(".stage")) == 7
   tab.press("ctrl+shift+z")
   expect tab.count(css(".stage")) == 6
+  tab.click(css("#stage-1"))
+  tab.press("backspace")
+  expect tab.count(css(".stage")) == 5
 }
