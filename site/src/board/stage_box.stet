@@ -20,7 +20,8 @@ fn caption(kind: Kind) -> Text {
 // The moves themselves bubble up to the board.
 pub view StageBox(id: Int, stage: Stage) {
   live place = dragging.place_of(id, stage.place)
-  live is_lossy = workspace.losses.any(it => it.socket.stage == id and it.is_stage(workspace.diagram))
+  live is_lossy =
+    workspace.losses.any(it => it.socket.stage == id and it.is_stage(workspace.diagram))
 
   <div
     class="stage"

@@ -53,7 +53,9 @@ pub fn depth_losses(diagram: Diagram) -> List<Step> {
   losses
 }
 
-pub fn Step.is_stage(self, diagram: Diagram) -> Bool { diagram.wires.get(@socket)?.chain.size == @position }
+pub fn Step.is_stage(self, diagram: Diagram) -> Bool {
+  diagram.wires.get(@socket)?.chain.size == @position
+}
 
 // Returns the name of the step's converter or stage.
 pub fn Step.name(self, diagram: Diagram) -> Text {

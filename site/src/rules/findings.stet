@@ -73,6 +73,10 @@ fn is_cheaper(chain: [Converter], other: [Converter]?) -> Bool {
 }
 
 pub fn check_wires(diagram: Diagram) -> List<Finding> {
+  claim every socket, _ in diagram.wires {
+    if check_wire(diagram, socket) is some(finding) { result.has(finding) }
+  }
+
   diagram.wires.keys().filter_map(socket => check_wire(diagram, socket))
 }
 

@@ -1,4 +1,5 @@
 import test_tabs { BrowserTab, TestColor, css, open_tab }
+import ../helpers { open_example }
 
 with test_tabs
 
@@ -48,4 +49,16 @@ test "the arrow keys move the probe, which stops at the edge" {
   expect tab.is_visible("Row 71")
   tab.press("up")
   expect tab.is_visible("Row 70")
+}
+
+// At half size the lines fill a quarter of the picture. They average to 128, and should be 188.
+test "the verdict gives the share of wrong pixels and the worst error" {
+  tab = open_tab("/")
+  open_example(tab, "Matched but wrong")
+  tab.click(css("#stage-1"))
+  tab.type("Test picture", "Fine lines")
+  tab.click(css("#stage-3"))
+  tab.type("Zoom", "50")
+  expect tab.texts(css("#verdict span"))
+    == ["25.0% too dark", "0.0% too bright", "off by up to 60 levels in 255"]
 }
