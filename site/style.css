@@ -13,7 +13,7 @@
   --background: var(--panel);
   --card: var(--panel);
   --popover: var(--raised);
-  --secondary: #2c3447;
+  --secondary: var(--edge);
   --fault: #ff6b7a;
   --loss: #ffd166;
   --good: #6fe0a5;

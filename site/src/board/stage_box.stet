@@ -1,7 +1,6 @@
 // A stage as it's drawn on the board.
 import ../format_tag { FormatTag }
 import ../rules/diagram { Socket }
-import ../rules/format { Pattern }
 import ../rules/stage { Kind, Stage }
 import ../swatches/image_canvas { ImageCanvas }
 import ../workspace
@@ -46,7 +45,7 @@ pub view StageBox(id: Int, stage: Stage) {
       <FormatTag format={stage.format}/>
     </button>
     for inlet in stage.kind.inlets() {
-      <SocketDot socket={Socket(id, inlet)} takes={stage.takes()}/>
+      <SocketDot socket={Socket(id, inlet)} stage={stage}/>
     }
     if stage.kind.has_outlet() {
       <span
@@ -60,16 +59,17 @@ pub view StageBox(id: Int, stage: Stage) {
   </div>
 }
 
-view SocketDot(socket: Socket, takes: Pattern) {
-  <span
-    class="port socket"
+view SocketDot(socket: Socket, stage: Stage) {
+  <button
+    class="plain port socket"
+    aria-label="{stage.title()}, {socket.inlet.label}"
     id="socket-{socket.stage}-{socket.inlet.name}"
     class.wired={workspace.diagram.wires.has(socket)}
     class.faulty={workspace.findings.any(it => it.socket == socket and it.fault is not none)}
     style.top="{inlet_offset(socket.inlet)}px"
-    data-tip="The {socket.inlet.label} takes {takes.label()}"
+    data-tip="The {socket.inlet.label} takes {stage.takes().label()}"
     on.click={if workspace.diagram.wires.has(socket) { workspace.select(:wire(socket)) }}
     on.pointerdown={dragging.grab(:socket(socket), event)}
     on.pointermove={}
-  ></span>
+  ></button>
 }

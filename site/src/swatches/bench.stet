@@ -93,7 +93,7 @@ view Figure(title: Str, image: Image, reading: Str) {
       aria-label={title}
       tabindex="0"
       on.pointermove={aim_probe(event)}
-      on.click={aim_probe(event)}
+      on.pointerdown={aim_probe(event)}
       on.keydown.left.prevent={move_probe(-1, 0)}
       on.keydown.right.prevent={move_probe(1, 0)}
       on.keydown.up.prevent={move_probe(0, -1)}
