@@ -41,3 +41,8 @@ test "a stage's thumbnail shows its own pixels, and follows a change" {
   tab.click("Insert all chains")
   expect tab.color_at(css("#stage-5 canvas"), 90.0, 58.0) == hill
 }
+
+test "a blend's top layer has the upper socket" {
+  tab = open_tab("/")
+  expect tab.bounding_box("Desktop, top layer").y < tab.bounding_box("Desktop, bottom layer").y
+}

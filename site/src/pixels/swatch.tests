@@ -1,5 +1,6 @@
 import ../rules/examples { Example }
 import ../rules/findings { insert_proposal }
+import ../rules/helpers { client, in_a_row }
 
 const gray = Color(100, 100, 100)
 
@@ -20,4 +21,10 @@ test "the first example is wrong both ways, and matches at every stage once it's
   expect before.too_dark > 0 and before.too_bright > 0
   for socket in diagram.wires.keys() { insert_proposal(edit diagram, socket) }
   for _, swatch in make_swatches(diagram) { expect swatch.errors().worst <= 1 }
+}
+
+test "clear pixels are shown over checkers before a blend, and over black after the last" {
+  swatches =
+    make_swatches(in_a_row([(:buffer(:icon), client), (:blend(100), client), (:output, client)]))
+  expect swatches.values().map(it => it.result.at(0, 0).red) == [129, 129, 0]
 }
