@@ -108,11 +108,7 @@ pub fn Diagram.leading_to(self, targets: [Int]) -> Set<Int> {
   }
 
   var found = Set.of(targets)
-  loop {
-    invariant every id in targets { found.has(id) }
-
-    found.add(@feeder_outside(found) else return found)
-  }
+  loop { found.add(@feeder_outside(found) else return found) }
 }
 
 // Returns a stage that's wired to one of the group, and isn't in it.

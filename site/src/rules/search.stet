@@ -90,6 +90,7 @@ fn best_routes(job: Job, converters: [Converter]) -> Map<Format, Route> {
   var routes = Map<Format, Route>()
   routes[job.start] = Route {}
   loop {
+    // Every route is a real chain from the start, even while it may not be the cheapest.
     invariant are_sound(job, converters, routes)
 
     (format, route) = find_improvement(job, converters, routes) else return routes
