@@ -14,7 +14,6 @@ select { width: auto; max-width: 12rem; }
 .figures :global(figcaption) {
   display: flex;
   justify-content: space-between;
-  flex-wrap: wrap;
   gap: 0 0.4rem;
   margin-top: 0.25rem;
   font-size: 0.86em;
@@ -26,6 +25,11 @@ select { width: auto; max-width: 12rem; }
 .frame { position: relative; cursor: crosshair; }
 .frame svg { position: absolute; inset: 0; width: 100%; height: 100%; }
 circle { fill: none; stroke: #ff3dc4; stroke-width: 0.6; }
+
+/* A caption that wrapped only for long readings would move the swatches under the pointer. */
+@media (max-width: 1200px) {
+  .figures :global(figcaption) { flex-direction: column; }
+}
 
 @media (max-width: 700px) {
   .figures { grid-template-columns: repeat(2, minmax(0, 1fr)); }
