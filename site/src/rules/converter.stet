@@ -1,6 +1,7 @@
 // Converters, and what a chain of them does to a format.
 import json { Json }
 import ./format { Format, Pattern }
+import ./meaning { carried, converted }
 
 // A cost is in whatever unit the maintainer likes, such as microseconds or shader instructions.
 pub type Cost = Int where 0 <= it <= 1_000_000, "Give a whole number from 0 to 1,000,000."
@@ -14,6 +15,7 @@ pub fn Converter.new(name: Str, cost: Cost, takes: Pattern, gives: Pattern) -> C
 
 // A converter that's fed the wrong format can't tell, and carries on as if it were the right one.
 pub fn Converter.output(self, input: Format) -> Format {
+  claim result == converted(input, self)
   claim if @takes.accepts(input) {
     result.curve == (@gives.curve else input.curve)
       and result.depth == (@gives.depth else input.depth)
@@ -33,6 +35,8 @@ pub fn total_cost(chain: [Converter]) -> Int {
 
 // Returns the format that comes out of the end of a chain.
 pub fn format_after(start: Format, chain: [Converter]) -> Format {
+  claim result == carried(start, chain)
+
   last = chain.last() else return start
   last.output(format_after(start, chain[..chain.size - 1]))
 }

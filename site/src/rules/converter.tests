@@ -20,3 +20,8 @@ test "opaque pixels stay opaque through a converter for straight ones" {
   wallpaper = Format(:srgb, :eight, :opaque)
   expect format_after(wallpaper, stock_chain(["sRGB sampler"])) == Format(:linear, :half, :opaque)
 }
+
+test "a misfed converter passes on what it took its input to be" {
+  hdr = Format(:pq, :ten, :premultiplied)
+  expect format_after(hdr, stock_chain(["Decode sRGB"])) == Format(:linear, :ten, :straight)
+}

@@ -2,6 +2,7 @@
 import ./converter { format_after }
 import ./diagram { Diagram, Socket, Wire }
 import ./format { Depth, Format }
+import ./meaning { carried, narrows }
 
 // What one converter or stage does to the depth. `position` counts along the chain of the wire
 // into `socket`, and the position just past the last converter is the socket's own stage.
@@ -19,18 +20,14 @@ fn steps_along(diagram: Diagram, socket: Socket, wire: Wire) -> List<Step> {
 
 // The depth after this many steps along a wire, of which the last is the stage at its end.
 spec fn depth_after(start: Format, wire: Wire, end: Format, steps: Int) -> Depth {
-  if 0 <= steps <= wire.chain.size {
-    format_after(start, wire.chain[..steps]).depth
-  } else {
-    end.depth
-  }
+  if 0 <= steps <= wire.chain.size { carried(start, wire.chain[..steps]).depth } else { end.depth }
 }
 
 spec fn lists_all(losses: [Step], socket: Socket, start: Format, wire: Wire, end: Format) -> Bool {
   every position in 0..=wire.chain.size {
     from = depth_after(start, wire, end, position)
     to = depth_after(start, wire, end, position + 1)
-    if to.bits < from.bits { losses.has(Step { socket, position, from, to }) }
+    if narrows(from, to) { losses.has(Step { socket, position, from, to }) }
   }
 }
 
@@ -43,7 +40,7 @@ pub fn depth_losses(diagram: Diagram) -> List<Step> {
     }
   }
 
-  claim every loss in result { loss.to.bits < loss.from.bits }
+  claim every loss in result { narrows(loss.from, loss.to) }
 
   var losses = List<Step>()
   for socket, wire in diagram.wires {

@@ -1,7 +1,8 @@
 // Checks each wire of a diagram, and proposes a chain for any that needs one.
-import ./converter { Converter, format_after, total_cost }
+import ./converter { Converter, total_cost }
 import ./diagram { Diagram, Socket, Wire }
 import ./job { Job }
+import ./meaning { carried, fits }
 import ./search { cheapest_chain }
 
 // A number here is a position in the wire's chain.
@@ -33,7 +34,7 @@ pub fn find_fault(job: Job, chain: [Converter]) -> Fault? {
 
   var format = job.start
   for at, converter in chain {
-    invariant format == format_after(job.start, chain[..at]) and job.allows(chain[..at])
+    invariant format == carried(job.start, chain[..at]) and job.allows(chain[..at])
 
     if not converter.takes.accepts(format) { return :converter_misreads(at) }
     format = converter.output(format)
@@ -91,9 +92,9 @@ pub proof fn proposals_fit(diagram: Diagram, socket: Socket, wire: Wire, chain: 
   require diagram.wires.get(socket) == wire and check_wire(diagram, socket)?.proposal == chain
 
   spec start = diagram.stage(wire.from).format
-  spec end = format_after(start, chain)
+  spec end = carried(start, chain)
   spec target = diagram.stage(socket.stage)
-  claim every i in 0..chain.size { chain[i].takes.accepts(format_after(start, chain[..i])) }
+  claim every i in 0..chain.size { fits(carried(start, chain[..i]), chain[i].takes) }
   claim end.curve == target.format.curve
   claim end.depth == target.format.depth or target.reads_any_depth
   claim end.alpha == target.format.alpha or end.alpha == :opaque
@@ -121,7 +122,7 @@ pub proof fn proposals_keep_transparency(
 
   spec start = diagram.stage(wire.from).format
   claim if start.alpha != :opaque {
-    every i in 0..chain.size { format_after(start, chain[..i + 1]).alpha != :opaque }
+    every i in 0..chain.size { carried(start, chain[..i + 1]).alpha != :opaque }
   }
 
   every_path_is_found(diagram, path)

@@ -1,5 +1,6 @@
 // What the numbers in a pixel mean, and which of those meanings a reader accepts.
 import json { Json }
+import ./meaning { fits }
 
 pub table Curve | label: Str {
   linear        | "Linear"
@@ -41,10 +42,7 @@ pub data Pattern is Json { curve: Curve? = none, depth: Depth? = none, alpha: Al
 
 // Opaque pixels suit either convention, since multiplying by an opacity of 1 changes nothing.
 pub fn Pattern.accepts(self, format: Format) -> Bool {
-  claim result
-    == ((@curve is none or @curve == format.curve)
-      and (@depth is none or @depth == format.depth)
-      and (@alpha is none or @alpha == format.alpha or format.alpha == :opaque))
+  claim result == fits(format, self)
 
   @reading_of(format) == format
 }

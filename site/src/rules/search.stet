@@ -1,7 +1,8 @@
 // Finds the cheapest chain of converters that does a job.
-import ./converter { Converter, format_after, cost_of }
+import ./converter { Converter, cost_of }
 import ./format { Depth, Format }
 import ./job { Job }
+import ./meaning { carried }
 
 // Between chains of equal cost, the one that spends fewer steps at a low depth wins. So a chain
 // widens before it decodes, and packs last.
@@ -54,7 +55,7 @@ pub fn cheapest_chain(job: Job, converters: [Converter]) -> List<Converter>? {
   routes = best_routes(job, converters)
   prove every other: List<Converter> {
     if is_made_from(other, converters) and job.allows(other) {
-      reaches_within(routes, format_after(job.start, other), cost_of(other))
+      reaches_within(routes, carried(job.start, other), cost_of(other))
     }
   } by {
     no_chain_is_cheaper(job, converters, routes, other)
@@ -127,7 +128,7 @@ fn find_improvement(
 spec fn leads_to(job: Job, converters: [Converter], route: Route, format: Format) -> Bool {
   is_made_from(route.chain, converters)
     and job.allows(route.chain)
-    and format_after(job.start, route.chain) == format
+    and carried(job.start, route.chain) == format
     and route.cost == cost_of(route.chain)
 }
 
@@ -159,7 +160,7 @@ proof fn no_chain_is_cheaper(
 ) {
   require reaches_within(routes, job.start, 0) and are_settled(job, converters, routes)
   claim if is_made_from(chain, converters) and job.allows(chain) {
-    reaches_within(routes, format_after(job.start, chain), cost_of(chain))
+    reaches_within(routes, carried(job.start, chain), cost_of(chain))
   }
 
   if chain.size > 0 {

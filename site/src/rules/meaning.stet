@@ -1,0 +1,37 @@
+// What patterns, chains and depths mean, for the claims to judge the code by. Nothing here may call
+// the code that it judges, or one slip would change both.
+import ./converter { Converter }
+import ./format { Alpha, Depth, Format, Pattern }
+
+pub spec fn fits(format: Format, pattern: Pattern) -> Bool {
+  (pattern.curve is none or pattern.curve == format.curve)
+    and (pattern.depth is none or pattern.depth == format.depth)
+    and (pattern.alpha is none or pattern.alpha == format.alpha or format.alpha == :opaque)
+}
+
+// Each part is what the converter gives, or else what it takes its input to be, or else unchanged.
+// But opaque pixels stay opaque, whatever they're taken for.
+pub spec fn converted(input: Format, converter: Converter) -> Format {
+  (takes, gives) = (converter.takes, converter.gives)
+  alpha = if input.alpha == :opaque { Alpha.opaque } else { takes.alpha else input.alpha }
+  Format {
+    curve: gives.curve else takes.curve else input.curve,
+    depth: gives.depth else takes.depth else input.depth,
+    alpha: gives.alpha else alpha,
+  }
+}
+
+// The format that a wire carries after these converters.
+pub spec fn carried(start: Format, chain: [Converter]) -> Format {
+  if chain.size == 0 { return start }
+  converted(carried(start, chain[..chain.size - 1]), chain[chain.size - 1])
+}
+
+pub spec fn narrows(from: Depth, to: Depth) -> Bool {
+  match from {
+    :half => to is :ten | :eight | :six
+    :ten => to is :eight | :six
+    :eight => to is :six
+    :six => false
+  }
+}
