@@ -1,6 +1,7 @@
 // The stages, the wires between them, and the maintainer's list of converters.
 import json { Json }
 import ./converter { Converter }
+import ./flow { flows, is_closed }
 import ./stage { Inlet, Point, Stage }
 import ./stock { stock_converters }
 
@@ -103,12 +104,32 @@ pub fn Diagram.remove_converter(edit self, name: Str) {
 // Returns these stages, and every stage whose pixels reach one of them.
 pub fn Diagram.leading_to(self, targets: [Int]) -> Set<Int> {
   claim every id in targets { result.has(id) }
-  claim every socket, wire in @wires {
-    if result.has(socket.stage) { result.has(wire.from) }
+  claim is_closed(@wires, result)
+  claim every id in result {
+    any target in targets { flows(@wires, id, target) }
+  }
+
+  claim terminates
+
+  prove every id in targets { flows(@wires, id, id) } by { flow.flows_to_itself(@wires, id) }
+  prove every socket, wire in @wires {
+    every target in targets {
+      if flows(@wires, socket.stage, target) { flows(@wires, wire.from, target) }
+    }
+  } by {
+    flow.flows_from_source(@wires, socket, wire, target)
   }
 
   var found = Set.of(targets)
-  loop { found.add(@feeder_outside(found) else return found) }
+  loop {
+    invariant every id in found {
+      any target in targets { flows(@wires, id, target) }
+    }
+
+    decreases @stages.keys().count(id => not found.has(id))
+
+    found.add(@feeder_outside(found) else return found)
+  }
 }
 
 // Returns a stage that's wired to one of the group, and isn't in it.
@@ -121,7 +142,22 @@ fn Diagram.feeder_outside(self, group: Set<Int>) -> Int? {
 }
 
 // A blend reads the opacity of both its layers, so it's needed on every way into one.
-pub fn Diagram.feeds_blend(self, id: Int) -> Bool { @leading_to(@blends()).has(id) }
+pub fn Diagram.feeds_blend(self, id: Int) -> Bool {
+  claim result == @has_path_to_blend(id)
+
+  feeders = @leading_to(@blends())
+  prove every blend in @blends() {
+    if flows(@wires, id, blend) { feeders.has(id) }
+  } by {
+    flow.nothing_flows_in(@wires, feeders, id, blend)
+  }
+
+  feeders.has(id)
+}
+
+pub spec fn Diagram.has_path_to_blend(self, id: Int) -> Bool {
+  any blend, stage in @stages { stage.kind is :blend(_) and flows(@wires, id, blend) }
+}
 
 pub fn Diagram.blends(self) -> List<Int> {
   claim every id, stage in @stages { result.has(id) == (stage.kind is :blend(_)) }
