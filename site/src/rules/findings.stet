@@ -1,9 +1,10 @@
 // Checks each wire of a diagram, and proposes a chain for any that needs one.
-import ./converter { Converter, total_cost }
+import ./converter { Converter, cost_of, total_cost }
 import ./diagram { Diagram, Socket, Wire }
+import ./format { Pattern }
 import ./job { Job }
 import ./meaning { carried, fits }
-import ./search { cheapest_chain }
+import ./search { cheapest_chain, is_made_from }
 
 // A number here is a position in the wire's chain.
 pub type Fault = socket_misreads | converter_misreads(Int) | drops_transparency(Int)
@@ -20,7 +21,39 @@ pub data Finding {
   passed_over: List<Converter>?,
 }
 
-pub fn job_for(diagram: Diagram, socket: Socket, wire: Wire) -> Job {
+// What the stages at its ends ask of a wire. The claims judge `job_for` by this, so keep them
+// apart.
+pub spec fn declared_job(diagram: Diagram, socket: Socket) -> Job? {
+  source = try diagram.stages.get(try diagram.wires.get(socket)?.from)
+  target = try diagram.stages.get(socket.stage)
+  depth = if target.reads_any_depth { none } else { some(target.format.depth) }
+  Job {
+    start: source.format,
+    socket: Pattern { curve: target.format.curve, depth, alpha: target.format.alpha },
+    feeds_blend: diagram.has_path_to_blend(socket.stage),
+  }
+}
+
+// The chain would do on the wire into this socket.
+pub spec fn would_work(diagram: Diagram, socket: Socket, chain: [Converter]) -> Bool {
+  declared_job(diagram, socket) is some(job) and job.is_done_by(chain)
+}
+
+// It would do, and the maintainer has all of its converters.
+pub spec fn is_candidate(diagram: Diagram, socket: Socket, chain: [Converter]) -> Bool {
+  would_work(diagram, socket, chain) and is_made_from(chain, diagram.converters)
+}
+
+pub spec fn is_cheapest(diagram: Diagram, socket: Socket, chain: [Converter]) -> Bool {
+  is_candidate(diagram, socket, chain) and every other: List<Converter> {
+    if is_candidate(diagram, socket, other) { cost_of(chain) <= cost_of(other) }
+  }
+}
+
+fn job_for(diagram: Diagram, socket: Socket, wire: Wire) -> Job {
+  proved require diagram.wires.get(socket) == wire
+  claim result == declared_job(diagram, socket)
+
   Job {
     start: diagram.stage(wire.from).format,
     socket: diagram.stage(socket.stage).takes(),
@@ -28,9 +61,24 @@ pub fn job_for(diagram: Diagram, socket: Socket, wire: Wire) -> Job {
   }
 }
 
+spec fn is_first_fault(job: Job, chain: [Converter], fault: Fault) -> Bool {
+  match fault {
+    :socket_misreads => job.allows(chain) and not fits(carried(job.start, chain), job.socket)
+    :converter_misreads(at) => 0 <= at < chain.size
+      and job.allows(chain[..at])
+      and not fits(carried(job.start, chain[..at]), chain[at].takes)
+    :drops_transparency(at) => 0 <= at < chain.size
+      and job.allows(chain[..at])
+      and job.feeds_blend
+      and job.start.alpha != :opaque
+      and chain[at].gives.alpha == :opaque
+  }
+}
+
 // Returns the first thing that goes wrong along a chain.
 pub fn find_fault(job: Job, chain: [Converter]) -> Fault? {
   claim (result is none) == job.is_done_by(chain)
+  claim if result is some(fault) { is_first_fault(job, chain, fault) }
 
   var format = job.start
   for at, converter in chain {
@@ -50,7 +98,41 @@ pub fn find_fault(job: Job, chain: [Converter]) -> Fault? {
 pub fn check_wire(diagram: Diagram, socket: Socket) -> Finding? {
   // A wire is called faulty just when its chain doesn't do its job.
   claim if diagram.wires.get(socket) is some(it) {
-    (result?.fault is none) == job_for(diagram, socket, it).is_done_by(it.chain)
+    (result?.fault is none) == would_work(diagram, socket, it.chain)
+  }
+
+  claim if result is some(finding) {
+    finding.socket == socket
+      and finding.wire == diagram.wires.get(socket)
+      and finding.job == declared_job(diagram, socket)
+  }
+
+  claim if result?.proposal is some(chain) { is_cheapest(diagram, socket, chain) }
+
+  // No wire goes without a chain that would mend it, or that would save it something.
+  claim every other: List<Converter> {
+    if diagram.wires.get(socket) is some(it)
+        and is_candidate(diagram, socket, other)
+        and (not would_work(diagram, socket, it.chain) or cost_of(other) < cost_of(it.chain)) {
+      result?.proposal is not none
+    }
+  }
+
+  // A wire that works is mentioned only for a saving.
+  claim if result is some(finding) and finding.fault is none {
+    finding.proposal is some(chain) and cost_of(chain) < cost_of(finding.wire.chain)
+  }
+
+  // The page says that such a chain fits and costs less, but drops transparency.
+  claim if result is some(finding) and finding.passed_over is some(chain) {
+    is_made_from(chain, diagram.converters)
+      and Job { ..finding.job, feeds_blend: false }.is_done_by(chain)
+      and not finding.job.is_done_by(chain)
+      and if finding.proposal is some(chosen) { cost_of(chain) < cost_of(chosen) }
+  }
+
+  claim if result is some(finding) and finding.fault is some(it) {
+    is_first_fault(finding.job, finding.wire.chain, it)
   }
 
   wire = try diagram.wires.get(socket)
@@ -78,7 +160,20 @@ pub fn check_wires(diagram: Diagram) -> List<Finding> {
     if check_wire(diagram, socket) is some(finding) { result.has(finding) }
   }
 
-  diagram.wires.keys().filter_map(socket => check_wire(diagram, socket))
+  claim every finding in result { check_wire(diagram, finding.socket) == finding }
+  claim result.all_distinct(finding => finding.socket)
+  claim terminates
+
+  var findings = List<Finding>()
+  for socket, _ in diagram.wires {
+    // No finding so far is for a wire that's still to come, so none is listed twice.
+    invariant every finding in findings { not _rest.has(finding.socket) }
+    invariant findings.all_distinct(finding => finding.socket)
+
+    if check_wire(diagram, socket) is some(finding) { findings.push(finding) }
+  }
+
+  findings
 }
 
 // The proposal is worked out afresh, so that one for an earlier diagram can't be inserted.

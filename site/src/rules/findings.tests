@@ -63,3 +63,13 @@ test "a chain that works but costs more gets a proposal and no fault" {
   finding = check_wire(diagram, second) else panic("a saving")
   expect finding.fault is none and finding.proposal == stock_chain(["sRGB sampler"])
 }
+
+test "a chain is proposed however long it has to be" {
+  diagram = in_a_row([
+    (:buffer(:icon), Format(:pq, :ten, :premultiplied)),
+    (:blend(100), Format(:gamma22, :six, :premultiplied)),
+  ])
+  expect check_wire(diagram, Socket(2, :top))?.proposal == stock_chain([
+    "Unpremultiply", "Decode PQ", "Encode 2.2", "Premultiply", "Pack to 8-bit", "Pack to 6-bit",
+  ])
+}

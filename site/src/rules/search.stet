@@ -1,6 +1,6 @@
 // Finds the cheapest chain of converters that does a job.
 import ./converter { Converter, cost_of }
-import ./format { Depth, Format }
+import ./format { Alpha, Curve, Depth, Format }
 import ./job { Job }
 import ./meaning { carried }
 
@@ -52,6 +52,8 @@ pub fn cheapest_chain(job: Job, converters: [Converter]) -> List<Converter>? {
     every converter in chain { converter.gives.alpha != :opaque }
   }
 
+  claim terminates
+
   routes = best_routes(job, converters)
   prove every other: List<Converter> {
     if is_made_from(other, converters) and job.allows(other) {
@@ -93,9 +95,34 @@ fn best_routes(job: Job, converters: [Converter]) -> Map<Format, Route> {
   loop {
     // Every route is a real chain from the start, even while it may not be the cheapest.
     invariant are_sound(job, converters, routes)
+    invariant routes.size <= format_count
+    invariant routes.values().sum(it => it.cost) >= 0
+    invariant routes.values().sum(it => it.coarseness) >= 0
+
+    // Each turn reaches a new format, or else a known one for less, or else one more precisely.
+    decreases (
+      format_count - routes.size,
+      routes.values().sum(it => it.cost),
+      routes.values().sum(it => it.coarseness),
+    )
 
     (format, route) = find_improvement(job, converters, routes) else return routes
+    spec before = routes
+    spec better = route
     routes[format] = route
+    prove routes.values().sum(it => it.cost) >= 0
+    prove routes.values().sum(it => it.coarseness) >= 0
+    prove if before.get(format) is some(known) {
+      routes.values().sum(it => it.cost)
+        == before.values().sum(it => it.cost) - known.cost + better.cost
+    }
+
+    prove if before.get(format) is some(known) {
+      routes.values().sum(it => it.coarseness)
+        == before.values().sum(it => it.coarseness) - known.coarseness + better.coarseness
+    }
+
+    proof pigeonhole_in_range(routes.keys(), format_number, 0, format_count)
   }
 }
 
@@ -107,7 +134,7 @@ fn find_improvement(
   proved require are_sound(job, converters, routes)
   claim if result is some((format, route)) { leads_to(job, converters, route, format) }
   claim if result is some((format, route)) and routes.get(format) is some(known) {
-    route.cost <= known.cost
+    route.beats(known)
   }
 
   claim if result is none { are_settled(job, converters, routes) }
@@ -130,6 +157,13 @@ spec fn leads_to(job: Job, converters: [Converter], route: Route, format: Format
     and job.allows(route.chain)
     and carried(job.start, route.chain) == format
     and route.cost == cost_of(route.chain)
+    and route.coarseness >= 0
+}
+
+const format_count = Curve.all.size * Depth.all.size * Alpha.all.size
+
+spec fn format_number(format: Format) -> Int {
+  (Int(format.curve) * Depth.all.size + Int(format.depth)) * Alpha.all.size + Int(format.alpha)
 }
 
 spec fn reaches_within(routes: Map<Format, Route>, format: Format, cost: Int) -> Bool {
