@@ -8,7 +8,8 @@ import ./rules/depth_steps { depth_losses }
 import ./rules/diagram { Diagram, Socket }
 import ./rules/diagram_file { read_diagram }
 import ./rules/examples { Example }
-import ./rules/findings { check_wires, insert_proposal }
+import ./rules/findings { check_wires }
+import ./rules/mending
 import ./rules/stage { Stage }
 import ./rules/stock { stock_converters }
 
@@ -90,9 +91,9 @@ pub fn open(other: Diagram) {
   @tested_stage = none
 }
 
-pub fn insert_proposals(sockets: [Socket]) {
-  change(it => for socket in sockets { insert_proposal(edit it, socket) })
-}
+pub fn insert_proposal(socket: Socket) { change(it => mending.insert_proposal(edit it, socket)) }
+
+pub fn insert_all_chains() { change(it => mending.insert_all_chains(edit it)) }
 
 pub fn select(chosen: Selection?) {
   @selection = chosen

@@ -65,7 +65,7 @@ pub view Fittings(run: Run) {
     style.width="{fitting_width}px"
     on.click={
       if is_proposed {
-        workspace.insert_proposals([run.socket])
+        workspace.insert_proposal(run.socket)
       } else {
         workspace.select(:wire(run.socket))
       }

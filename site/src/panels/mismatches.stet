@@ -7,17 +7,14 @@ import ../workspace
 import ./chain_list { ChainList }
 
 pub view Mismatches() {
-  // A chain that works is left alone, since it may have been chosen for its precision.
-  live fixable = workspace.findings
-    .filter(it => it.fault is not none and it.proposal is not none)
-    .map(it => it.socket)
+  live can_mend = workspace.findings.any(it => it.fault is not none and it.proposal is not none)
   live inserted_cost = workspace.diagram.wires.values().sum(wire => total_cost(wire.chain))
 
   <div class="entries" tabindex="-1">
     <div class="spread">
       <span class="muted" id="inserted-cost">"Inserted converters cost {@inserted_cost}"</span>
-      if not @fixable.is_empty() {
-        <button class="primary" on.click={workspace.insert_proposals(@fixable)}>
+      if @can_mend {
+        <button class="primary" on.click={workspace.insert_all_chains()}>
           "Insert all chains"
         </button>
       }
@@ -68,7 +65,7 @@ view Mismatch(finding: Finding) {
         <button
           class="small"
           aria-label="{verb} chain on {name}"
-          on.click={workspace.insert_proposals([finding.socket])}
+          on.click={workspace.insert_proposal(finding.socket)}
         >
           "{verb} chain"
         </button>

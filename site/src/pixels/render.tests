@@ -1,5 +1,6 @@
-import ../rules/findings { check_wires, insert_proposal }
+import ../rules/findings { check_wires }
 import ../rules/helpers { client, in_a_row, linear, screen }
+import ../rules/mending { insert_proposal }
 import ../rules/stock { stock_chain }
 
 // The window's glass is white at 55% here, and the second color bar is #d0b830.

@@ -1,6 +1,6 @@
 import ../rules/examples { Example }
-import ../rules/findings { insert_proposal }
 import ../rules/helpers { client, in_a_row }
+import ../rules/mending { insert_proposal }
 
 const gray = Color(100, 100, 100)
 

@@ -1,7 +1,7 @@
 // The stages, the wires between them, and the maintainer's list of converters.
 import json { Json }
 import ./converter { Converter }
-import ./flow { flows, is_closed }
+import ./flow { are_among, flows, is_closed }
 import ./stage { Inlet, Point, Stage }
 import ./stock { stock_converters }
 
@@ -78,7 +78,20 @@ pub fn Diagram.disconnect(edit self, socket: Socket) {
   @wires.retain((other, _) => other != socket)
 }
 
+pub spec fn Diagram.differs_only_in_chains(self, other: Diagram) -> Bool {
+  identical(@stages, other.stages)
+    and @converters == other.converters
+    and @wires.keys() == other.wires.keys()
+    and are_among(@wires, other.wires)
+    and are_among(other.wires, @wires)
+}
+
 pub fn Diagram.set_chain(edit self, socket: Socket, chain: [Converter]) {
+  claim @differs_only_in_chains(old self)
+  claim every other, wire in old @wires {
+    @wires.get(other)?.chain == if other == socket { chain } else { wire.chain }
+  }
+
   from = @wires.get(socket)?.from else return
   @wires[socket] = Wire { from, chain }
 }

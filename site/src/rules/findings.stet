@@ -176,12 +176,6 @@ pub fn check_wires(diagram: Diagram) -> List<Finding> {
   findings
 }
 
-// The proposal is worked out afresh, so that one for an earlier diagram can't be inserted.
-pub fn insert_proposal(edit diagram: Diagram, socket: Socket) {
-  finding = check_wire(diagram, socket) else return
-  diagram.set_chain(socket, finding.proposal else return)
-}
-
 // The first rule: a proposed chain turns the wire's exact format into one that the socket accepts.
 pub proof fn proposals_fit(diagram: Diagram, socket: Socket, wire: Wire, chain: List<Converter>) {
   require diagram.wires.get(socket) == wire and check_wire(diagram, socket)?.proposal == chain

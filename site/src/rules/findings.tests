@@ -1,5 +1,6 @@
 import ./format { Format }
 import ./helpers { client, in_a_row, linear, screen }
+import ./mending { insert_proposal }
 import ./stock { stock_chain }
 import ./stage { Stage }
 

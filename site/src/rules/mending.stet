@@ -1,0 +1,92 @@
+// Puts proposed chains into a diagram.
+import ./converter { Converter }
+import ./diagram { Diagram, Socket }
+import ./findings { check_wire, declared_job, is_candidate, is_cheapest, would_work }
+import ./flow
+
+spec fn works(diagram: Diagram, socket: Socket) -> Bool {
+  diagram.wires.get(socket) is some(wire) and would_work(diagram, socket, wire.chain)
+}
+
+// The wire now has a cheapest chain, unless no chain would do, and then it's as it was.
+spec fn is_mended(before: Diagram, after: Diagram, socket: Socket) -> Bool {
+  if any chain: List<Converter> { is_candidate(before, socket, chain) } {
+    after.wires.get(socket) is some(wire) and is_cheapest(before, socket, wire.chain)
+  } else {
+    after.wires.get(socket) == before.wires.get(socket)
+  }
+}
+
+// The proposal is worked out afresh, so that one for an earlier diagram can't be inserted.
+pub fn insert_proposal(edit diagram: Diagram, socket: Socket) {
+  claim diagram.differs_only_in_chains(old diagram)
+  claim every other, wire in old diagram.wires {
+    other == socket or diagram.wires.get(other) == wire
+  }
+
+  claim if check_wire(old diagram, socket)?.proposal is some(chain) {
+    diagram.wires.get(socket)?.chain == chain and works(diagram, socket)
+  } else {
+    identical(diagram, old diagram)
+  }
+
+  claim if not works(old diagram, socket) { is_mended(old diagram, diagram, socket) }
+
+  finding = check_wire(diagram, socket) else return
+  diagram.set_chain(socket, finding.proposal else return)
+  proof jobs_ignore_chains(old diagram, diagram, socket)
+}
+
+// A chain that works is left alone, since it may have been chosen for its precision.
+pub fn insert_all_chains(edit diagram: Diagram) {
+  claim diagram.differs_only_in_chains(old diagram)
+  claim every socket, wire in old diagram.wires {
+    if works(old diagram, socket) {
+      diagram.wires.get(socket) == wire
+    } else {
+      is_mended(old diagram, diagram, socket)
+    }
+  }
+
+  // The harm: mending one wire never breaks another, and none that could work is left broken.
+  claim every socket, _ in diagram.wires {
+    if works(old diagram, socket)
+        or (any chain: List<Converter> { is_candidate(old diagram, socket, chain) }) {
+      works(diagram, socket)
+    }
+  }
+
+  sockets = diagram.wires.keys()
+  for at, socket in sockets {
+    invariant diagram.differs_only_in_chains(old diagram)
+    invariant every other, wire in old diagram.wires {
+      if not sockets[..at].has(other) or works(old diagram, other) {
+        diagram.wires.get(other) == wire
+      } else {
+        is_mended(old diagram, diagram, other)
+      }
+    }
+
+    proof jobs_ignore_chains(old diagram, diagram, socket)
+    finding = check_wire(diagram, socket) else continue
+    if finding.fault is not none { diagram.set_chain(socket, finding.proposal else continue) }
+  }
+
+  prove every socket, _ in diagram.wires {
+    declared_job(diagram, socket) == declared_job(old diagram, socket)
+  } by {
+    jobs_ignore_chains(old diagram, diagram, socket)
+  }
+}
+
+proof fn jobs_ignore_chains(before: Diagram, after: Diagram, socket: Socket) {
+  require after.differs_only_in_chains(before)
+  claim declared_job(after, socket) == declared_job(before, socket)
+
+  prove every id, _ in before.stages {
+    flow.flows(before.wires, socket.stage, id) == flow.flows(after.wires, socket.stage, id)
+  } by {
+    flow.more_wires_keep_a_flow(before.wires, after.wires, socket.stage, id)
+    flow.more_wires_keep_a_flow(after.wires, before.wires, socket.stage, id)
+  }
+}
