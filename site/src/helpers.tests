@@ -1,6 +1,15 @@
-import test_tabs { BrowserTab, css }
+import json
+import test_tabs { BrowserTab, css, open_blank_tab }
+import ./rules/diagram { Diagram }
 
 pub fn open_example(tab: BrowserTab, title: Str) {
   tab.click("Examples")
   tab.click(css("[role=menuitem] strong", text: title))
+}
+
+pub fn open_diagram(diagram: Diagram) -> BrowserTab {
+  tab = open_blank_tab()
+  tab.store(:local, "diagram", json.encode(diagram))
+  tab.visit("/")
+  tab
 }

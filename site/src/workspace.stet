@@ -4,12 +4,11 @@ import extra/undo
 import widgets/toasts
 import ./pixels/swatch { make_swatches }
 import ./rules/converter { Converter }
-import ./rules/depth_steps { depth_losses }
 import ./rules/diagram { Diagram, Socket }
 import ./rules/diagram_file { read_diagram }
 import ./rules/examples { Example }
-import ./rules/findings { check_wires }
 import ./rules/mending
+import ./rules/report { Report }
 import ./rules/stage { Stage }
 import ./rules/stock { stock_converters }
 
@@ -31,9 +30,7 @@ pub var selection: Selection? = none
 pub var tested_stage: Int? = none
 var last_burst: Burst? = none
 
-pub live findings = check_wires(@diagram)
-pub live mismatch_count = @findings.count(it => it.fault is not none)
-pub live losses = depth_losses(@diagram)
+pub live report = Report(@diagram)
 
 // Rendering is the slow part, so it isn't repeated when a stage is only moved or renamed.
 live essentials = @diagram.essentials()

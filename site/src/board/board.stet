@@ -17,7 +17,7 @@ live runs = workspace.diagram.wires.map((socket, wire) => {
   target = workspace.diagram.stage(socket.stage)
   start = outlet_point(dragging.place_of(wire.from, source.place))
   end = inlet_point(dragging.place_of(socket.stage, target.place), socket.inlet)
-  finding = copy workspace.findings.first_where(it => it.socket == socket)
+  finding = copy workspace.report.findings.first_where(it => it.socket == socket)
   Run { socket, wire, format: source.format, start, end, finding }
 })
 

@@ -20,7 +20,7 @@ fn caption(kind: Kind) -> Text {
 pub view StageBox(id: Int, stage: Stage) {
   live place = dragging.place_of(id, stage.place)
   live is_lossy =
-    workspace.losses.any(it => it.socket.stage == id and it.is_stage(workspace.diagram))
+    workspace.report.losses.any(it => it.socket.stage == id and it.is_stage(workspace.diagram))
 
   <div
     class="stage"
@@ -65,7 +65,7 @@ view SocketDot(socket: Socket, stage: Stage) {
     aria-label="{stage.title()}, {socket.inlet.label}"
     id="socket-{socket.stage}-{socket.inlet.name}"
     class.wired={workspace.diagram.wires.has(socket)}
-    class.faulty={workspace.findings.any(it => it.socket == socket and it.fault is not none)}
+    class.faulty={workspace.report.findings.any(it => it.socket == socket and it.fault is not none)}
     style.top="{inlet_offset(socket.inlet)}px"
     data-tip="The {socket.inlet.label} takes {stage.takes().label()}"
     on.click={if workspace.diagram.wires.has(socket) { workspace.select(:wire(socket)) }}

@@ -5,14 +5,14 @@ import ../workspace
 
 pub view Losses() {
   <div class="entries">
-    if workspace.losses.is_empty() {
+    if workspace.report.losses.is_empty() {
       <p class="all-clear">"No stage or inserted converter reduces bit depth."</p>
     } else {
       <p class="muted">
         "Each of these stages and inserted converters puts out fewer bits than it's given."
       </p>
     }
-    for loss in workspace.losses key (loss.socket, loss.position) { <Loss loss={loss}/> }
+    for loss in workspace.report.losses key (loss.socket, loss.position) { <Loss loss={loss}/> }
   </div>
 }
 

@@ -1,5 +1,8 @@
 import test_tabs { css, open_tab }
-import ../helpers { open_example }
+import ../helpers { open_diagram, open_example }
+import ../rules/diagram { Socket }
+import ../rules/helpers as diagrams { client, in_a_row, linear }
+import ../rules/stock { stock_chain }
 
 with test_tabs
 
@@ -26,4 +29,45 @@ test "a pipeline of one depth has no losses" {
   open_example(tab, "Matched but wrong")
   tab.click("Depth losses 0")
   expect tab.is_visible("No stage or inserted converter reduces bit depth.")
+}
+
+test "losses are listed on both of a blend's layers" {
+  var diagram = in_a_row([(:buffer(:icon), linear), (:blend(100), client)])
+  diagram.connect(1, Socket(2, :bottom))
+  diagram.set_chain(Socket(2, :top), stock_chain(["Pack to 8-bit"]))
+  diagram.set_chain(Socket(2, :bottom), stock_chain(["Pack to 10-bit"]))
+  tab = open_diagram(diagram)
+  tab.click("Depth losses 3")
+  expect tab.texts(css(".depth-loss h3"))
+    == ["Pack to 8-bit: 16F → 8-bit", "Pack to 10-bit: 16F → 10-bit", "Blend: 10-bit → 8-bit"]
+  expect tab.texts(css(".depth-loss p")) == [
+    "On Window buffer → Blend, top layer.",
+    "On Window buffer → Blend, bottom layer.",
+    "On Window buffer → Blend, bottom layer.",
+  ]
+  expect tab.texts(css(".lossy")) == ["Pack to 8-bit", "Pack to 10-bit", "Blend"]
+}
+
+test "each way to narrow is listed, on the way into every kind of socket" {
+  var diagram = in_a_row([
+    (:buffer(:icon), client),
+    (:scale(200), client),
+    (:blend(100), client),
+    (:output, client),
+  ])
+  diagram.connect(1, Socket(3, :bottom))
+  (half, ten, eight, six) = ("Widen to 16F", "Pack to 10-bit", "Pack to 8-bit", "Pack to 6-bit")
+  chain = stock_chain([half, ten, eight, six, half, six, ten, six, half])
+  for socket in diagram.wires.keys() { diagram.set_chain(socket, chain) }
+  tab = open_diagram(diagram)
+  tab.click("Depth losses 24")
+  expect tab.texts(css(".depth-loss h3"))
+    == ["Scale", "Blend", "Output", "Blend"].flat_map(stage => [
+      "Pack to 10-bit: 16F → 10-bit",
+      "Pack to 8-bit: 10-bit → 8-bit",
+      "Pack to 6-bit: 8-bit → 6-bit",
+      "Pack to 6-bit: 16F → 6-bit",
+      "Pack to 6-bit: 10-bit → 6-bit",
+      "{stage}: 16F → 8-bit",
+    ])
 }

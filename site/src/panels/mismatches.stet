@@ -7,7 +7,8 @@ import ../workspace
 import ./chain_list { ChainList }
 
 pub view Mismatches() {
-  live can_mend = workspace.findings.any(it => it.fault is not none and it.proposal is not none)
+  live can_mend =
+    workspace.report.findings.any(it => it.fault is not none and it.proposal is not none)
   live inserted_cost = workspace.diagram.wires.values().sum(wire => total_cost(wire.chain))
 
   <div class="entries" tabindex="-1">
@@ -21,10 +22,10 @@ pub view Mismatches() {
     </div>
     if workspace.diagram.wires.is_empty() {
       <p class="muted">"There are no wires to check yet."</p>
-    } else if workspace.mismatch_count == 0 {
+    } else if workspace.report.mismatch_count == 0 {
       <p class="all-clear">"Every wire carries a format that its socket accepts."</p>
     }
-    for finding in workspace.findings { <Mismatch finding={finding}/> }
+    for finding in workspace.report.findings { <Mismatch finding={finding}/> }
     <Cautions texts={cautions(workspace.diagram)}/>
   </div>
 }

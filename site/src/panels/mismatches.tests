@@ -1,5 +1,8 @@
 import test_tabs { css, open_tab }
-import ../helpers { open_example }
+import ../helpers { open_diagram, open_example }
+import ../rules/diagram { Socket }
+import ../rules/format { Format }
+import ../rules/helpers as diagrams { in_a_row }
 
 with test_tabs
 
@@ -54,4 +57,25 @@ test "Insert all chains leaves a costly chain that works" {
   expect not tab.is_visible("Insert all chains")
   tab.click("Replace chain on Wallpaper → Desktop, bottom layer")
   expect tab.is_visible("Inserted converters cost 15")
+}
+
+test "a long chain is shown and inserted on the way into every kind of socket" {
+  (hdr, coarse) = (Format(:pq, :ten, :premultiplied), Format(:gamma22, :six, :premultiplied))
+  var diagram =
+    in_a_row([(:buffer(:icon), hdr), (:scale(200), coarse), (:blend(100), hdr), (:output, coarse)])
+  diagram.connect(2, Socket(3, :bottom))
+  down = "Unpremultiply, Decode PQ, Encode 2.2, Premultiply, Pack to 8-bit, Pack to 6-bit"
+  up = "Pack to 10-bit, Unpremultiply, Decode 2.2, Encode PQ, Premultiply"
+  last = "Drop alpha, Decode PQ, Encode 2.2, Pack to 8-bit, Pack to 6-bit"
+  tab = open_diagram(diagram)
+  expect tab.is_visible("Mismatches 4") and tab.count(css(".socket.faulty")) == 4
+  expect tab.texts(css(".finding strong")) == [17, 16, 13, 16].map(cost => "Cheapest chain: {cost}")
+  expect tab.texts(css(".finding .name")).join(", ").replace(" loses depth", "")
+    == "{down}, {up}, {last}, {up}"
+  expect tab.texts(css(".proposed .fitting")).join(", ") == "{down}, {up}, {last}, {up}"
+  tab.click("Insert chain on Scale → Blend, top layer")
+  expect tab.texts(css(".proposed .fitting")).join(", ") == "{down}, {last}, {up}"
+  tab.click("Insert all chains")
+  expect tab.is_visible("Mismatches 0") and tab.count(css(".proposed")) == 0
+  expect tab.texts(css(".fitting")).join(", ") == "{down}, {up}, {last}, {up}"
 }

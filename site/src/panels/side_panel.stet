@@ -23,10 +23,14 @@ pub view SidePanel() {
         match tab {
           :mismatches => <Counted
             label="Mismatches"
-            count={workspace.mismatch_count}
+            count={workspace.report.mismatch_count}
             tone="danger"
           />
-          :losses => <Counted label="Depth losses" count={workspace.losses.size} tone="warning"/>
+          :losses => <Counted
+            label="Depth losses"
+            count={workspace.report.losses.size}
+            tone="warning"
+          />
           :converters => "Converters"
         }
       }

@@ -23,7 +23,10 @@ spec fn depth_after(start: Format, wire: Wire, end: Format, steps: Int) -> Depth
   if 0 <= steps <= wire.chain.size { carried(start, wire.chain[..steps]).depth } else { end.depth }
 }
 
-spec fn lists_all(losses: [Step], socket: Socket, start: Format, wire: Wire, end: Format) -> Bool {
+spec fn lists_all(losses: [Step], diagram: Diagram, socket: Socket) -> Bool {
+  wire = diagram.wires.get(socket) else return false
+  start = diagram.stages.get(wire.from)?.format else return false
+  end = diagram.stages.get(socket.stage)?.format else return false
   every position in 0..=wire.chain.size {
     from = depth_after(start, wire, end, position)
     to = depth_after(start, wire, end, position + 1)
@@ -31,19 +34,31 @@ spec fn lists_all(losses: [Step], socket: Socket, start: Format, wire: Wire, end
   }
 }
 
-pub fn depth_losses(diagram: Diagram) -> List<Step> {
-  // The third rule: every converter and stage that reduces bit depth is listed, whatever follows.
-  claim every socket, wire in diagram.wires {
-    if diagram.stages.get(wire.from) is some(source)
-        and diagram.stages.get(socket.stage) is some(target) {
-      lists_all(result, socket, source.format, wire, target.format)
-    }
-  }
+spec fn is_loss(step: Step, diagram: Diagram) -> Bool {
+  wire = diagram.wires.get(step.socket) else return false
+  start = diagram.stages.get(wire.from)?.format else return false
+  end = diagram.stages.get(step.socket.stage)?.format else return false
+  0 <= step.position <= wire.chain.size
+    and step.from == depth_after(start, wire, end, step.position)
+    and step.to == depth_after(start, wire, end, step.position + 1)
+    and narrows(step.from, step.to)
+}
 
-  claim every loss in result { narrows(loss.from, loss.to) }
+// The third rule: every converter and stage that reduces bit depth is listed, whatever follows. So
+// that a list of everything won't do, nothing else is.
+pub spec fn are_the_losses(losses: [Step], diagram: Diagram) -> Bool {
+  (every socket, _ in diagram.wires { lists_all(losses, diagram, socket) })
+    and every loss in losses { is_loss(loss, diagram) }
+}
+
+pub fn depth_losses(diagram: Diagram) -> List<Step> {
+  claim are_the_losses(result, diagram)
 
   var losses = List<Step>()
   for socket, wire in diagram.wires {
+    invariant every loss in losses { is_loss(loss, diagram) }
+    invariant every seen, _ in diagram.wires { _rest.has(seen) or lists_all(losses, diagram, seen) }
+
     losses += steps_along(diagram, socket, wire).filter(step => step.to.bits < step.from.bits)
   }
 

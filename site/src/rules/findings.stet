@@ -39,7 +39,11 @@ pub spec fn would_work(diagram: Diagram, socket: Socket, chain: [Converter]) -> 
   declared_job(diagram, socket) is some(job) and job.is_done_by(chain)
 }
 
-// It would do, and the maintainer has all of its converters.
+pub spec fn works(diagram: Diagram, socket: Socket) -> Bool {
+  diagram.wires.get(socket) is some(wire) and would_work(diagram, socket, wire.chain)
+}
+
+// The chain would do, and the maintainer has all of its converters.
 pub spec fn is_candidate(diagram: Diagram, socket: Socket, chain: [Converter]) -> Bool {
   would_work(diagram, socket, chain) and is_made_from(chain, diagram.converters)
 }
@@ -158,6 +162,15 @@ fn is_cheaper(chain: [Converter], other: [Converter]?) -> Bool {
 pub fn check_wires(diagram: Diagram) -> List<Finding> {
   claim every socket, _ in diagram.wires {
     if check_wire(diagram, socket) is some(finding) { result.has(finding) }
+  }
+
+  claim every socket, _ in diagram.wires {
+    works(diagram, socket)
+      or any finding in result { finding.socket == socket and finding.fault is not none }
+  }
+
+  claim every finding in result {
+    (finding.fault is none) == works(diagram, finding.socket) and diagram.wires.has(finding.socket)
   }
 
   claim every finding in result { check_wire(diagram, finding.socket) == finding }

@@ -1,12 +1,8 @@
 // Puts proposed chains into a diagram.
 import ./converter { Converter }
 import ./diagram { Diagram, Socket }
-import ./findings { check_wire, declared_job, is_candidate, is_cheapest, would_work }
+import ./findings { check_wire, declared_job, is_candidate, is_cheapest, works }
 import ./flow
-
-spec fn works(diagram: Diagram, socket: Socket) -> Bool {
-  diagram.wires.get(socket) is some(wire) and would_work(diagram, socket, wire.chain)
-}
 
 // The wire now has a cheapest chain, unless no chain would do, and then it's as it was.
 spec fn is_mended(before: Diagram, after: Diagram, socket: Socket) -> Bool {
