@@ -5,12 +5,15 @@ import ../rules/stage { Inlet, Stage }
 import ./cards { draw_card }
 import ./picture { Picture }
 import ./pixel { Pixel, light }
+import ./reference { is_backed, is_reference, light_into }
 
 // What one stage puts out. `stored` is in the stage's format. `reference` is light, and has never
 // been rounded or misread.
 pub data Frame { stored: Picture, reference: Picture }
 
 pub fn render(diagram: Diagram) -> Map<Int, Frame> {
+  claim every id, frame in result { is_reference(frame.reference, diagram, result, id) }
+
   var frames = Map<Int, Frame>()
   while next_ready(diagram, frames) is some(id) { frames[id] = render_stage(diagram, frames, id) }
 
@@ -25,6 +28,8 @@ fn next_ready(diagram: Diagram, frames: Map<Int, Frame>) -> Int? {
 }
 
 fn render_stage(diagram: Diagram, frames: Map<Int, Frame>, id: Int) -> Frame {
+  claim is_reference(result.reference, diagram, frames, id)
+
   stage = diagram.stage(id)
   exact = match stage.kind {
     :buffer(card) => fill_buffer(draw_card(card), stage.format)
@@ -55,6 +60,9 @@ fn written(pixel: Pixel, format: Format) -> Pixel {
 // Returns the numbers that reach a socket. Its stage takes them to be in its own format, which is
 // how a mismatch comes to show. A socket with no wire gets clear pixels.
 fn arriving(diagram: Diagram, frames: Map<Int, Frame>, socket: Socket) -> Frame {
+  claim light_into(diagram, frames, socket.stage, socket.inlet) is some(it)
+    and identical(result.reference, it)
+
   wire = diagram.wires.get(socket)
     else return Frame { stored: Picture.filled(Pixel {}), reference: Picture.filled(Pixel {}) }
 
@@ -71,6 +79,8 @@ fn arriving(diagram: Diagram, frames: Map<Int, Frame>, socket: Socket) -> Frame 
 
 // An app whose buffer is opaque never drew any transparency, so the reference has none either.
 fn fill_buffer(card: Picture, format: Format) -> Frame {
+  claim is_backed(result.reference, card, format.alpha == :opaque)
+
   backing = Pixel { alpha: if format.has_transparency() { 0.0 } else { 1.0 } }
   reference = card.map(pixel => pixel.over(backing))
   Frame { stored: reference.map(pixel => pixel.recoded(light, format)), reference }

@@ -1,5 +1,5 @@
 import ../rules/findings { check_wires }
-import ../rules/helpers { client, in_a_row, linear, screen }
+import ../rules/helpers { Sketch, client, in_a_row, linear, screen }
 import ../rules/mending { insert_proposal }
 import ../rules/stock { stock_chain }
 
@@ -63,4 +63,36 @@ test "with its proposed chain, a window in any format blends close to the refere
   expect check_wires(diagram) == []
   frame = last_frame(diagram)
   expect at_glass(frame.stored).blue.is_near(at_glass(frame.reference).blue, 0.01)
+}
+
+test "the reference keeps digits that no buffer could, through every kind of stage" {
+  coarse = Format(:srgb, :six, :premultiplied)
+  diagram = in_a_row([
+    (:buffer(:window), coarse),
+    (:scale(105), coarse),
+    (:blend(70), coarse),
+    (:output, coarse),
+  ])
+  expect at_glass(last_frame(diagram, id: 4).reference).blue.is_near(0.55 * 0.7, 1e-12)
+}
+
+// Just one thing that a format says is part of the scene, which is whether a window is opaque.
+fn without_plumbing(diagram: Diagram) -> Diagram {
+  var plain = copy diagram
+  for id, stage in diagram.stages {
+    is_opaque = stage.kind is :buffer(_) and stage.format.alpha == :opaque
+    format = if is_opaque { Format { ..linear, alpha: :opaque } } else { linear }
+    plain.replace_stage(id, Stage { ..stage, format, reads_any_depth: false })
+  }
+
+  for socket, _ in diagram.wires { plain.set_chain(socket, []) }
+  plain
+}
+
+test "every stage has a reference, which no curve, depth or chain affects" (sketch: Sketch) {
+  diagram = sketch.diagram()
+  (frames, plain) = (render(diagram), render(without_plumbing(diagram)))
+  for id, _ in diagram.stages {
+    expect frames.has(id) and frames.get(id)?.reference == plain.get(id)?.reference
+  }
 }

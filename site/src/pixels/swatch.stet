@@ -1,5 +1,6 @@
 // A stage's result beside its reference, and how far apart they are.
 import ../rules/diagram { Diagram }
+import ../rules/format { Format }
 import ./image { Backdrop, Color, Image, appearance }
 import ./picture { height, width }
 import ./render { render }
@@ -11,6 +12,13 @@ pub const tolerance = 1
 pub data Swatch { result: Image, reference: Image }
 
 pub fn make_swatches(diagram: Diagram) -> Map<Int, Swatch> {
+  claim every id, frame in render(diagram) {
+    backdrop = backdrop_for(diagram, id)
+    result.get(id) is some(swatch)
+      and swatch.reference
+        == appearance(frame.reference, Format(:linear, :half, :premultiplied), backdrop)
+  }
+
   var swatches = Map<Int, Swatch>()
   for id, frame in render(diagram) {
     backdrop = backdrop_for(diagram, id)

@@ -180,6 +180,11 @@ pub fn Diagram.blends(self) -> List<Int> {
 
 // Returns the diagram without the names, places and spare converters, which affect no pixel.
 pub fn Diagram.essentials(self) -> Diagram {
+  claim identical(result.wires, @wires) and result.stages.keys() == @stages.keys()
+  claim every id, stage in @stages {
+    result.stages.get(id) is some(kept) and kept.kind == stage.kind and kept.format == stage.format
+  }
+
   var bare = Diagram { ..self, converters: [] }
   for id, stage in @stages {
     bare.replace_stage(id, Stage { ..stage, name: "", place: Point {} })

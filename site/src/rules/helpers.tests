@@ -1,6 +1,7 @@
 import ./diagram { Diagram, Socket }
 import ./format { Format }
 import ./stage { Kind, Stage }
+import ./stock { stock_converters }
 
 pub const client = Format(:srgb, :eight, :premultiplied)
 pub const linear = Format(:linear, :half, :premultiplied)
@@ -15,4 +16,41 @@ pub fn in_a_row(stages: [(Kind, Format)]) -> Diagram {
   }
 
   diagram
+}
+
+// Generated numbers pick among the earlier stages and the stock converters, so that every sketch is
+// of a diagram, and most are well wired.
+pub type Picks = List<u8> where it.size <= 5
+pub data WireSketch { from: u8, chain: Picks }
+pub data StageSketch { kind: Kind, format: Format, reads_any_depth: Bool, wires: [WireSketch; 2] }
+pub type StageSketches = List<StageSketch> where it.size <= 4
+pub data Sketch { window: Format, blend: Format, layers: [WireSketch; 2], later: StageSketches }
+
+// It starts with a window and a blend, so there's always a picture, and a wire into each layer.
+pub fn Sketch.diagram(self) -> Diagram {
+  var diagram = in_a_row([(:buffer(:window), @window)])
+  blend = StageSketch { kind: :blend(70), format: @blend, reads_any_depth: false, wires: @layers }
+  for sketch in [blend] + @later { add_sketched(edit diagram, sketch) }
+  diagram
+}
+
+fn add_sketched(edit diagram: Diagram, sketch: StageSketch) {
+  earlier = diagram.stages.size
+  id = diagram.add_stage(Stage {
+    name: "Stage {earlier + 1}",
+    kind: sketch.kind,
+    format: sketch.format,
+    reads_any_depth: sketch.reads_any_depth,
+  })
+
+  for i, inlet in sketch.kind.inlets() {
+    (wire, socket) = (sketch.wires[i], Socket(id, inlet))
+
+    // An output has no outlet, so picking one leaves the socket empty.
+    diagram.connect(earlier - wire.from % earlier, socket) catch _ { continue }
+    diagram.set_chain(
+      socket,
+      wire.chain.map(pick => stock_converters[pick % stock_converters.size]),
+    )
+  }
 }

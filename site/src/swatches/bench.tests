@@ -35,6 +35,17 @@ test "the result matches the reference once the chains are in" {
   expect tab.texts(css("#verdict span")) == ["Matches the reference to within 1 level in 255"]
 }
 
+test "an output's format changes the result, and leaves the reference alone" {
+  tab = open_tab("/")
+  tab.click(css("#stage-7"))
+  tab.click("6-bit")
+  tab.click("Insert all chains")
+  probe_hill(tab)
+
+  // In 6 bits the hill is 13, 16 and 31 out of 63.
+  expect tab.texts(css(".reading")) == ["R 53 G 65 B 125", "R 53 G 64 B 127", "-2"]
+}
+
 test "an earlier stage can be tested, where a fringe is only ever too dark" {
   tab = open_tab("/")
   tab.type("Stage to test", "Icon zoom")
