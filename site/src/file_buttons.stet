@@ -4,7 +4,7 @@ import icons { Icon }
 import json
 import widgets/toasts
 import ./board/viewport
-import ./rules/diagram_file { read_diagram }
+import ./rules/diagram_file { read_diagram, write_diagram }
 import ./workspace
 
 // A new key replaces the field, so that the same file can be chosen twice.
@@ -24,7 +24,7 @@ action open_file(file: File) {
 }
 
 fn download() {
-  Files.download(File([json.pretty(json.encode(workspace.diagram))], "plumbing.json"))
+  Files.download(File([json.pretty(write_diagram(workspace.diagram))], "plumbing.json"))
 }
 
 pub view FileButtons() {

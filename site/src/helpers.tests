@@ -1,6 +1,6 @@
-import json
 import test_tabs { BrowserTab, css, open_blank_tab }
 import ./rules/diagram { Diagram }
+import ./rules/diagram_file { write_diagram }
 
 pub fn open_example(tab: BrowserTab, title: Str) {
   tab.click("Examples")
@@ -9,7 +9,7 @@ pub fn open_example(tab: BrowserTab, title: Str) {
 
 pub fn open_diagram(diagram: Diagram) -> BrowserTab {
   tab = open_blank_tab()
-  tab.store(:local, "diagram", json.encode(diagram))
+  tab.store(:local, "diagram", write_diagram(diagram))
   tab.visit("/")
   tab
 }

@@ -5,7 +5,7 @@ import widgets/toasts
 import ./pixels/swatch { make_swatches }
 import ./rules/converter { Converter }
 import ./rules/diagram { Diagram, Socket }
-import ./rules/diagram_file { read_diagram }
+import ./rules/diagram_file { Parts, read_diagram }
 import ./rules/examples { Example }
 import ./rules/mending
 import ./rules/report { Report }
@@ -19,12 +19,18 @@ pub type Burst = typing | sliding
 
 live saved = storage.slot(
   "diagram",
-  Example.fringes.diagram(),
-  from_text: read_diagram,
+  Parts(Example.fringes.diagram()),
+  from_text: read_checked_parts,
   on.outside_change: follow_other_tab(),
 )
 
-pub var diagram = @saved.value
+fn read_checked_parts(text: Str) -> Parts? { Parts(try read_diagram(text)) }
+
+fn saved_diagram() -> Diagram {
+  @saved.value.assembled() else panic("the parts are a diagram's")
+}
+
+pub var diagram = saved_diagram()
 pub var history = undo.History<Diagram>.new()
 pub var selection: Selection? = none
 pub var tested_stage: Int? = none
@@ -48,12 +54,12 @@ fn change(make_change: fn(edit Diagram), burst: Burst? = none) {
 
 fn save(next: Diagram) {
   show(next)
-  @saved.set(next)
+  @saved.set(Parts(next))
 }
 
 // The history is dropped, or Undo would erase the other tab's work.
 fn follow_other_tab() {
-  show(@saved.value)
+  show(saved_diagram())
   @history.clear()
 }
 

@@ -1,7 +1,7 @@
 // The stages, the wires between them, and the maintainer's list of converters.
 import json { Json }
 import ./converter { Converter }
-import ./flow { are_among, flows, is_closed }
+import ./flow { are_among, flows, has_no_loop, is_closed }
 import ./stage { Inlet, Point, Stage }
 import ./stock { stock_converters }
 
@@ -25,11 +25,28 @@ pub type Diagram {
 }
   // No wire has a loose end.
   claim every socket, wire in @wires { @stages.has(socket.stage) and @stages.has(wire.from) }
+  claim are_joined(@stages, @wires) and has_no_loop(@wires)
 
-pub Diagram is Json
+// Each wire runs from an outlet to a socket that its stage has.
+pub spec fn are_joined(stages: Map<Int, Stage>, wires: Map<Socket, Wire>) -> Bool {
+  every socket, wire in wires { has_ends(stages, wire.from, socket) }
+}
 
-pub fn Diagram.new(converters: [Converter] = stock_converters) -> Diagram {
-  Diagram { stages: Map(), wires: Map(), converters }
+spec fn has_ends(stages: Map<Int, Stage>, from: Int, socket: Socket) -> Bool {
+  source = stages.get(from) else return false
+  target = stages.get(socket.stage) else return false
+  source.kind != :output and match target.kind {
+    :buffer(_) => false
+    :blend(_) => socket.inlet != :main
+    :scale(_) | :output => socket.inlet == :main
+  }
+}
+
+pub fn Diagram.new(
+  converters: [Converter] = stock_converters,
+  stages: Map<Int, Stage> = Map(),
+) -> Diagram {
+  Diagram { stages, wires: Map(), converters }
 }
 
 pub fn Diagram.stage(self, id: Int) -> read Stage {
@@ -47,16 +64,23 @@ pub fn Diagram.add_stage(edit self, stage: Stage) -> Int {
 }
 
 pub fn Diagram.replace_stage(edit self, id: Int, stage: Stage) {
+  require if @stages.get(id) is some(it) { it.kind.has_ports_of(stage.kind) } else { true }
+
   if @stages.has(id) { @stages[id] = stage }
 }
 
 pub fn Diagram.remove_stage(edit self, id: Int) {
   @wires.retain((socket, wire) => socket.stage != id and wire.from != id)
   @stages.retain((other, _) => other != id)
+  proof flow.fewer_wires_make_no_loop(@wires, old @wires)
 }
 
 // Returns why there can't be such a wire, or none if there can.
 pub fn Diagram.refusal(self, from: Int, socket: Socket) -> Refusal? {
+  claim (result == :no_such_end) == not has_ends(@stages, from, socket)
+  claim (result is none)
+    == (has_ends(@stages, from, socket) and not flows(@wires, socket.stage, from))
+
   source = @stages.get(from) else return :no_such_end
   target = @stages.get(socket.stage) else return :no_such_end
   if not source.kind.has_outlet() or not target.kind.inlets().has(socket.inlet) {
@@ -69,13 +93,17 @@ pub fn Diagram.refusal(self, from: Int, socket: Socket) -> Refusal? {
 // A wire from another stage gives way to the new one, along with its converters.
 pub fn Diagram.connect(edit self, from: Int, socket: Socket) {
   claim if fails { identical(self, old self) } else { @wires.get(socket)?.from == from }
+  claim succeeds
+    == (has_ends(old @stages, from, socket) and not flows(old @wires, socket.stage, from))
 
   if @refusal(from, socket) is some(reason) { fail reason }
   if @wires.get(socket)?.from != from { @wires[socket] = Wire { from } }
+  proof flow.new_wire_makes_no_loop(old @wires, @wires, from, socket)
 }
 
 pub fn Diagram.disconnect(edit self, socket: Socket) {
   @wires.retain((other, _) => other != socket)
+  proof flow.fewer_wires_make_no_loop(@wires, old @wires)
 }
 
 pub spec fn Diagram.differs_only_in_chains(self, other: Diagram) -> Bool {
@@ -94,6 +122,7 @@ pub fn Diagram.set_chain(edit self, socket: Socket, chain: [Converter]) {
 
   from = @wires.get(socket)?.from else return
   @wires[socket] = Wire { from, chain }
+  proof flow.fewer_wires_make_no_loop(@wires, old @wires)
 }
 
 // Replaces the converter of that name, in the list and in every wire, or else adds it to the list.
@@ -120,6 +149,14 @@ pub fn Diagram.leading_to(self, targets: [Int]) -> Set<Int> {
   claim is_closed(@wires, result)
   claim every id in result {
     any target in targets { flows(@wires, id, target) }
+  }
+
+  claim every id: Int {
+    every target in targets {
+      if flows(@wires, id, target) { result.has(id) }
+    }
+  } by {
+    flow.nothing_flows_in(@wires, result, id, target)
   }
 
   claim terminates
@@ -158,14 +195,7 @@ fn Diagram.feeder_outside(self, group: Set<Int>) -> Int? {
 pub fn Diagram.feeds_blend(self, id: Int) -> Bool {
   claim result == @has_path_to_blend(id)
 
-  feeders = @leading_to(@blends())
-  prove every blend in @blends() {
-    if flows(@wires, id, blend) { feeders.has(id) }
-  } by {
-    flow.nothing_flows_in(@wires, feeders, id, blend)
-  }
-
-  feeders.has(id)
+  @leading_to(@blends()).has(id)
 }
 
 pub spec fn Diagram.has_path_to_blend(self, id: Int) -> Bool {

@@ -18,6 +18,10 @@ pub spec fn flows(wires: Wires, from: Int, to: Int) -> Bool {
   any hops: Hops { flows_within(wires, from, to, hops.count) }
 }
 
+pub spec fn has_no_loop(wires: Wires) -> Bool {
+  every socket, wire in wires { not flows(wires, socket.stage, wire.from) }
+}
+
 // No wire comes into the group from outside it.
 pub spec fn is_closed(wires: Wires, group: Set<Int>) -> Bool {
   every socket, wire in wires {
@@ -92,5 +96,95 @@ proof fn more_wires_keep_a_flow_within(wires: Wires, more: Wires, from: Int, to:
     }
   } by {
     more_wires_keep_a_flow_within(wires, more, socket.stage, to, hops - 1)
+  }
+}
+
+pub proof fn fewer_wires_make_no_loop(wires: Wires, more: Wires) {
+  require are_among(wires, more) and has_no_loop(more)
+  claim has_no_loop(wires)
+
+  prove every socket, wire in wires { not flows(wires, socket.stage, wire.from) } by {
+    more_wires_keep_a_flow(wires, more, socket.stage, wire.from)
+  }
+}
+
+// Apart from one wire, from `source` into `added`, the later wires were all there before.
+pub spec fn adds_at_most(before: Wires, after: Wires, source: Int, added: Socket) -> Bool {
+  every socket, wire in after {
+    before.get(socket)?.from == wire.from or (socket == added and wire.from == source)
+  }
+}
+
+pub proof fn new_wire_makes_no_loop(before: Wires, after: Wires, source: Int, added: Socket) {
+  require adds_at_most(before, after, source, added)
+  require has_no_loop(before) and not flows(before, added.stage, source)
+  claim has_no_loop(after)
+
+  prove every socket, wire in after {
+    every hops: Hops { not flows_within(after, socket.stage, wire.from, hops.count) }
+  } by {
+    new_flows_use_the_wire(before, after, source, added, socket.stage, wire.from, hops.count)
+    if before.get(socket) is some(it) and flows(before, socket.stage, source) {
+      flows_from_source(before, socket, it, source)
+    }
+
+    flows_join(before, added.stage, wire.from, source)
+  }
+}
+
+proof fn new_flows_use_the_wire(
+  before: Wires,
+  after: Wires,
+  source: Int,
+  added: Socket,
+  from: Int,
+  to: Int,
+  hops: Int,
+) {
+  require adds_at_most(before, after, source, added)
+  claim if flows_within(after, from, to, hops) { flows_given(before, source, added, from, to) }
+
+  flows_to_itself(before, from)
+  if from == to or hops <= 0 { return }
+  prove every socket, wire in after {
+    if wire.from == from and flows_within(after, socket.stage, to, hops - 1) {
+      flows_given(before, source, added, from, to)
+    }
+  } by {
+    new_flows_use_the_wire(before, after, source, added, socket.stage, to, hops - 1)
+    if before.get(socket) is some(it) {
+      if flows(before, socket.stage, to) { flows_from_source(before, socket, it, to) }
+      if flows(before, socket.stage, source) { flows_from_source(before, socket, it, source) }
+    }
+  }
+}
+
+// There's a path already, or there are paths to and from the ends of the added wire.
+spec fn flows_given(wires: Wires, source: Int, added: Socket, from: Int, to: Int) -> Bool {
+  flows(wires, from, to) or (flows(wires, from, source) and flows(wires, added.stage, to))
+}
+
+proof fn flows_join(wires: Wires, from: Int, middle: Int, to: Int) {
+  claim if flows(wires, from, middle) and flows(wires, middle, to) { flows(wires, from, to) }
+
+  prove every hops: Hops {
+    if flows_within(wires, from, middle, hops.count) and flows(wires, middle, to) {
+      flows(wires, from, to)
+    }
+  } by {
+    flows_join_within(wires, from, middle, to, hops.count)
+  }
+}
+
+proof fn flows_join_within(wires: Wires, from: Int, middle: Int, to: Int, hops: Int) {
+  require flows_within(wires, from, middle, hops) and flows(wires, middle, to)
+  claim flows(wires, from, to)
+
+  if from == middle { return }
+  prove every socket, wire in wires {
+    if flows_within(wires, socket.stage, middle, hops - 1) { flows(wires, wire.from, to) }
+  } by {
+    flows_join_within(wires, socket.stage, middle, to, hops - 1)
+    flows_from_source(wires, socket, wire, to)
   }
 }

@@ -47,6 +47,10 @@ pub fn Kind.inlets(self) -> List<Inlet> {
 
 pub fn Kind.has_outlet(self) -> Bool { self != :output }
 
+pub fn Kind.has_ports_of(self, other: Kind) -> Bool {
+  @inlets() == other.inlets() and @has_outlet() == other.has_outlet()
+}
+
 pub data Point is Json { x: F64 = 0.0, y: F64 = 0.0 }
 
 pub fn Point.moved(self, right: F64, down: F64) -> Point { Point { x: @x + right, y: @y + down } }
