@@ -13,6 +13,28 @@ pub fn Converter.new(name: Str, cost: Cost, takes: Pattern, gives: Pattern) -> C
   Converter { name, cost, takes, gives }
 }
 
+// The form that describes a converter insists on all of this.
+pub fn Converter.is_complete(self) -> Bool {
+  not @name.is_blank() and @name.trim() == @name and @gives != Pattern {}
+}
+
+pub spec fn is_proper_list(converters: [Converter]) -> Bool {
+  every i, converter in converters {
+    converter.is_complete() and every earlier in 0..i { converters[earlier].name != converter.name }
+  }
+}
+
+pub fn can_be_listed(converters: [Converter]) -> Bool {
+  claim result == is_proper_list(converters)
+
+  for i, converter in converters {
+    if not converter.is_complete() { return false }
+    if converters[..i].any(it => it.name == converter.name) { return false }
+  }
+
+  true
+}
+
 // A converter that's fed the wrong format can't tell, and carries on as if it were the right one.
 pub fn Converter.output(self, input: Format) -> Format {
   claim result == converted(input, self)

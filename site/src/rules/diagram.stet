@@ -1,6 +1,6 @@
 // The stages, the wires between them, and the maintainer's list of converters.
 import json { Json }
-import ./converter { Converter }
+import ./converter { Converter, can_be_listed, is_proper_list }
 import ./flow { are_among, flows, has_no_loop, is_closed }
 import ./stage { Inlet, Point, Stage }
 import ./stock { stock_converters }
@@ -26,6 +26,26 @@ pub type Diagram {
   // No wire has a loose end.
   claim every socket, wire in @wires { @stages.has(socket.stage) and @stages.has(wire.from) }
   claim are_joined(@stages, @wires) and has_no_loop(@wires)
+  claim is_proper_list(@converters)
+  claim every _, wire in @wires {
+    every converter in wire.chain { is_known(converter, @converters) }
+  }
+
+// A wire holds the list's converters. An example's may also hold a stock one that the list lacks.
+pub fn is_known(converter: Converter, list: [Converter]) -> Bool {
+  list.has(converter)
+    or (stock_converters.has(converter) and list.all(it => it.name != converter.name))
+}
+
+// The harm: the board shows only a converter's name, so a name mustn't stand for two things.
+pub proof fn a_name_means_one_converter(diagram: Diagram, socket: Socket, wire: Wire) {
+  require diagram.wires.get(socket) == wire
+  claim every inserted in wire.chain {
+    every listed in diagram.converters {
+      if listed.name == inserted.name { listed == inserted }
+    }
+  }
+}
 
 // Each wire runs from an outlet to a socket that its stage has.
 pub spec fn are_joined(stages: Map<Int, Stage>, wires: Map<Socket, Wire>) -> Bool {
@@ -46,6 +66,8 @@ pub fn Diagram.new(
   converters: [Converter] = stock_converters,
   stages: Map<Int, Stage> = Map(),
 ) -> Diagram {
+  require can_be_listed(converters)
+
   Diagram { stages, wires: Map(), converters }
 }
 
@@ -115,6 +137,7 @@ pub spec fn Diagram.differs_only_in_chains(self, other: Diagram) -> Bool {
 }
 
 pub fn Diagram.set_chain(edit self, socket: Socket, chain: [Converter]) {
+  require chain.all(it => is_known(it, @converters))
   claim @differs_only_in_chains(old self)
   claim every other, wire in old @wires {
     @wires.get(other)?.chain == if other == socket { chain } else { wire.chain }
@@ -126,21 +149,55 @@ pub fn Diagram.set_chain(edit self, socket: Socket, chain: [Converter]) {
 }
 
 // Replaces the converter of that name, in the list and in every wire, or else adds it to the list.
+// If a wire holds a deleted stock converter that has the new name, that's replaced too.
 pub fn Diagram.put_converter(edit self, name: Str, converter: Converter) {
+  require converter.is_complete()
+  require converter.name == name or @converters.all(it => it.name != converter.name)
+  claim @converters.has(converter)
+  claim every other in old @converters { other.name == name or @converters.has(other) }
+
   if @converters.find_where(it => it.name == name) is some(at) {
     @converters[at] = converter
   } else {
     @converters.push(converter)
   }
 
-  for socket, wire in copy @wires {
-    @set_chain(socket, wire.chain.map(it => if it.name == name { converter } else { it }))
+  prove every other: Converter {
+    if is_known(other, old @converters) and other.name != name and other.name != converter.name {
+      is_known(other, @converters)
+    }
   }
+
+  replace_in_chains(edit @wires, [name, converter.name], converter)
+  proof flow.fewer_wires_make_no_loop(@wires, old @wires)
 }
 
 pub fn Diagram.remove_converter(edit self, name: Str) {
+  claim @converters == (old @converters).filter(it => it.name != name)
+
   @converters.retain(it => it.name != name)
-  for socket, wire in copy @wires { @set_chain(socket, wire.chain.filter(it => it.name != name)) }
+  prove every other: Converter {
+    if is_known(other, old @converters) and other.name != name { is_known(other, @converters) }
+  }
+
+  replace_in_chains(edit @wires, [name], none)
+  proof flow.fewer_wires_make_no_loop(@wires, old @wires)
+}
+
+fn replace_in_chains(edit wires: Map<Socket, Wire>, names: [Str], replacement: Converter?) {
+  claim wires.keys() == (old wires).keys()
+  claim every socket, wire in wires {
+    (old wires).get(socket) is some(before)
+      and wire.from == before.from
+      and every it in wire.chain {
+        it == replacement or (before.chain.has(it) and not names.has(it.name))
+      }
+  }
+
+  for _, edit wire in wires {
+    wire.chain =
+      wire.chain.filter_map(it => if names.has(it.name) { replacement } else { some(it) })
+  }
 }
 
 // Returns these stages, and every stage whose pixels reach one of them.
@@ -215,7 +272,8 @@ pub fn Diagram.essentials(self) -> Diagram {
     result.stages.get(id) is some(kept) and kept.kind == stage.kind and kept.format == stage.format
   }
 
-  var bare = Diagram { ..self, converters: [] }
+  in_use = @converters.filter(it => @wires.any((_, wire) => wire.chain.has(it)))
+  var bare = Diagram { ..self, converters: in_use }
   for id, stage in @stages {
     bare.replace_stage(id, Stage { ..stage, name: "", place: Point {} })
   }

@@ -1,3 +1,4 @@
+import ./examples { Example }
 import ./helpers { client, in_a_row, screen }
 import ./stock { stock_chain }
 import ./stage { Kind }
@@ -73,4 +74,11 @@ test "a renamed converter keeps its place in the list and in each chain" {
   expect diagram.converters[2].name == "Flatten" and diagram.converters.size == 14
   expect diagram.wires.get(Socket(4, :main))?.chain.map(it => it.name).join(", ")
     == "Flatten, Pack to 8-bit"
+}
+
+test "a converter that takes a deleted stock one's name takes its place in an example's wires" {
+  var diagram = Example.fringes.diagram(converters: stock_chain(["Decode PQ"]))
+  renamed = Converter { ..diagram.converters[0], name: "Premultiply" }
+  diagram.put_converter("Decode PQ", renamed)
+  expect diagram.wires.get(Socket(4, :main))?.chain == stock_chain(["sRGB sampler"]) + [renamed]
 }

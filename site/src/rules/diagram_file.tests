@@ -1,4 +1,9 @@
+import ./converter { Cost }
 import ./examples { Example }
+import ./format { Depth, Pattern }
+import ./helpers { client }
+import ./mending { insert_all_chains }
+import ./stage { Inlet, Kind }
 import ./stock { stock_converters }
 
 // The first version of the page wrote this, so people may have such files. Don't edit it.
@@ -21,4 +26,91 @@ test "what the first version saved is still read" {
   var diagram = Example.matching.diagram(converters: stock_converters[..2])
   diagram.set_chain(Socket(5, :main), stock_converters)
   expect read_diagram(first_version.utf8_lossy()) == diagram
+}
+
+const zoom_socket = Socket(4, :main)
+
+fn read_altered(alter: fn(edit Parts)) -> Diagram? {
+  var parts = Parts(Example.fringes.diagram())
+  alter(edit parts)
+  read_diagram(json.encode(parts))
+}
+
+fn read_with_in_wire(converter: Converter) -> Diagram? {
+  read_altered(it => it.wires[zoom_socket] = Wire { from: 1, chain: [converter] })
+}
+
+test "a wire's converter is refused if it isn't the list's" {
+  premultiply = stock_converters[0]
+  expect read_with_in_wire(premultiply) is not none
+  expect read_with_in_wire(Converter { ..premultiply, cost: 0, gives: Pattern { alpha: :opaque } })
+    is none
+  expect read_with_in_wire(Converter { ..premultiply, cost: 0 }) is none
+  expect read_with_in_wire(Converter { ..premultiply, takes: Pattern {} }) is none
+  expect read_with_in_wire(Converter { ..premultiply, name: "Unlisted" }) is none
+}
+
+test "a listed converter is refused if the form wouldn't have saved it" {
+  expect read_altered(it => it.converters[13].name = "Mine") is not none
+  expect read_altered(it => it.converters[13].name = "") is none
+  expect read_altered(it => it.converters[13].name = "Premultiply ") is none
+  expect read_altered(it => it.converters[13].gives = Pattern {}) is none
+}
+
+test "a stock converter in a wire gives way to the list's one of that name" {
+  diagram = read_altered(it => it.converters[0].cost = 9) else panic("it's read")
+  expect diagram.wires.get(zoom_socket)?.chain.last() == diagram.converters[0]
+}
+
+type Id = Int where 1 <= it <= 7
+
+// There are few names, and the examples' wires hold the stock ones, so that they often collide.
+table Name    | text: Str {
+  premultiply | "Premultiply"
+  drop        | "Drop alpha"
+  mine        | "Mine"
+}
+
+type Edit =
+  | open(Example)
+  | add(Kind)
+  | remove(Id)
+  | connect(Id, Id, Inlet)
+  | append(u8, Name)
+  | put(Name, Name, Cost, Depth)
+  | delete(Name)
+  | restore
+  | mend
+
+fn apply(edit diagram: Diagram, change: Edit) {
+  match change {
+    :open(example) => diagram = example.diagram(converters: diagram.converters)
+    :add(kind) => _ = diagram.add_stage(Stage { name: "", kind, format: client })
+    :remove(id) => diagram.remove_stage(id)
+    :connect(from, to, inlet) => diagram.connect(from, Socket(to, inlet)) catch _ { return }
+    :append(pick, name) => {
+      socket = diagram.wires.keys().get(pick % 4) else return
+      converter = diagram.converters.first_where(it => it.name == name.text) else return
+      diagram.set_chain(socket, (diagram.wires.get(socket)?.chain else []) + [converter])
+    }
+    :put(name, new_name, cost, depth) => {
+      if name != new_name and diagram.converters.any(it => it.name == new_name.text) { return }
+      diagram.put_converter(
+        name.text,
+        Converter(new_name.text, cost, Pattern {}, Pattern { depth }),
+      )
+    }
+    :delete(name) => diagram.remove_converter(name.text)
+    :restore => for it in stock_converters { diagram.put_converter(it.name, it) }
+    :mend => insert_all_chains(edit diagram)
+  }
+}
+
+test "a diagram reads back in the same order after every edit" (edits: List<Edit>) {
+  var diagram = Example.fringes.diagram()
+  for change in edits {
+    apply(edit diagram, change)
+    read_back = read_diagram(write_diagram(diagram))
+    expect read_back == diagram and read_back?.wires.keys() == diagram.wires.keys()
+  }
 }

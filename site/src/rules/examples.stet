@@ -3,7 +3,7 @@ import ./converter { Converter }
 import ./diagram { Diagram, Socket }
 import ./format { Format }
 import ./stage { Inlet, Kind, Point, Stage }
-import ./stock { stock_chain }
+import ./stock { as_listed, stock_chain }
 
 pub table Example | title: Str          | summary: Str {
   fringes         | "Dark fringes"      | "A forgotten unpremultiply, and two missing decodes"
@@ -28,8 +28,6 @@ pub fn Example.diagram(self, converters: [Converter] = stock.stock_converters) -
     :blank => {}
   }
 
-  // The wires were given stock converters, which the maintainer may have changed since.
-  for converter in converters { diagram.put_converter(converter.name, converter) }
   diagram
 }
 
@@ -93,5 +91,6 @@ fn stage_at(column: Int, row: Int, name: Str, kind: Kind, format: Format) -> Sta
 
 fn join(edit diagram: Diagram, from: Int, to: Int, inlet: Inlet, chain: [Str]) {
   diagram.connect(from, Socket(to, inlet)) catch _ { panic("an example's wires are sound") }
-  diagram.set_chain(Socket(to, inlet), stock_chain(chain))
+  converters = stock_chain(chain).map(it => as_listed(it, diagram.converters))
+  diagram.set_chain(Socket(to, inlet), converters)
 }

@@ -32,3 +32,9 @@ fn curve_converter(name: Str, cost: converter.Cost, from: Curve, to: Curve) -> C
 pub fn stock_chain(names: [Str]) -> List<Converter> {
   names.map(name => stock_converters.first_where(it => it.name == name) else panic("not in stock"))
 }
+
+// A stock converter gives way to the maintainer's own one of that name.
+pub fn as_listed(converter: Converter, list: [Converter]) -> Converter {
+  if not stock_converters.has(converter) { return converter }
+  list.first_where(it => it.name == converter.name) else converter
+}
