@@ -1,6 +1,7 @@
 import ../rules/findings { check_wires }
 import ../rules/helpers { Sketch, client, in_a_row, linear, screen }
 import ../rules/mending { insert_proposal }
+import ../rules/stage { Kind }
 import ../rules/stock { stock_chain }
 
 // The window's glass is white at 55% here, and the second color bar is #d0b830.
@@ -44,6 +45,29 @@ test "what a narrow converter rounds away doesn't come back" {
 
   // 208 / 255 rounds to 51 / 63, which is 206.4 / 255.
   expect at_glass(last_frame(diagram).stored).red == 206.0 / 255.0
+}
+
+test "every kind of stage rounds to its own depth" {
+  kind = each(Kind.scale(105), :blend(100), :output)
+  diagram = in_a_row([(:buffer(:video), screen), (kind, Format { ..screen, depth: :six })])
+  expect at_glass(last_frame(diagram).stored).red == 51.0 / 63.0
+}
+
+test "an opaque stage ignores the opacity that it's given" {
+  glass = Pixel(140.0 / 255.0, 140.0 / 255.0, 140.0 / 255.0, 1.0)
+  expect at_glass(last_frame(glass_over_bars(client, screen)).stored) == glass
+  diagram = in_a_row([(:buffer(:window), client), (each(Kind.scale(105), :output), screen)])
+  expect at_glass(last_frame(diagram).stored) == glass
+}
+
+test "in linear 16F, any scene differs from its reference by under 1 in 255" (sketch: Sketch) {
+  for _, frame in render(without_plumbing(sketch.diagram())) {
+    errors =
+      frame.stored.paired_with(frame.reference, (got, wanted) => got.plus(wanted.times(-1.0)))
+    expect errors.pixels.all(
+      it => [it.red, it.green, it.blue, it.alpha].all(error => error.abs() < 1.0 / 255.0)
+    )
+  }
 }
 
 test "a socket with no wire gets clear pixels" {
