@@ -45,9 +45,10 @@ spec fn is_loss(step: Step, diagram: Diagram) -> Bool {
 }
 
 // The third rule: every converter and stage that reduces bit depth is listed, whatever follows. So
-// that a list of everything won't do, nothing else is.
+// that a list of everything won't do, nothing else is, and none twice.
 pub spec fn are_the_losses(losses: [Step], diagram: Diagram) -> Bool {
   (every socket, _ in diagram.wires { lists_all(losses, diagram, socket) })
+    and losses.all_distinct(loss => loss)
     and every loss in losses { is_loss(loss, diagram) }
 }
 
@@ -56,7 +57,8 @@ pub fn depth_losses(diagram: Diagram) -> List<Step> {
 
   var losses = List<Step>()
   for socket, wire in diagram.wires {
-    invariant every loss in losses { is_loss(loss, diagram) }
+    invariant every loss in losses { is_loss(loss, diagram) and not _rest.has(loss.socket) }
+    invariant losses.all_distinct(loss => loss)
     invariant every seen, _ in diagram.wires { _rest.has(seen) or lists_all(losses, diagram, seen) }
 
     losses += steps_along(diagram, socket, wire).filter(step => step.to.bits < step.from.bits)

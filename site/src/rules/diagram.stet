@@ -155,6 +155,7 @@ pub fn Diagram.put_converter(edit self, name: Str, converter: Converter) {
   require converter.name == name or @converters.all(it => it.name != converter.name)
   claim @converters.has(converter)
   claim every other in old @converters { other.name == name or @converters.has(other) }
+  claim are_replaced(old @wires, @wires, [name, converter.name], converter)
 
   if @converters.find_where(it => it.name == name) is some(at) {
     @converters[at] = converter
@@ -174,6 +175,7 @@ pub fn Diagram.put_converter(edit self, name: Str, converter: Converter) {
 
 pub fn Diagram.remove_converter(edit self, name: Str) {
   claim @converters == (old @converters).filter(it => it.name != name)
+  claim are_replaced(old @wires, @wires, [name], none)
 
   @converters.retain(it => it.name != name)
   prove every other: Converter {
@@ -184,7 +186,22 @@ pub fn Diagram.remove_converter(edit self, name: Str) {
   proof flow.fewer_wires_make_no_loop(@wires, old @wires)
 }
 
+// Converters of these names have been replaced, or else taken out, and all others are in place.
+pub spec fn are_replaced(
+  before: Map<Socket, Wire>,
+  after: Map<Socket, Wire>,
+  names: [Str],
+  replacement: Converter?,
+) -> Bool {
+  every socket, wire in before {
+    after.get(socket) is some(changed)
+      and changed.chain
+        == wire.chain.filter_map(it => if names.has(it.name) { replacement } else { some(it) })
+  }
+}
+
 fn replace_in_chains(edit wires: Map<Socket, Wire>, names: [Str], replacement: Converter?) {
+  claim are_replaced(old wires, wires, names, replacement)
   claim wires.keys() == (old wires).keys()
   claim every socket, wire in wires {
     (old wires).get(socket) is some(before)

@@ -82,3 +82,13 @@ test "a converter that takes a deleted stock one's name takes its place in an ex
   diagram.put_converter("Decode PQ", renamed)
   expect diagram.wires.get(Socket(4, :main))?.chain == stock_chain(["sRGB sampler"]) + [renamed]
 }
+
+test "a deleted converter leaves every chain, and the others stay in order" {
+  var diagram = pipeline()
+  chain = stock_chain(["Drop alpha", "Widen to 16F", "Drop alpha", "Pack to 8-bit"])
+  for socket in diagram.wires.keys() { diagram.set_chain(socket, chain) }
+  diagram.remove_converter("Drop alpha")
+  expect diagram.wires.all(
+    (_, wire) => wire.chain == stock_chain(["Widen to 16F", "Pack to 8-bit"])
+  )
+}

@@ -135,6 +135,15 @@ pub fn check_wire(diagram: Diagram, socket: Socket) -> Finding? {
       and if finding.proposal is some(chosen) { cost_of(chain) < cost_of(chosen) }
   }
 
+  // So it says that no chain fits only if that's so, even for a chain that drops transparency.
+  claim every other: List<Converter> {
+    if result is some(finding)
+        and is_made_from(other, diagram.converters)
+        and Job { ..finding.job, feeds_blend: false }.is_done_by(other) {
+      finding.proposal is not none or finding.passed_over is not none
+    }
+  }
+
   claim if result is some(finding) and finding.fault is some(it) {
     is_first_fault(finding.job, finding.wire.chain, it)
   }

@@ -12,6 +12,7 @@ pub type Report {
 
 pub fn Report.new(diagram: Diagram) -> Report {
   claim result.findings == check_wires(diagram)
+  claim result.mismatch_count == result.findings.count(it => not works(diagram, it.socket))
   claim are_the_losses(result.losses, diagram)
 
   // The harm: the page never gives the all-clear while a wire is broken.
