@@ -85,6 +85,7 @@ pub fn Diagram.add_stage(edit self, stage: Stage) -> Int {
   id
 }
 
+// A stage keeps its sockets and its outlet, since wires may be on them.
 pub fn Diagram.replace_stage(edit self, id: Int, stage: Stage) {
   require if @stages.get(id) is some(it) { it.kind.has_ports_of(stage.kind) } else { true }
 
@@ -235,7 +236,6 @@ pub fn Diagram.leading_to(self, targets: [Int]) -> Set<Int> {
 
   claim terminates
 
-  prove every id in targets { flows(@wires, id, id) } by { flow.flows_to_itself(@wires, id) }
   prove every socket, wire in @wires {
     every target in targets {
       if flows(@wires, socket.stage, target) { flows(@wires, wire.from, target) }
@@ -246,6 +246,7 @@ pub fn Diagram.leading_to(self, targets: [Int]) -> Set<Int> {
 
   var found = Set.of(targets)
   loop {
+    // Nothing is found that has no path to a target.
     invariant every id in found {
       any target in targets { flows(@wires, id, target) }
     }

@@ -34,11 +34,7 @@ pub spec fn are_among(wires: Wires, others: Wires) -> Bool {
   every socket, wire in wires { others.get(socket)?.from == wire.from }
 }
 
-pub proof fn flows_to_itself(wires: Wires, id: Int) {
-  claim flows(wires, id, id)
-
-  prove flows_within(wires, id, id, Hops { count: 0 }.count)
-}
+// The rest are lemmas. Those that take `hops` go by induction on it.
 
 pub proof fn flows_from_source(wires: Wires, socket: Socket, wire: Wire, to: Int) {
   require wires.get(socket) == wire and flows(wires, socket.stage, to)
@@ -144,7 +140,6 @@ proof fn new_flows_use_the_wire(
   require adds_at_most(before, after, source, added)
   claim if flows_within(after, from, to, hops) { flows_given(before, source, added, from, to) }
 
-  flows_to_itself(before, from)
   if from == to or hops <= 0 { return }
   prove every socket, wire in after {
     if wire.from == from and flows_within(after, socket.stage, to, hops - 1) {

@@ -83,6 +83,8 @@ proof fn jobs_ignore_chains(before: Diagram, after: Diagram, socket: Socket) {
     flow.flows(before.wires, socket.stage, id) == flow.flows(after.wires, socket.stage, id)
   } by {
     flow.more_wires_keep_a_flow(before.wires, after.wires, socket.stage, id)
+
+    // Each has all of the other's wires, so that holds both ways.
     flow.more_wires_keep_a_flow(after.wires, before.wires, socket.stage, id)
   }
 }
