@@ -1,5 +1,6 @@
 // The list of converters that the page starts with. As in a real shader, a curve can only be
-// changed on color that isn't premultiplied.
+// changed on color that isn't premultiplied. A saved wire may hold one of these that its own list
+// lacks, and couldn't be read if that one were altered here.
 import ./converter { Converter }
 import ./format { Curve, Pattern }
 
