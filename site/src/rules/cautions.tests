@@ -1,4 +1,6 @@
 import ./examples { Example }
+import ./helpers { in_a_row, linear }
+import ./mending { insert_all_chains }
 
 test "a pipeline that mixes premultiplied linear light has no cautions" {
   expect cautions(Example.fringes.diagram()) == []
@@ -30,4 +32,13 @@ test "an opaque stage that shrinks a layer is named" {
   expect cautions(diagram) == []
   diagram.replace_stage(3, Stage { ..diagram.stage(3), format: Format(:linear, :half, :opaque) })
   expect cautions(diagram) == ["Shrink is opaque, so it leaves black round what it shrinks."]
+}
+
+test "a chain that ends in narrow linear light is named, if its stage reads any depth" {
+  photo = Format(:gamma22, :eight, :opaque)
+  var diagram = in_a_row([(:buffer(:night), photo), (:scale(200), linear)])
+  diagram.replace_stage(2, Stage { ..diagram.stage(2), reads_any_depth: true })
+  insert_all_chains(edit diagram)
+  expect cautions(diagram)
+    == ["The chain on Window buffer → Scale holds linear light in 8 bits, so shadows band."]
 }
