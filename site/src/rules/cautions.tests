@@ -1,5 +1,5 @@
 import ./examples { Example }
-import ./helpers { in_a_row, linear }
+import ./helpers { Sketch, in_a_row, linear }
 import ./mending { insert_all_chains }
 
 test "a pipeline that mixes premultiplied linear light has no cautions" {
@@ -41,4 +41,22 @@ test "a chain that ends in narrow linear light is named, if its stage reads any 
   insert_all_chains(edit diagram)
   expect cautions(diagram)
     == ["The chain on Window buffer → Scale holds linear light in 8 bits, so shadows band."]
+}
+
+test "a chain's narrowest linear light is always named, as its own or its stage's" (
+  sketch: Sketch,
+) {
+  diagram = sketch.diagram()
+  said = cautions(diagram)
+  for socket, wire in diagram.wires {
+    var format = diagram.stage(wire.from).format, bits = 16
+    for converter in wire.chain {
+      format = converter.output(format)
+      if format.curve == :linear { bits = min(bits, format.depth.bits) }
+    }
+
+    if bits == 16 { continue }
+    holders = ["The chain on {wire_name(diagram, socket)}", diagram.stage(socket.stage).title()]
+    expect holders.any(it => said.has("{it} holds linear light in {bits} bits, so shadows band."))
+  }
 }
