@@ -21,7 +21,7 @@ pub fn cautions(diagram: Diagram) -> List<Text> {
   }
 
   for socket, wire in diagram.wires {
-    if narrowest_linear(diagram, wire) is some(format) {
+    if narrowest_linear(diagram, socket, wire) is some(format) {
       found.push(banding("The chain on {wire_name(diagram, socket)}", format))
     }
   }
@@ -56,10 +56,13 @@ fn banding(holder: Str, format: Format) -> Text {
   "{holder} holds linear light in {format.depth.bits} bits, so shadows band."
 }
 
-// The format at the chain's end is left out, since that's its stage's to answer for.
-fn narrowest_linear(diagram: Diagram, wire: Wire) -> Format? {
-  start = diagram.stage(wire.from).format
-  between =
-    List.filled_by(max(wire.chain.size - 1, 0), i => format_after(start, wire.chain[..i + 1]))
-  between.filter(will_band).min_by(format => format.depth.bits)
+// If the chain ends in its stage's own curve and depth, that's the stage's to answer for.
+fn narrowest_linear(diagram: Diagram, socket: Socket, wire: Wire) -> Format? {
+  (start, own) = (diagram.stage(wire.from).format, diagram.stage(socket.stage).format)
+  var outputs = List.filled_by(wire.chain.size, i => format_after(start, wire.chain[..i + 1]))
+  if outputs.last() is some(end) and end.curve == own.curve and end.depth == own.depth {
+    _ = outputs.pop()
+  }
+
+  outputs.filter(will_band).min_by(format => format.depth.bits)
 }
