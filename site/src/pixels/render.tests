@@ -1,4 +1,6 @@
+import ../rules/converter { Converter }
 import ../rules/findings { check_wires }
+import ../rules/format { Pattern }
 import ../rules/helpers { Sketch, client, in_a_row, linear, screen }
 import ../rules/mending { insert_proposal }
 import ../rules/stage { Kind }
@@ -58,6 +60,16 @@ test "an opaque stage ignores the opacity that it's given" {
   expect at_glass(last_frame(glass_over_bars(client, screen)).stored) == glass
   diagram = in_a_row([(:buffer(:window), client), (each(Kind.scale(105), :output), screen)])
   expect at_glass(last_frame(diagram).stored) == glass
+}
+
+test "a converter that takes opaque pixels ignores the opacity that it's given" {
+  var diagram =
+    in_a_row([(:buffer(:window), Format { ..client, alpha: :straight }), (:blend(100), client)])
+  add_alpha =
+    Converter("Add alpha", 1, Pattern { alpha: :opaque }, Pattern { alpha: :premultiplied })
+  diagram.put_converter(add_alpha.name, add_alpha)
+  diagram.set_chain(Socket(2, :top), [add_alpha])
+  expect at_glass(last_frame(diagram).stored) == Pixel(1.0, 1.0, 1.0, 1.0)
 }
 
 test "in linear 16F, any scene differs from its reference by under 1 in 255" (sketch: Sketch) {
