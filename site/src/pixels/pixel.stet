@@ -57,6 +57,13 @@ pub fn Pixel.recoded(self, from: Format, to: Format) -> Pixel {
   }
 }
 
+// The harm: a reader that expects opaque pixels is never drawn as if it had honored their opacity.
+pub proof fn opaque_readers_ignore_opacity(pixel: Pixel, from: Format, to: Format) {
+  require from.alpha == :opaque
+  claim identical(pixel.recoded(from, to), Pixel { ..pixel, alpha: 1.0 }.recoded(from, to))
+  claim pixel.recoded(from, to).alpha == 1.0
+}
+
 // Returns the nearest pixel that a buffer of this depth can hold.
 pub fn Pixel.rounded(self, depth: Depth) -> Pixel {
   Pixel(round(@red, depth), round(@green, depth), round(@blue, depth), round(@alpha, depth))
