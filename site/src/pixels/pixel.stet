@@ -42,9 +42,10 @@ fn Pixel.unpremultiplied(self) -> Pixel {
 // Changes the curve and the alpha convention, without rounding. To make a pixel opaque, it's laid
 // over black.
 pub fn Pixel.recoded(self, from: Format, to: Format) -> Pixel {
-  if from.curve == to.curve and from.alpha == to.alpha { return self }
-  var straight = if from.alpha == :premultiplied { @unpremultiplied() } else { self }
-  coverage = if to.has_transparency() { 1.0 } else { @alpha }
+  as_read = if from.has_transparency() { self } else { Pixel { ..self, alpha: 1.0 } }
+  if from.curve == to.curve and from.alpha == to.alpha { return as_read }
+  var straight = if from.alpha == :premultiplied { as_read.unpremultiplied() } else { as_read }
+  coverage = if to.has_transparency() { 1.0 } else { as_read.alpha }
   if from.curve != to.curve or coverage < 1.0 {
     straight =
       straight.with_color(code => from_light(to.curve, to_light(from.curve, code) * coverage))

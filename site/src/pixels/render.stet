@@ -100,6 +100,5 @@ fn blend(top: Frame, bottom: Frame, opacity: F64, format: Format) -> Frame {
 
 // Returns the premultiplied pixel that a blend working in this format takes the numbers for.
 fn as_layer(pixel: Pixel, format: Format) -> Pixel {
-  if not format.has_transparency() { return Pixel { ..pixel, alpha: 1.0 } }
   pixel.recoded(format, Format { ..format, alpha: :premultiplied })
 }
