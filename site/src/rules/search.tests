@@ -24,6 +24,20 @@ test "among chains of equal cost, the work is done at the greater depth" {
   expect names_for(Format(:linear, :half, :opaque), screen) == "Encode sRGB, Pack to 8-bit"
 }
 
+test "a short chain that loses depth doesn't beat a long one that costs the same and keeps it" {
+  lookup =
+    Converter("Lookup", 11, Pattern { curve: :gamma22 }, Pattern { curve: :srgb, depth: :eight })
+  job = Job {
+    start: Format(:gamma22, :ten, :premultiplied),
+    socket: Pattern { curve: :srgb, depth: :ten, alpha: :premultiplied },
+    feeds_blend: true,
+  }
+
+  // Lookup and Pack to 10-bit also cost 12.
+  expect cheapest_chain(job, stock_converters + [lookup])
+    == stock_chain(["Unpremultiply", "Decode 2.2", "Encode sRGB", "Premultiply"])
+}
+
 test "dropping alpha is cheaper, and is proposed only if no blend follows" {
   expect names_for(client, linear_blend, feeds_blend: false) == "Drop alpha, sRGB sampler"
   expect names_for(client, Pattern { alpha: :opaque }, feeds_blend: false) == "Drop alpha"
