@@ -38,6 +38,35 @@ test "a short chain that loses depth doesn't beat a long one that costs the same
     == stock_chain(["Unpremultiply", "Decode 2.2", "Encode sRGB", "Premultiply"])
 }
 
+type Stops = List<Format> where it.size <= 12
+
+fn exactly(format: Format) -> Pattern {
+  Pattern { curve: format.curve, depth: format.depth, alpha: format.alpha }
+}
+
+fn free_chain_through(formats: [Format]) -> List<Converter> {
+  List.filled_by(
+    formats.size - 1,
+    i => Converter("Step", 0, exactly(formats[i]), exactly(formats[i + 1])),
+  )
+}
+
+fn fewest_bits(chain: [Converter]) -> Int {
+  chain.filter_map(it => it.gives.depth?.bits).min() else 16
+}
+
+test "the proposal goes no narrower than any chain of the same cost, whatever their lengths" (
+  start: Format,
+  ways: [Stops; 3],
+  end: Format,
+) {
+  chains = ways.map(stops => free_chain_through([start] + stops + [end]))
+  job = Job { start, socket: exactly(end), feeds_blend: false }
+  proposal =
+    cheapest_chain(job, chains.flat_map(it => it)) else panic("each of the chains would do")
+  expect chains.all(it => fewest_bits(proposal) >= fewest_bits(it))
+}
+
 test "dropping alpha is cheaper, and is proposed only if no blend follows" {
   expect names_for(client, linear_blend, feeds_blend: false) == "Drop alpha, sRGB sampler"
   expect names_for(client, Pattern { alpha: :opaque }, feeds_blend: false) == "Drop alpha"
