@@ -5,12 +5,13 @@ import ./job { Job }
 import ./meaning { carried }
 
 // Between chains of equal cost, the one that spends fewer steps at a low depth wins. So a chain
-// widens before it decodes, and packs last.
+// widens before it decodes, and packs last. No route meets a format twice, so one step at any depth
+// outweighs a whole chain at greater ones.
 table coarseness(depth: Depth) -> Int {
   :half  => 1
-  :ten   => 2
-  :eight => 4
-  :six   => 8
+  :ten   => format_count
+  :eight => format_count * format_count
+  :six   => format_count * format_count * format_count
 }
 
 // The best way to one format that has been found so far.
