@@ -1,6 +1,16 @@
 import test_tabs { BrowserTab, css, open_blank_tab, open_tab }
+import ../helpers { open_diagram }
+import ../rules/examples { Example }
+import ../rules/stage { Stage }
 
 with test_tabs
+
+// Icon zoom is at 304, 0, and its socket has a wire from Weather icon.
+fn open_with_desktop_at(x: F64, y: F64) -> BrowserTab {
+  var diagram = Example.fringes.diagram()
+  diagram.replace_stage(5, Stage { ..diagram.stage(5), place: Point { x, y } })
+  open_diagram(diagram)
+}
 
 fn hold_over(tab: BrowserTab, from: Str, to: Str) {
   tab.point_at(css(from), 6.0, 6.0)
@@ -35,6 +45,12 @@ test "a wire that would loop is refused, and one that's dropped on a buffer does
   tab.drag(css("#outlet-6"), css("#socket-4-main"))
   expect tab.is_visible("That wire would feed a stage its own output.")
   expect tab.is_disabled("Undo")
+}
+
+test "a click on a socket keeps its wire, though another stage is beside it" {
+  tab = open_with_desktop_at(138.0, 50.0)
+  tab.click("Icon zoom, input")
+  expect tab.texts(css("#inspector h2")) == ["Weather icon → Icon zoom"]
 }
 
 test "Escape drops a wire that's being drawn" {
