@@ -53,6 +53,36 @@ test "a click on a socket keeps its wire, though another stage is beside it" {
   expect tab.texts(css("#inspector h2")) == ["Weather icon → Icon zoom"]
 }
 
+test "a wire that's dropped anywhere on a stage goes to it, and not to its neighbor" {
+  set_time_limit(120s)
+  tab = open_with_desktop_at(each(146.0, 462.0), 0.0)
+  for (id, socket) in [(4, "Icon zoom"), (5, "Desktop, top layer")] {
+    target = css("#stage-{id}")
+    box = tab.bounding_box(target)
+    for across in [3.0, box.width / 2.0, box.width - 3.0] {
+      tab.point_at(css("#outlet-3"), 6.0, 6.0)
+      tab.pointer_down()
+      tab.point_at(target, across, 20.0)
+      tab.pointer_up()
+      expect tab.texts(css(".finding h3")).has("Wallpaper → {socket}")
+      tab.click("Undo")
+    }
+  }
+}
+
+test "a wire that's dropped off the board doesn't go to a stage that's hidden there" {
+  tab = open_tab("/")
+  tab.click("Zoom in")
+  tab.click("Zoom in")
+  (hidden, panel) = (tab.bounding_box(css("#stage-7")), tab.bounding_box(css("aside")))
+  expect hidden.x > panel.x
+  tab.point_at(css("#outlet-5"), 6.0, 6.0)
+  tab.pointer_down()
+  tab.point_at(css("aside"), hidden.x - panel.x + 40.0, hidden.y - panel.y + 40.0)
+  tab.pointer_up()
+  expect tab.is_disabled("Undo")
+}
+
 test "Escape drops a wire that's being drawn" {
   tab = open_tab("/")
   hold_over(tab, "#outlet-3", "#stage-7")
