@@ -4,7 +4,7 @@ import page
 import ../rules/diagram { Socket }
 import ../rules/stage { Point }
 import ../workspace
-import ./layout { inlet_point, is_near_stage, outlet_point }
+import ./layout { gap_to_stage, inlet_point, is_near_stage, outlet_point }
 import ./viewport
 
 // A press that strays by less than this many pixels is a click.
@@ -12,7 +12,14 @@ const slack = 4.0
 
 pub type Grip = stage(Int) | outlet(Int) | socket(Socket)
 
-data Drag { grip: Grip, pointer: Int, start: Point, now: Point, has_moved: Bool = false }
+data Drag {
+  grip: Grip,
+  pointer: Int,
+  start: Point,
+  now: Point,
+  has_moved: Bool = false,
+  is_on_board: Bool = true,
+}
 
 var drag: Drag? = none
 
@@ -30,6 +37,7 @@ pub fn grab(grip: Grip, event: PointerEvent) {
 pub fn follow(event: PointerEvent) {
   if edit @drag is some(drag) and drag.pointer == event.id {
     drag.now = pointer_place(event) else return
+    drag.is_on_board = is_on_board(event)
     distance = (drag.now.x - drag.start.x).hypot(drag.now.y - drag.start.y)
     if distance * viewport.placement.scale >= slack { drag.has_moved = true }
   }
@@ -70,9 +78,9 @@ pub fn loose_wire() -> (Point, Point)? {
 
 // A wire can be dropped anywhere on a stage, and goes to the nearest of its sockets.
 fn wire_for(held: Drag) -> (Int, Socket)? {
-  diagram = workspace.diagram
-  id = try diagram.stages.keys().last_where(it => is_near_stage(held.now, diagram.stage(it).place))
-  stage = diagram.stage(id)
+  if not held.has_moved or not held.is_on_board { return none }
+  id = try stage_at(held.now)
+  stage = workspace.diagram.stage(id)
   match held.grip {
     :outlet(from) if from != id => {
       inlet =
@@ -84,11 +92,23 @@ fn wire_for(held: Drag) -> (Int, Socket)? {
   }
 }
 
+// Of two stages that overlap, the later one is on top.
+fn stage_at(point: Point) -> Int? {
+  diagram = workspace.diagram
+  near = diagram.stages.keys().filter(it => is_near_stage(point, diagram.stage(it).place))
+  near.reversed().min_by(it => gap_to_stage(point, diagram.stage(it).place))
+}
+
 // A key press can remove a stage in the middle of a drag.
 fn outlet_of(id: Int) -> Point? { outlet_point(try workspace.diagram.stages.get(id)?.place) }
 
 fn inlet_of(socket: Socket) -> Point? {
   inlet_point(try workspace.diagram.stages.get(socket.stage)?.place, socket.inlet)
+}
+
+fn is_on_board(event: PointerEvent) -> Bool {
+  board = page.rect("#board") else return false
+  0.0 <= event.client_x - board.x <= board.width and 0.0 <= event.client_y - board.y <= board.height
 }
 
 fn pointer_place(event: PointerEvent) -> Point? {

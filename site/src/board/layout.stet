@@ -47,8 +47,13 @@ pub fn bounds_of(places: [Point]) -> Bounds {
   Bounds { left, top, width: right - left + stage_width, height: bottom - top + stage_height }
 }
 
+// Returns how far a point is to the left or right of a stage.
+pub fn gap_to_stage(point: Point, stage: Point) -> F64 {
+  (point.x - point.x.clamp(stage.x, stage.x + stage_width)).abs()
+}
+
 // Whether a point is on a stage, or close enough to be on one of its ports.
 pub fn is_near_stage(point: Point, stage: Point) -> Bool {
   reach = 24.0
-  -reach <= point.x - stage.x <= stage_width + reach and 0.0 <= point.y - stage.y <= stage_height
+  gap_to_stage(point, stage) <= reach and 0.0 <= point.y - stage.y <= stage_height
 }
