@@ -1,4 +1,7 @@
 import test_tabs { BrowserTab, css, open_tab }
+import ../helpers { open_diagram }
+import ../rules/diagram { Diagram }
+import ../rules/stage { Stage, new_stages }
 
 with test_tabs
 
@@ -17,6 +20,18 @@ test "the whole diagram is in view at first, in a smaller window, and after Show
   expect shows_every_stage(tab)
   tab.click("Zoom in")
   expect not shows_every_stage(tab)
+  tab.click("Show everything")
+  expect shows_every_stage(tab)
+}
+
+fn open_with_stages_at(places: [Point]) -> BrowserTab {
+  var diagram = Diagram()
+  for place in places { _ = diagram.add_stage(Stage { ..new_stages[0], place }) }
+  open_diagram(diagram)
+}
+
+test "Show everything shows stages that are twenty columns apart" {
+  tab = open_with_stages_at([Point {}, Point { x: 6080.0 }])
   tab.click("Show everything")
   expect shows_every_stage(tab)
 }
