@@ -3,8 +3,6 @@ import ../helpers { open_diagram }
 import ../rules/diagram { Diagram }
 import ../rules/stage { Stage, new_stages }
 
-with test_tabs
-
 fn shows_every_stage(tab: BrowserTab) -> Bool {
   board = tab.bounding_box(css("#board"))
   tab.bounding_boxes(css(".stage")).all(box => {
@@ -13,7 +11,8 @@ fn shows_every_stage(tab: BrowserTab) -> Bool {
   })
 }
 
-test "the whole diagram is in view at first, in a smaller window, and after Show everything" {
+test "the whole diagram is in view at first, in a smaller window, and after Show everything"
+    with test_tabs {
   tab = open_tab("/")
   expect shows_every_stage(tab)
   tab.resize(1000, 700)
@@ -30,13 +29,24 @@ fn open_with_stages_at(places: [Point]) -> BrowserTab {
   open_diagram(diagram)
 }
 
-test "Show everything shows stages that are twenty columns apart" {
+test "Show everything shows stages that are twenty columns apart" with test_tabs {
   tab = open_with_stages_at([Point {}, Point { x: 6080.0 }])
   tab.click("Show everything")
   expect shows_every_stage(tab)
 }
 
-test "dragging the background pans the diagram" {
+type Side = Int where 300 <= it <= 4000
+
+test "a fitted view holds every stage" (corners: List<(i16, i16)>, across: Side, down: Side) {
+  places = corners.map(((x, y)) => Point { x: F64(x), y: F64(y) })
+  shown = fitted(bounds_of(places), F64(across), F64(down))
+  (left, top) = shown.point_under(0.0, 0.0)
+  (right, bottom) = shown.point_under(F64(across), F64(down))
+  expect places.all(it => left <= it.x and it.x + layout.stage_width <= right)
+  expect places.all(it => top <= it.y and it.y + layout.stage_height <= bottom)
+}
+
+test "dragging the background pans the diagram" with test_tabs {
   tab = open_tab("/")
   before = tab.bounding_box(css("#outlet-1"))
   tab.point_at(css("#board"), 5.0, 5.0)
