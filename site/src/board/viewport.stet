@@ -8,6 +8,7 @@ const margin = 16.0
 const tray_height = 36.0
 const least_scale = 0.15
 const greatest_scale = 2.5
+const least_fitted_scale = 0.001
 const greatest_fitted_scale = 1.25
 
 var width = 1000.0
@@ -16,7 +17,8 @@ var height = 500.0
 // The whole diagram is kept in view until the view is moved by hand.
 var moved_to: Placement? = none
 
-pub live placement = @moved_to else fitted(diagram_bounds(), @width, @height)
+live whole_view = fitted(diagram_bounds(), @width, @height)
+pub live placement = @moved_to else @whole_view
 
 fn diagram_bounds() -> Bounds {
   bounds_of(workspace.diagram.stages.map((_, stage) => stage.place))
@@ -25,7 +27,7 @@ fn diagram_bounds() -> Bounds {
 fn fitted(bounds: Bounds, across: F64, down: F64) -> Placement {
   room =
     min((across - 2.0 * margin) / bounds.width, (down - tray_height - 2.0 * margin) / bounds.height)
-  scale = room.clamp(least_scale, greatest_fitted_scale)
+  scale = room.clamp(least_fitted_scale, greatest_fitted_scale)
   x = across / 2.0 - (bounds.left + bounds.width / 2.0) * scale
   y = (down + tray_height) / 2.0 - (bounds.top + bounds.height / 2.0) * scale
   Placement { x, y, scale }
@@ -43,7 +45,8 @@ pub fn hold_still() { @moved_to = @placement }
 
 pub fn follow(motion: Motion) {
   var next = @placement
-  next.follow(motion, min_scale: least_scale, max_scale: greatest_scale)
+  furthest_out = min(least_scale, @whole_view.scale)
+  next.follow(motion, min_scale: furthest_out, max_scale: greatest_scale)
   @moved_to = next
 }
 

@@ -33,6 +33,9 @@ test "Show everything shows stages that are twenty columns apart" with test_tabs
   tab = open_with_stages_at([Point {}, Point { x: 6080.0 }])
   tab.click("Show everything")
   expect shows_every_stage(tab)
+  tab.click("Zoom in")
+  tab.click("Zoom out")
+  expect shows_every_stage(tab)
 }
 
 type Side = Int where 300 <= it <= 4000
