@@ -113,3 +113,17 @@ test "a touch that the browser cancels moves nothing" {
   tab.cancel_touch()
   expect tab.bounding_box(css("#stage-1")) == before and tab.is_disabled("Undo")
 }
+
+test "the arrow keys move the stage that has the focus, and one Undo puts it back" {
+  tab = open_tab("/")
+  (before, other) = (tab.bounding_box(css("#stage-1")), tab.bounding_box(css("#stage-7")))
+  tab.focus(css("#stage-1"))
+  for key in ["left", "left", "down"] { tab.press(key) }
+  after = tab.bounding_box(css("#stage-1"))
+  expect after.x < before.x and after.y > before.y and tab.bounding_box(css("#stage-7")) == other
+  tab.press_in(css("#stage-7"), "up")
+  tab.click("Undo")
+  expect tab.bounding_box(css("#stage-1")) == after
+  tab.click("Undo")
+  expect tab.bounding_box(css("#stage-1")) == before and tab.is_disabled("Undo")
+}
