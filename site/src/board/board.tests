@@ -1,4 +1,4 @@
-import test_tabs { TestColor, css, open_tab }
+import test_tabs { BrowserTab, TestColor, css, open_tab }
 
 with test_tabs
 
@@ -45,4 +45,33 @@ test "a stage's thumbnail shows its own pixels, and follows a change" {
 test "a blend's top layer has the upper socket" {
   tab = open_tab("/")
   expect tab.bounding_box("Desktop, top layer").y < tab.bounding_box("Desktop, bottom layer").y
+}
+
+// Returns which way each stage has gone, as -1, 0 or 1 across and down.
+fn headings(tab: BrowserTab, act: fn()) -> List<(Int, Int)> {
+  before = tab.bounding_boxes(css(".stage"))
+  act()
+  after = tab.bounding_boxes(css(".stage"))
+  List.filled_by(before.size, i => {
+    (across, down) = (after[i].x - before[i].x, after[i].y - before[i].y)
+    (across.round().to_int_clamped(-1, 1), down.round().to_int_clamped(-1, 1))
+  })
+}
+
+test "whichever way a drag moves a stage or the board, an arrow key does too" {
+  set_time_limit(120s)
+  tab = open_tab("/")
+  target = css(each("#stage-5", "#board"))
+  by_key =
+    ["left", "right", "up", "down"].map(key => headings(tab, () => tab.press_in(target, key)))
+  for (x, y) in [(10.0, 60.0), (50.0, 60.0), (30.0, 50.0), (30.0, 70.0)] {
+    by_drag = headings(tab, () => {
+      tab.point_at(target, 30.0, 60.0)
+      tab.pointer_down()
+      tab.point_at(target, x, y)
+      tab.pointer_up()
+    })
+
+    expect by_drag.any(it => it != (0, 0)) and by_key.has(by_drag)
+  }
 }
