@@ -26,6 +26,7 @@ pub view Help() {
         "The result is what your stages would draw, misreadings and rounding included. The "
         "reference is the same scene in linear light at full precision. Point at either to read a pixel."
       </p>
+      <p>"The arrow keys move the stage, the board or the probe, whichever has the focus."</p>
       <shortcuts.Sheet commands={commands}/>
       <footer><button on.click={@is_open = false}>"Got it"</button></footer>
     </dialog.Dialog>

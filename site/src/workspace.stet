@@ -15,7 +15,7 @@ import ./rules/stock { stock_converters }
 pub type Selection = stage(Int) | wire(Socket)
 
 // A run of small changes of one of these kinds, to one selection, is a single step to undo.
-pub type Burst = typing | sliding
+pub type Burst = typing | sliding | moving
 
 live saved = storage.slot(
   "diagram",

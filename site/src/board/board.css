@@ -15,6 +15,8 @@
   user-select: none;
 }
 
+#board:focus-visible { outline: 2px solid var(--primary); outline-offset: -2px; }
+
 .sheet { position: absolute; transform-origin: 0 0; }
 .sheet > svg { position: absolute; width: 1px; max-width: none; height: 1px; overflow: visible; }
 

@@ -48,7 +48,11 @@ pub view Board() {
   <section class="diagram" aria-label="Diagram">
     <div
       id="board"
+      role="group"
+      aria-label="Board"
+      tabindex="0"
       on.mount={watch_size(element)}
+      on.keydown={viewport.press(event)}
       on.pointerdown={if event.target_is_self { @pointers.press(event) }}
       on.pointermove={move(event)}
       on.pointerup={lift(event)}

@@ -6,6 +6,9 @@ import ../swatches/image_canvas { ImageCanvas }
 import ../workspace
 import ./dragging
 import ./layout { inlet_offset, stage_height, stage_width }
+import ./viewport
+
+const key_step = 16.0
 
 fn caption(kind: Kind) -> Text {
   match kind {
@@ -13,6 +16,13 @@ fn caption(kind: Kind) -> Text {
     :blend(opacity) if opacity < 100 => "Blend at {opacity}%"
     else => kind.label()
   }
+}
+
+// As a drag does, this selects the stage and leaves the view where it is.
+fn nudge(id: Int, right: F64, down: F64) {
+  if workspace.selection != :stage(id) { workspace.select(:stage(id)) }
+  viewport.hold_still()
+  workspace.edit_stage(id, it => it.place = it.place.moved(right, down), burst: :moving)
 }
 
 // Each part that can be dragged has an empty on.pointermove, which makes it hold on to the pointer.
@@ -34,6 +44,10 @@ pub view StageBox(id: Int, stage: Stage) {
       id="stage-{id}"
       aria-pressed={workspace.selection == :stage(id)}
       on.click={workspace.select(:stage(id))}
+      on.keydown.left.prevent={nudge(id, -key_step, 0.0)}
+      on.keydown.right.prevent={nudge(id, key_step, 0.0)}
+      on.keydown.up.prevent={nudge(id, 0.0, -key_step)}
+      on.keydown.down.prevent={nudge(id, 0.0, key_step)}
       on.pointerdown={dragging.grab(:stage(id), event)}
       on.pointermove={}
     >

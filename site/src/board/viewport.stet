@@ -50,6 +50,11 @@ pub fn follow(motion: Motion) {
   @moved_to = next
 }
 
+pub fn press(event: KeyEvent) {
+  follow(gestures.key(event, @width, @height) else return)
+  event.prevent_default()
+}
+
 pub fn zoom(factor: F64) {
   follow(Motion { x: @width / 2.0, y: @height / 2.0, scale: factor })
 }
