@@ -15,6 +15,7 @@ action open_file(file: File) {
 
   text = await Files.read_text(file)
   @files_read += 1
+  Window.focus("open")
   if read_diagram(text else "") is some(diagram) {
     workspace.open(diagram)
     viewport.show_all()
@@ -33,6 +34,7 @@ pub view FileButtons() {
     "Open"
     <input
       type="file"
+      id="open"
       class="sr-only"
       key={@files_read}
       on.change={for file in event.files { open_file(file) }}
