@@ -62,3 +62,11 @@ test "an example that holds a deleted converter is kept, as is another that take
   tab.reload()
   expect tab.is_visible("Inserted converters cost 7")
 }
+
+test "a diagram isn't lost to a look at an example, and then a reload" {
+  tab = open_tab("/")
+  tab.click("Add Blend")
+  open_example(tab, "Hidden bottleneck")
+  tab.reload()
+  expect tab.texts(css(".stage strong")).has("Blend 1")
+}
