@@ -1,5 +1,5 @@
-import test_tabs { css, open_tab }
-import ./helpers { open_example }
+import test_tabs { BrowserTab, css, open_tab }
+import ./helpers { open_diagram, open_example }
 import ./rules/diagram_file { write_diagram }
 
 with test_tabs
@@ -69,4 +69,49 @@ test "a diagram isn't lost to a look at an example, and then a reload" {
   open_example(tab, "Hidden bottleneck")
   tab.reload()
   expect tab.texts(css(".stage strong")).has("Blend 1")
+}
+
+// These are all the controls that put something else in place of what's there.
+type Control = example | file | restore
+
+fn use(tab: BrowserTab, control: Control) {
+  match control {
+    :example => open_example(tab, "Empty diagram")
+    :file => {
+      tab.add_file("theirs.json", "application/json", write_diagram(Example.video.diagram()))
+      tab.type("Open", "theirs.json")
+    }
+    :restore => {
+      tab.click("Converters")
+      tab.click("Restore the stock converters")
+    }
+  }
+}
+
+fn downloaded(tab: BrowserTab) -> Diagram? {
+  tab.click("Download")
+  read_diagram(try tab.downloads().last()?.text())
+}
+
+test "every control that would replace someone's own work asks first, and abides by the answer" {
+  set_time_limit(120s)
+  var mine = Example.fringes.diagram()
+  mending.insert_all_chains(edit mine)
+  restored = copy mine
+  mine.put_converter("Premultiply", Converter { ..stock_converters[0], cost: 9 })
+  (control, wanted) = each(
+    (Control.example, Diagram(converters: mine.converters)),
+    (Control.file, Example.video.diagram()),
+    (Control.restore, restored),
+  )
+
+  tab = open_diagram(mine)
+  use(tab, control)
+  tab.press("escape")
+  tab.reload()
+  expect downloaded(tab) == mine
+  use(tab, control)
+  tab.click("Replace")
+  tab.reload()
+  expect downloaded(tab) == wanted
 }
