@@ -17,8 +17,7 @@ action open_file(file: File) {
   @files_read += 1
   Window.focus("open")
   if read_diagram(text else "") is some(diagram) {
-    workspace.open(diagram)
-    viewport.show_all()
+    if await workspace.open(:file(diagram)) { viewport.show_all() }
   } else {
     toasts.show("That file isn't a diagram from this page.", kind: :error)
   }

@@ -31,12 +31,13 @@ pub view Toolbar() {
   </header>
 }
 
-view ExampleMenu() {
-  fn open(example: Example) {
-    workspace.open(example.diagram(converters: workspace.diagram.converters))
-    viewport.show_all()
-  }
+action open(example: Example) {
+  skip if running
 
+  if await workspace.open(:example(example)) { viewport.show_all() }
+}
+
+view ExampleMenu() {
   <menus.Menu class="ghost">
     view label() { "Examples" <Icon name={icons.chevron_down}/> }
     for example in Example.all {

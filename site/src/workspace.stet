@@ -1,6 +1,7 @@
 // The diagram that's open, and every way to change it.
 import storage
 import extra/undo
+import widgets/dialog
 import widgets/toasts
 import ./pixels/swatch { make_swatches }
 import ./rules/converter { Converter }
@@ -8,9 +9,9 @@ import ./rules/diagram { Diagram, Socket }
 import ./rules/diagram_file { Parts, read_diagram }
 import ./rules/examples { Example }
 import ./rules/mending
+import ./rules/replacement { Replacement }
 import ./rules/report { Report }
 import ./rules/stage { Stage }
-import ./rules/stock { stock_converters }
 
 pub type Selection = stage(Int) | wire(Socket)
 
@@ -88,10 +89,26 @@ pub fn redo_change() {
   if @history.redo(edit next) { save(next) }
 }
 
-pub fn open(other: Diagram) {
-  change(it => it = other)
+// The history doesn't outlast the page, so this asks first. It returns false if the answer is no.
+fn replace_with(replacement: Replacement) -> Bool {
+  if replacement.question(@diagram) is some(question) {
+    detail =
+      "You can undo this until you leave the page. To keep a copy, cancel and press Download."
+    is_wanted =
+      await dialog.confirm(question, detail: detail, accept: "Replace", is_destructive: true)
+    if not is_wanted { return false }
+  }
+
+  change(it => replacement.apply(edit it))
+  true
+}
+
+// Returns false if the diagram was kept instead.
+pub fn open(replacement: Replacement) -> Bool {
+  if not await replace_with(replacement) { return false }
   select(none)
   @tested_stage = none
+  true
 }
 
 pub fn insert_proposal(socket: Socket) { change(it => mending.insert_proposal(edit it, socket)) }
@@ -133,8 +150,10 @@ pub fn put_converter(name: Str, converter: Converter) {
 
 pub fn remove_converter(name: Str) { change(it => it.remove_converter(name)) }
 
-pub fn restore_stock() {
-  change(it => for converter in stock_converters { it.put_converter(converter.name, converter) })
+pub action restore_stock() {
+  skip if running
+
+  _ = await replace_with(:stock)
 }
 
 pub fn delete_selection() {

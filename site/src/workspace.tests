@@ -1,6 +1,7 @@
 import test_tabs { BrowserTab, css, open_tab }
 import ./helpers { open_diagram, open_example }
 import ./rules/diagram_file { write_diagram }
+import ./rules/stock { stock_converters }
 
 with test_tabs
 
@@ -52,6 +53,7 @@ test "an example that holds a deleted converter is kept, as is another that take
   tab.click("Edit Drop alpha")
   tab.click("Delete")
   open_example(tab, "Matched but wrong")
+  tab.click("Replace")
   tab.reload()
   expect tab.is_visible("Inserted converters cost 1")
   tab.click("Converters")
@@ -114,4 +116,17 @@ test "every control that would replace someone's own work asks first, and abides
   tab.click("Replace")
   tab.reload()
   expect downloaded(tab) == wanted
+}
+
+test "an example keeps a price that another tab sets while the question is open" {
+  set_time_limit(120s)
+  (first, second) = (open_tab("/"), open_tab("/"))
+  first.click("Add Blend")
+  open_example(first, "Matched but wrong")
+  second.click("Converters")
+  second.click("Edit Drop alpha")
+  second.type("Cost to run", "30")
+  second.click("Save")
+  first.click("Replace")
+  expect first.is_visible("Inserted converters cost 30")
 }
