@@ -14,6 +14,12 @@ test "a change is kept after a reload, and so is its Undo" {
   expect tab.is_visible("Mismatches 2")
 }
 
+test "a change is saved where it outlasts a crash" {
+  tab = open_tab("/")
+  tab.click("Add Blend")
+  expect read_diagram(tab.stored(:unsent, "diagram") else "")?.stages.size == 8
+}
+
 test "two tabs build on each other's changes, and neither can undo the other's" {
   (first, second) = (open_tab("/"), open_tab("/"))
   first.click("Replace chain on Weather icon → Icon zoom")
