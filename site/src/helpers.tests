@@ -1,4 +1,4 @@
-import test_tabs { BrowserTab, css, open_blank_tab }
+import test_tabs { BrowserTab, css, open_tab }
 import ./rules/diagram { Diagram }
 import ./rules/diagram_file { write_diagram }
 
@@ -8,8 +8,8 @@ pub fn open_example(tab: BrowserTab, title: Str) {
 }
 
 pub fn open_diagram(diagram: Diagram) -> BrowserTab {
-  tab = open_blank_tab()
-  tab.store(:local, "diagram", write_diagram(diagram))
-  tab.visit("/")
+  tab = open_tab("/")
+  tab.store(:unsent, "diagram", write_diagram(diagram))
+  tab.reload()
   tab
 }

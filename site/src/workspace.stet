@@ -18,10 +18,16 @@ pub type Selection = stage(Int) | wire(Socket)
 // A run of small changes of one of these kinds, to one selection, is a single step to undo.
 pub type Burst = typing | sliding | moving
 
+// Earlier versions saved here. It's never written, and stands in until there's a newer save.
+live earlier_save =
+  storage.slot("diagram", Parts(Example.fringes.diagram()), from_text: read_checked_parts)
+
+// This area outlasts a browser that's killed.
 live saved = storage.slot(
   "diagram",
-  Parts(Example.fringes.diagram()),
+  @earlier_save.value,
   from_text: read_checked_parts,
+  area: :unsent,
   on.outside_change: follow_other_tab(),
 )
 
@@ -65,8 +71,9 @@ fn follow_other_tab() {
 }
 
 task report_damage {
-  if @saved.is_unreadable {
-    toasts.show("The saved diagram couldn't be read, so this is an example.", kind: :warning)
+  if @saved.is_unreadable or (@saved.found is none and @earlier_save.is_unreadable) {
+    shown = if @earlier_save.found is none { "an example" } else { "an older one" }
+    toasts.show("The saved diagram couldn't be read, so this is {shown}.", kind: :warning)
   }
 }
 

@@ -20,6 +20,21 @@ test "a change is saved where it outlasts a crash" {
   expect read_diagram(tab.stored(:unsent, "diagram") else "")?.stages.size == 8
 }
 
+test "what an earlier version saved is carried on, and stands in if the newer save is damaged" {
+  earlier = write_diagram(Example.bottleneck.diagram())
+  tab = open_tab("/")
+  tab.store(:local, "diagram", earlier)
+  tab.reload()
+  tab.click("Add Blend")
+  tab.reload()
+  expect tab.texts(css(".stage strong")) == ["Night photo", "Old scaler", "Monitor", "Blend 1"]
+  expect tab.stored(:local, "diagram") == earlier
+  tab.store(:unsent, "diagram", "not JSON")
+  tab.reload()
+  expect tab.is_visible("The saved diagram couldn't be read, so this is an older one.")
+  expect tab.count(css(".stage")) == 3
+}
+
 test "two tabs build on each other's changes, and neither can undo the other's" {
   (first, second) = (open_tab("/"), open_tab("/"))
   first.click("Replace chain on Weather icon → Icon zoom")
@@ -32,7 +47,7 @@ test "two tabs build on each other's changes, and neither can undo the other's" 
 
 test "the page works if what's saved is damaged, or if nothing can be saved" {
   tab = open_tab("/")
-  tab.store(:local, "diagram", "not JSON")
+  tab.store(each(test_tabs.TabStorageArea.unsent, :local), "diagram", "not JSON")
   tab.reload()
   expect tab.is_visible("The saved diagram couldn't be read, so this is an example.")
   tab.set_storage_full(true)
@@ -45,11 +60,11 @@ test "a saved diagram with a forged converter is set aside" {
   forged = write_diagram(Example.fringes.diagram())
     .replace(`{"alpha":"premultiplied"}}]`, `{"alpha":"opaque"}}]`)
   tab = open_tab("/")
-  tab.store(:local, "diagram", forged)
+  tab.store(:unsent, "diagram", forged)
   tab.reload()
   expect tab.is_visible("The saved diagram couldn't be read, so this is an example.")
   tab.click("Insert all chains")
-  expect tab.stored(:local, "diagram.unread") == forged
+  expect tab.stored(:unsent, "diagram.unread") == forged
 }
 
 test "an example that holds a deleted converter is kept, as is another that takes its name" {
