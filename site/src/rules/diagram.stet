@@ -45,6 +45,8 @@ pub proof fn a_name_means_one_converter(diagram: Diagram, socket: Socket, wire: 
       if listed.name == inserted.name { listed == inserted }
     }
   }
+
+  claim every it in wire.chain { diagram.converters.has(it) or stock_converters.has(it) }
 }
 
 // Each wire runs from an outlet to a socket that its stage has.
@@ -77,8 +79,25 @@ pub fn Diagram.stage(self, id: Int) -> read Stage {
   @stages.get(id) else panic("the stage exists")
 }
 
+// The harm that these two rule out is an edit that loses work elsewhere in the diagram.
+pub spec fn Diagram.keeps_stages_of(self, before: Diagram, edited: Int) -> Bool {
+  every id: Int {
+    id == edited or identical(@stages.get(id), before.stages.get(id))
+  }
+}
+
+pub spec fn Diagram.differs_only_at(self, before: Diagram, edited: Socket) -> Bool {
+  identical(@stages, before.stages) and @converters == before.converters and every socket: Socket {
+    socket == edited or @wires.get(socket) == before.wires.get(socket)
+  }
+}
+
 // Returns the new stage's id.
 pub fn Diagram.add_stage(edit self, stage: Stage) -> Int {
+  claim not (old @stages).has(result) and @stages.has(result)
+  claim @keeps_stages_of(old self, result)
+  claim identical(@wires, old @wires) and @converters == old @converters
+
   var id = 1
   while @stages.has(id) { id += 1 }
   @stages[id] = stage
@@ -88,11 +107,19 @@ pub fn Diagram.add_stage(edit self, stage: Stage) -> Int {
 // A stage keeps its sockets and its outlet, since wires may be on them.
 pub fn Diagram.replace_stage(edit self, id: Int, stage: Stage) {
   require if @stages.get(id) is some(it) { it.kind.has_ports_of(stage.kind) } else { true }
+  claim if (old @stages).has(id) { @stages.get(id) is some(it) and identical(it, stage) }
+  claim @keeps_stages_of(old self, id)
+  claim identical(@wires, old @wires) and @converters == old @converters
 
   if @stages.has(id) { @stages[id] = stage }
 }
 
 pub fn Diagram.remove_stage(edit self, id: Int) {
+  claim not @stages.has(id) and @keeps_stages_of(old self, id) and @converters == old @converters
+  claim every socket, wire in old @wires {
+    socket.stage == id or wire.from == id or @wires.get(socket) == wire
+  }
+
   @wires.retain((socket, wire) => socket.stage != id and wire.from != id)
   @stages.retain((other, _) => other != id)
   proof flow.fewer_wires_make_no_loop(@wires, old @wires)
@@ -118,6 +145,7 @@ pub fn Diagram.connect(edit self, from: Int, socket: Socket) {
   claim if fails { identical(self, old self) } else { @wires.get(socket)?.from == from }
   claim succeeds
     == (has_ends(old @stages, from, socket) and not flows(old @wires, socket.stage, from))
+  claim @differs_only_at(old self, socket)
 
   if @refusal(from, socket) is some(reason) { fail reason }
   if @wires.get(socket)?.from != from { @wires[socket] = Wire { from } }
@@ -125,6 +153,8 @@ pub fn Diagram.connect(edit self, from: Int, socket: Socket) {
 }
 
 pub fn Diagram.disconnect(edit self, socket: Socket) {
+  claim not @wires.has(socket) and @differs_only_at(old self, socket)
+
   @wires.retain((other, _) => other != socket)
   proof flow.fewer_wires_make_no_loop(@wires, old @wires)
 }
