@@ -1,9 +1,10 @@
 import ./diagram { Diagram, Socket }
 import ./format { Format }
-import ./stage { Kind, Stage }
+import ./stage { Kind, Point, Stage }
 import ./stock { stock_converters }
 
 pub const client = Format(:srgb, :eight, :premultiplied)
+pub const straight = Format(:srgb, :eight, :straight)
 pub const linear = Format(:linear, :half, :premultiplied)
 pub const screen = Format(:srgb, :eight, :opaque)
 
@@ -15,6 +16,22 @@ pub fn in_a_row(stages: [(Kind, Format)]) -> Diagram {
     if kind.inlets().first() is some(inlet) { diagram.connect(id - 1, Socket(id, inlet)) }
   }
 
+  diagram
+}
+
+// Each stage gets a column of its own, so that a page test can click it.
+fn add_named(edit diagram: Diagram, name: Str, kind: Kind, format: Format) -> Int {
+  place = Point { x: F64(diagram.stages.size * 304) }
+  diagram.add_stage(Stage { name, kind, format, place })
+}
+
+pub fn window_to_screenshot(scaler_format: Format = linear) -> Diagram {
+  var diagram = Diagram()
+  window = add_named(edit diagram, "Window", :buffer(:window), client)
+  scaler = add_named(edit diagram, "Scaler", :scale(125), scaler_format)
+  screenshot = add_named(edit diagram, "Screenshot", :output, straight)
+  diagram.connect(window, Socket(scaler, :main))
+  diagram.connect(scaler, Socket(screenshot, :main))
   diagram
 }
 
