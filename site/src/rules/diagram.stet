@@ -2,6 +2,7 @@
 import json { Json }
 import ./converter { Converter, can_be_listed, is_proper_list }
 import ./flow { are_among, flows, has_no_loop, is_closed }
+import ./meaning { reads_alpha }
 import ./stage { Inlet, Point, Stage }
 import ./stock { stock_converters }
 
@@ -305,6 +306,10 @@ pub fn Diagram.feeds_blend(self, id: Int) -> Bool {
 
 pub spec fn Diagram.has_path_to_blend(self, id: Int) -> Bool {
   any blend, stage in @stages { stage.kind is :blend(_) and flows(@wires, id, blend) }
+}
+
+pub spec fn Diagram.has_path_to_alpha_reader(self, id: Int) -> Bool {
+  any reader, stage in @stages { reads_alpha(stage) and flows(@wires, id, reader) }
 }
 
 pub fn Diagram.blends(self) -> List<Int> {

@@ -3,7 +3,7 @@ import ./converter { Converter, cost_of, total_cost }
 import ./diagram { Diagram, Socket, Wire }
 import ./format { Pattern }
 import ./job { Job }
-import ./meaning { carried, fits }
+import ./meaning { carried, fits, reads_alpha }
 import ./search { cheapest_chain, is_made_from }
 
 // A number here is a position in the wire's chain.
@@ -30,7 +30,7 @@ pub spec fn declared_job(diagram: Diagram, socket: Socket) -> Job? {
   Job {
     start: source.format,
     socket: Pattern { curve: target.format.curve, depth, alpha: target.format.alpha },
-    feeds_blend: diagram.has_path_to_blend(socket.stage),
+    feeds_blend: diagram.has_path_to_alpha_reader(socket.stage),
   }
 }
 
@@ -211,24 +211,25 @@ pub proof fn proposals_fit(diagram: Diagram, socket: Socket, wire: Wire, chain: 
   claim end.alpha == target.format.alpha or end.alpha == :opaque
 }
 
-// Each socket's stage is wired to the next socket, and the last socket is a blend's.
-pub spec fn is_path_to_blend(diagram: Diagram, path: [Socket]) -> Bool {
+// Each socket's stage is wired to the next socket, and the last socket's stage reads alpha.
+pub spec fn is_path_to_alpha_reader(diagram: Diagram, path: [Socket]) -> Bool {
   first = path.first() else return false
   if path.size == 1 {
-    return diagram.stages.get(first.stage)?.kind is some(:blend(_))
+    return diagram.stages.get(first.stage) is some(stage) and reads_alpha(stage)
   }
 
-  diagram.wires.get(path[1])?.from == first.stage and is_path_to_blend(diagram, path[1..])
+  diagram.wires.get(path[1])?.from == first.stage and is_path_to_alpha_reader(diagram, path[1..])
 }
 
-// The second rule: no proposed chain drops transparency that a blend needs, however much later.
+// The second rule: no proposed chain drops transparency that a blend or an output with alpha needs,
+// however much later.
 pub proof fn proposals_keep_transparency(
   diagram: Diagram,
   path: [Socket],
   wire: Wire,
   chain: List<Converter>,
 ) {
-  require is_path_to_blend(diagram, path)
+  require is_path_to_alpha_reader(diagram, path)
   require diagram.wires.get(path[0]) == wire and check_wire(diagram, path[0])?.proposal == chain
 
   spec start = diagram.stage(wire.from).format
@@ -239,8 +240,22 @@ pub proof fn proposals_keep_transparency(
   every_path_is_found(diagram, path)
 }
 
+// The harm: pixels never turn solid on their way to such a stage unreported, whoever made the
+// chain.
+pub proof fn lost_transparency_is_reported(diagram: Diagram, path: [Socket], wire: Wire, at: Int) {
+  require is_path_to_alpha_reader(diagram, path)
+  require diagram.wires.get(path[0]) == wire and 0 <= at < wire.chain.size
+
+  spec start = diagram.stage(wire.from).format
+  claim if start.alpha != :opaque and carried(start, wire.chain[..at + 1]).alpha == :opaque {
+    check_wire(diagram, path[0])?.fault is not none
+  }
+
+  every_path_is_found(diagram, path)
+}
+
 proof fn every_path_is_found(diagram: Diagram, path: [Socket]) {
-  require is_path_to_blend(diagram, path)
+  require is_path_to_alpha_reader(diagram, path)
   claim diagram.feeds_blend(path[0].stage)
 
   if path.size > 1 { every_path_is_found(diagram, path[1..]) }

@@ -2,6 +2,7 @@
 // the code that it judges, or one slip would change both.
 import ./converter { Converter }
 import ./format { Alpha, Depth, Format, Pattern }
+import ./stage { Stage }
 
 pub spec fn fits(format: Format, pattern: Pattern) -> Bool {
   (pattern.curve is none or pattern.curve == format.curve)
@@ -33,5 +34,14 @@ pub spec fn narrows(from: Depth, to: Depth) -> Bool {
     :ten => to is :eight | :six
     :eight => to is :six
     :six => false
+  }
+}
+
+// The stage goes wrong if see-through pixels are made solid on their way to it.
+pub spec fn reads_alpha(stage: Stage) -> Bool {
+  match stage.kind {
+    :blend(_) => true
+    :output => stage.format.alpha is :straight | :premultiplied
+    :buffer(_) | :scale(_) => false
   }
 }
