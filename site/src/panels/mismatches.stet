@@ -72,6 +72,8 @@ view Mismatch(finding: Finding) {
         </button>
       </div>
     }
-    if proposal_note(finding) is some(note) { <small class="muted note">{note}</small> }
+    if proposal_note(workspace.diagram, finding) is some(note) {
+      <small class="muted note">{note}</small>
+    }
   </article>
 }

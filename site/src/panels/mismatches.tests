@@ -66,16 +66,15 @@ test "a long chain is shown and inserted on the way into every kind of socket" {
   diagram.connect(2, Socket(3, :bottom))
   down = "Unpremultiply, Decode PQ, Encode 2.2, Premultiply, Pack to 8-bit, Pack to 6-bit"
   up = "Pack to 10-bit, Unpremultiply, Decode 2.2, Encode PQ, Premultiply"
-  last = "Drop alpha, Decode PQ, Encode 2.2, Pack to 8-bit, Pack to 6-bit"
   tab = open_diagram(diagram)
   expect tab.is_visible("Mismatches 4") and tab.count(css(".socket.faulty")) == 4
-  expect tab.texts(css(".finding strong")) == [17, 16, 13, 16].map(cost => "Cheapest chain: {cost}")
+  expect tab.texts(css(".finding strong")) == [17, 16, 17, 16].map(cost => "Cheapest chain: {cost}")
   expect tab.texts(css(".finding .name")).join(", ").replace(" loses depth", "")
-    == "{down}, {up}, {last}, {up}"
-  expect tab.texts(css(".proposed .fitting")).join(", ") == "{down}, {up}, {last}, {up}"
+    == "{down}, {up}, {down}, {up}"
+  expect tab.texts(css(".proposed .fitting")).join(", ") == "{down}, {up}, {down}, {up}"
   tab.click("Insert chain on Scale → Blend, top layer")
-  expect tab.texts(css(".proposed .fitting")).join(", ") == "{down}, {last}, {up}"
+  expect tab.texts(css(".proposed .fitting")).join(", ") == "{down}, {down}, {up}"
   tab.click("Insert all chains")
   expect tab.is_visible("Mismatches 0") and tab.count(css(".proposed")) == 0
-  expect tab.texts(css(".fitting")).join(", ") == "{down}, {up}, {last}, {up}"
+  expect tab.texts(css(".fitting")).join(", ") == "{down}, {up}, {down}, {up}"
 }

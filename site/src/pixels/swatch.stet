@@ -31,14 +31,18 @@ pub fn make_swatches(diagram: Diagram) -> Map<Int, Swatch> {
   swatches
 }
 
-// After the last blend it's fair to drop alpha, so pictures there are compared over black, as a
-// monitor would show them.
+// Where nothing needs transparency it's fair to drop alpha, so pictures there are compared over
+// black, as a monitor would show them.
 fn backdrop_for(diagram: Diagram, id: Int) -> Backdrop {
   // The harm: black would hide a loss of transparency that a later stage needs.
   claim (result == :checkers)
     == (diagram.has_path_to_alpha_reader(id) or diagram.stages.get(id)?.kind is some(:buffer(_)))
 
-  if diagram.feeds_blend(id) or diagram.stage(id).kind is :buffer(_) { :checkers } else { :black }
+  if diagram.needs_transparency(id) or diagram.stage(id).kind is :buffer(_) {
+    :checkers
+  } else {
+    :black
+  }
 }
 
 // Returns the error in the pixel's worst channel, which is negative if the result is too dark.

@@ -1,5 +1,5 @@
 import ../rules/examples { Example }
-import ../rules/helpers { client, in_a_row }
+import ../rules/helpers { client, in_a_row, screen }
 import ../rules/mending { insert_proposal }
 
 const gray = Color(100, 100, 100)
@@ -23,8 +23,14 @@ test "the first example is wrong both ways, and matches at every stage once it's
   for _, swatch in make_swatches(diagram) { expect swatch.errors().worst <= 1 }
 }
 
-test "clear pixels are shown over checkers before a blend, and over black after the last" {
-  swatches =
-    make_swatches(in_a_row([(:buffer(:icon), client), (:blend(100), client), (:output, client)]))
-  expect swatches.values().map(it => it.result.at(0, 0).red) == [129, 129, 0]
+test "clear pixels are shown over checkers up to the last stage that needs them, then over black" {
+  (output, corners) = each((screen, [129, 129, 0, 0]), (client, [129, 129, 129, 129]))
+  swatches = make_swatches(in_a_row([
+    (:buffer(:icon), client),
+    (:blend(100), client),
+    (:scale(200), client),
+    (:output, output),
+  ]))
+  expect swatches.values().map(it => it.result.at(0, 0).red) == corners
+  expect swatches.values().map(it => it.reference.at(0, 0).red) == corners
 }

@@ -15,7 +15,7 @@ pub fn cautions(diagram: Diagram) -> List<Text> {
     }
 
     found += stage_cautions(stage)
-    if has_solid_border(stage) and diagram.feeds_blend(id) {
+    if has_solid_border(stage) and diagram.needs_transparency(id) {
       found.push("{stage.title()} is opaque, so it leaves black round what it shrinks.")
     }
   }

@@ -34,6 +34,14 @@ test "an opaque stage that shrinks a layer is named" {
   expect cautions(diagram) == ["Shrink is opaque, so it leaves black round what it shrinks."]
 }
 
+test "an opaque stage that shrinks a picture is named before an output with alpha, and no other" {
+  (output, said) = each((linear, 1), (Format { ..linear, alpha: :opaque }, 0))
+  solid = Format(:linear, :half, :opaque)
+  diagram = in_a_row([(:buffer(:video), solid), (:scale(50), solid), (:output, output)])
+  expect cautions(diagram)
+    == List.filled(said, "Scale is opaque, so it leaves black round what it shrinks.")
+}
+
 test "a chain that ends in narrow linear light is named, if its stage reads any depth" {
   photo = Format(:gamma22, :eight, :opaque)
   var diagram = in_a_row([(:buffer(:night), photo), (:scale(200), linear)])

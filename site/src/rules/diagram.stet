@@ -297,25 +297,25 @@ fn Diagram.feeder_outside(self, group: Set<Int>) -> Int? {
   none
 }
 
-// A blend reads the opacity of both its layers, so it's needed on every way into one.
-pub fn Diagram.feeds_blend(self, id: Int) -> Bool {
-  claim result == @has_path_to_blend(id)
+// Transparency is needed on every way into a stage that reads it.
+pub fn Diagram.needs_transparency(self, id: Int) -> Bool {
+  claim result == @has_path_to_alpha_reader(id)
 
-  @leading_to(@blends()).has(id)
-}
-
-pub spec fn Diagram.has_path_to_blend(self, id: Int) -> Bool {
-  any blend, stage in @stages { stage.kind is :blend(_) and flows(@wires, id, blend) }
+  @leading_to(@alpha_readers()).has(id)
 }
 
 pub spec fn Diagram.has_path_to_alpha_reader(self, id: Int) -> Bool {
   any reader, stage in @stages { reads_alpha(stage) and flows(@wires, id, reader) }
 }
 
-pub fn Diagram.blends(self) -> List<Int> {
-  claim every id, stage in @stages { result.has(id) == (stage.kind is :blend(_)) }
+// A blend reads the opacity of both its layers, and an output with alpha hands it on.
+pub fn Diagram.alpha_readers(self) -> List<Int> {
+  claim every id, stage in @stages { result.has(id) == reads_alpha(stage) }
 
-  @stages.keys().filter(id => @stages.get(id)?.kind is some(:blend(_)))
+  @stages.keys().filter(id => {
+    stage = @stage(id)
+    stage.kind is :blend(_) or (stage.kind == :output and stage.format.has_transparency())
+  })
 }
 
 // Returns the diagram without the names, places and spare converters, which affect no pixel.

@@ -1,4 +1,5 @@
 import ./examples { Example }
+import ./format { Format }
 import ./helpers { client, in_a_row, screen }
 import ./stock { stock_chain }
 import ./stage { Kind }
@@ -44,27 +45,32 @@ test "removing a stage removes its wires and no others" {
 }
 
 type Id = Int where 1 <= it <= 6
-type Edit = add(Kind) | remove(Id) | connect(Id, Id, Inlet) | disconnect(Id, Inlet)
+type Edit = add(Kind, Format) | remove(Id) | connect(Id, Id, Inlet) | disconnect(Id, Inlet)
 
 // A slow model that walks forward, and would never end if there were a loop.
-fn reaches_blend(diagram: Diagram, id: Int) -> Bool {
+fn reaches_reader(diagram: Diagram, id: Int) -> Bool {
   onward =
-    diagram.wires.count((socket, wire) => wire.from == id and reaches_blend(diagram, socket.stage))
-  onward > 0 or diagram.stage(id).kind is :blend(_)
+    diagram.wires.count((socket, wire) => wire.from == id and reaches_reader(diagram, socket.stage))
+  (kind, alpha) = (diagram.stage(id).kind, diagram.stage(id).format.alpha)
+  onward > 0 or kind is :blend(_) or (kind == :output and alpha != :opaque)
 }
 
-test "no edits make a loop, and just the stages that reach a blend feed one" (edits: List<Edit>) {
+test "no edits make a loop, and just the stages that reach a blend or an output with alpha need it" (
+  edits: List<Edit>,
+) {
   var diagram = pipeline()
   for change in edits {
     match change {
-      :add(kind) => _ = diagram.add_stage(Stage { name: "", kind, format: client })
+      :add(kind, format) => _ = diagram.add_stage(Stage { name: "", kind, format })
       :remove(id) => diagram.remove_stage(id)
       :connect(from, to, inlet) => diagram.connect(from, Socket(to, inlet)) catch _ { continue }
       :disconnect(to, inlet) => diagram.disconnect(Socket(to, inlet))
     }
   }
 
-  for id, _ in diagram.stages { expect diagram.feeds_blend(id) == reaches_blend(diagram, id) }
+  for id, _ in diagram.stages {
+    expect diagram.needs_transparency(id) == reaches_reader(diagram, id)
+  }
 }
 
 test "a renamed converter keeps its place in the list and in each chain" {

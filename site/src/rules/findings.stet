@@ -30,7 +30,7 @@ pub spec fn declared_job(diagram: Diagram, socket: Socket) -> Job? {
   Job {
     start: source.format,
     socket: Pattern { curve: target.format.curve, depth, alpha: target.format.alpha },
-    feeds_blend: diagram.has_path_to_alpha_reader(socket.stage),
+    needs_transparency: diagram.has_path_to_alpha_reader(socket.stage),
   }
 }
 
@@ -61,7 +61,7 @@ fn job_for(diagram: Diagram, socket: Socket, wire: Wire) -> Job {
   Job {
     start: diagram.stage(wire.from).format,
     socket: diagram.stage(socket.stage).takes(),
-    feeds_blend: diagram.feeds_blend(socket.stage),
+    needs_transparency: diagram.needs_transparency(socket.stage),
   }
 }
 
@@ -73,7 +73,7 @@ spec fn is_first_fault(job: Job, chain: [Converter], fault: Fault) -> Bool {
       and not fits(carried(job.start, chain[..at]), chain[at].takes)
     :drops_transparency(at) => 0 <= at < chain.size
       and job.allows(chain[..at])
-      and job.feeds_blend
+      and job.needs_transparency
       and job.start.alpha != :opaque
       and chain[at].gives.alpha == :opaque
   }
@@ -130,7 +130,7 @@ pub fn check_wire(diagram: Diagram, socket: Socket) -> Finding? {
   // The page says that such a chain fits and costs less, but drops transparency.
   claim if result is some(finding) and finding.passed_over is some(chain) {
     is_made_from(chain, diagram.converters)
-      and Job { ..finding.job, feeds_blend: false }.is_done_by(chain)
+      and Job { ..finding.job, needs_transparency: false }.is_done_by(chain)
       and not finding.job.is_done_by(chain)
       and if finding.proposal is some(chosen) { cost_of(chain) < cost_of(chosen) }
   }
@@ -139,7 +139,7 @@ pub fn check_wire(diagram: Diagram, socket: Socket) -> Finding? {
   claim every other: List<Converter> {
     if result is some(finding)
         and is_made_from(other, diagram.converters)
-        and Job { ..finding.job, feeds_blend: false }.is_done_by(other) {
+        and Job { ..finding.job, needs_transparency: false }.is_done_by(other) {
       finding.proposal is not none or finding.passed_over is not none
     }
   }
@@ -154,7 +154,7 @@ pub fn check_wire(diagram: Diagram, socket: Socket) -> Finding? {
   if fault is none and wire.chain.is_empty() { return none }
   proposal = cheapest_chain(job, diagram.converters)
   if fault is none and not is_cheaper(try proposal, wire.chain) { return none }
-  careless = cheapest_chain(Job { ..job, feeds_blend: false }, diagram.converters)
+  careless = cheapest_chain(Job { ..job, needs_transparency: false }, diagram.converters)
   passed_over = if careless is some(chain) and is_cheaper(chain, proposal) {
     careless
   } else {
@@ -256,7 +256,7 @@ pub proof fn lost_transparency_is_reported(diagram: Diagram, path: [Socket], wir
 
 proof fn every_path_is_found(diagram: Diagram, path: [Socket]) {
   require is_path_to_alpha_reader(diagram, path)
-  claim diagram.feeds_blend(path[0].stage)
+  claim diagram.needs_transparency(path[0].stage)
 
   if path.size > 1 { every_path_is_found(diagram, path[1..]) }
 }

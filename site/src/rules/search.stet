@@ -48,8 +48,8 @@ pub fn cheapest_chain(job: Job, converters: [Converter]) -> List<Converter>? {
     }
   }
 
-  // The harm: a see-through window never meets a converter that makes it solid before its blend.
-  claim if result is some(chain) and job.feeds_blend and job.start.alpha != :opaque {
+  // The harm: a see-through window never meets a converter that makes it solid too soon.
+  claim if result is some(chain) and job.needs_transparency and job.start.alpha != :opaque {
     every converter in chain { converter.gives.alpha != :opaque }
   }
 

@@ -5,8 +5,8 @@ import ./stock { stock_chain, stock_converters }
 
 const linear_blend = Pattern { curve: :linear, depth: :half, alpha: :premultiplied }
 
-fn names_for(start: Format, socket: Pattern, feeds_blend: Bool = true) -> Text? {
-  chain = try cheapest_chain(Job { start, socket, feeds_blend }, stock_converters)
+fn names_for(start: Format, socket: Pattern, needs_transparency: Bool = true) -> Text? {
+  chain = try cheapest_chain(Job { start, socket, needs_transparency }, stock_converters)
   chain.map(it => it.name).join(", ")
 }
 
@@ -30,7 +30,7 @@ test "a short chain that loses depth doesn't beat a long one that costs the same
   job = Job {
     start: Format(:gamma22, :ten, :premultiplied),
     socket: Pattern { curve: :srgb, depth: :ten, alpha: :premultiplied },
-    feeds_blend: true,
+    needs_transparency: true,
   }
 
   // Lookup and Pack to 10-bit also cost 12.
@@ -61,27 +61,27 @@ test "the proposal goes no narrower than any chain of the same cost, whatever th
   end: Format,
 ) {
   chains = ways.map(stops => free_chain_through([start] + stops + [end]))
-  job = Job { start, socket: exactly(end), feeds_blend: false }
+  job = Job { start, socket: exactly(end), needs_transparency: false }
   proposal =
     cheapest_chain(job, chains.flat_map(it => it)) else panic("each of the chains would do")
   expect chains.all(it => fewest_bits(proposal) >= fewest_bits(it))
 }
 
-test "dropping alpha is cheaper, and is proposed only if no blend follows" {
-  expect names_for(client, linear_blend, feeds_blend: false) == "Drop alpha, sRGB sampler"
-  expect names_for(client, Pattern { alpha: :opaque }, feeds_blend: false) == "Drop alpha"
+test "dropping alpha is cheaper, and is proposed only if nothing needs transparency" {
+  expect names_for(client, linear_blend, needs_transparency: false) == "Drop alpha, sRGB sampler"
+  expect names_for(client, Pattern { alpha: :opaque }, needs_transparency: false) == "Drop alpha"
   expect names_for(client, Pattern { alpha: :opaque }) is none
 }
 
 test "nothing is proposed if the list lacks a converter" {
-  job = Job { start: client, socket: linear_blend, feeds_blend: true }
+  job = Job { start: client, socket: linear_blend, needs_transparency: true }
   expect cheapest_chain(job, []) is none
   expect cheapest_chain(job, stock_chain(["sRGB sampler", "Premultiply"])) is none
 }
 
 test "if every converter is free, the chain is the most precise one, with no padding" {
   free = stock_converters.map(it => Converter { ..it, cost: 0 })
-  job = Job { start: client, socket: linear_blend, feeds_blend: true }
+  job = Job { start: client, socket: linear_blend, needs_transparency: true }
   chain = cheapest_chain(job, free) else []
   expect chain.map(it => it.name) == ["Widen to 16F", "Unpremultiply", "Decode sRGB", "Premultiply"]
 }
@@ -95,5 +95,5 @@ test "the search ends, and the order of the list doesn't change the cost" (
 }
 
 test "the stock list turns any format into any other" (start: Format, socket: Pattern) {
-  expect names_for(start, socket, feeds_blend: false) is not none
+  expect names_for(start, socket, needs_transparency: false) is not none
 }

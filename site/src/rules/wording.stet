@@ -35,6 +35,20 @@ fn misreading(reader: Str, takes: Pattern, given: Format) -> Text {
   if symptoms.is_empty() { fact } else { "{fact} Expect {symptoms}." }
 }
 
+// Says what needs the transparency of a socket's wire, given that something does.
+fn needed_transparency(diagram: Diagram, socket: Socket, blend: Str = "a blend") -> Text {
+  readers = diagram.alpha_readers()
+  blends = readers.filter(id => diagram.stage(id).kind != :output)
+  outputs = readers.filter(id => diagram.stage(id).kind == :output)
+  if not diagram.leading_to(outputs).has(socket.stage) {
+    "transparency that {blend} needs"
+  } else if diagram.leading_to(blends).has(socket.stage) {
+    "transparency that {blend} and an output need"
+  } else {
+    "transparency that an output needs"
+  }
+}
+
 pub fn problem_text(diagram: Diagram, finding: Finding) -> Text {
   (start, chain) = (finding.job.start, finding.wire.chain[..])
   fault = finding.fault else return "This wire works, but its chain costs {total_cost(chain)}."
@@ -45,17 +59,25 @@ pub fn problem_text(diagram: Diagram, finding: Finding) -> Text {
     }
     :converter_misreads(at) =>
       misreading(chain[at].name, chain[at].takes, format_after(start, chain[..at]))
-    :drops_transparency(at) => "{chain[at].name} drops transparency that a later blend needs."
+    :drops_transparency(at) => {
+      needed = needed_transparency(diagram, finding.socket, blend: "a later blend")
+      "{chain[at].name} drops {needed}."
+    }
   }
 }
 
 // Says why there's no proposal, or why it isn't the very cheapest chain.
-pub fn proposal_note(finding: Finding) -> Text? {
+pub fn proposal_note(diagram: Diagram, finding: Finding) -> Text? {
   match (finding.proposal, finding.passed_over) {
     (some(_), none) => none
-    (some(_), some(chain)) =>
-      "{names(chain)} would cost {total_cost(chain)}, but drops transparency that a blend needs."
-    (none, some(_)) => "Every chain that fits drops transparency that a blend needs. Change a format, or add a converter."
+    (some(_), some(chain)) => {
+      needed = needed_transparency(diagram, finding.socket)
+      "{names(chain)} would cost {total_cost(chain)}, but drops {needed}."
+    }
+    (none, some(_)) => {
+      needed = needed_transparency(diagram, finding.socket)
+      "Every chain that fits drops {needed}. Change a format, or add a converter."
+    }
     (none, none) => "No chain from your list fits. Change a format, or add a converter."
   }
 }
