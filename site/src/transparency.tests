@@ -1,19 +1,25 @@
 // Follows a see-through window to the stages that need its transparency, as the page shows it.
 import test_tabs { BrowserTab, css, open_tab }
 import ./helpers { open_diagram }
+import ./pixels/picture { height, width }
 import ./rules/diagram { Socket }
 import ./rules/diagram_file { write_diagram }
-import ./rules/helpers as diagrams { window_to_screenshot }
+import ./rules/helpers as diagrams { straight, window_on_desktop, window_to_screenshot }
 import ./rules/stock { stock_chain }
 
 with test_tabs
 
 const matches = "Matches the reference to within 1 level in 255"
 
-// The window doesn't reach the top right corner, so whatever is behind it shows there.
-fn corner_readings(tab: BrowserTab) -> List<Text> {
+// Returns the result, the reference and their difference at one pixel of the swatch.
+fn readings_at(tab: BrowserTab, x: Int, y: Int) -> List<Text> {
   frame = css("[aria-label=Result]")
-  tab.point_at(frame, tab.bounding_box(frame).width - 4.0, 4.0)
+  box = tab.bounding_box(frame)
+  tab.point_at(
+    frame,
+    box.width * (F64(x) + 0.5) / F64(width),
+    box.height * (F64(y) + 0.5) / F64(height),
+  )
   tab.texts(css(".reading"))
 }
 
@@ -33,7 +39,7 @@ test "the chains that lead to an output with alpha keep it, and the checkerboard
     == "Drop alpha + sRGB sampler would cost 2, but drops transparency that an output needs."
   tab.click("Insert all chains")
   expect tab.is_visible("Mismatches 0") and tab.texts(css("#verdict span")) == [matches]
-  expect corner_readings(tab) == ["R 149 G 149 B 149", "R 149 G 149 B 149", "0"]
+  expect readings_at(tab, 127, 0) == ["R 149 G 149 B 149", "R 149 G 149 B 149", "0"]
 }
 
 test "a file's chains that drop an output's alpha are kept, and are mismatches until it's opaque" {
@@ -53,5 +59,29 @@ test "a file's chains that drop an output's alpha are kept, and are mismatches u
   tab.click(css("#stage-3"))
   tab.click(css("#inspector button", text: "opaque"))
   expect tab.is_visible("Mismatches 0") and tab.texts(css("#verdict span")) == [matches]
-  expect corner_readings(tab) == ["R 0 G 0 B 0", "R 0 G 0 B 0", "0"]
+  expect readings_at(tab, 127, 0) == ["R 0 G 0 B 0", "R 0 G 0 B 0", "0"]
+}
+
+// Behind the glass here the sky is 200, 196, 217. The glass is 140 in each channel and in opacity,
+// so it adds 140 to 115 / 255 of the sky.
+test "a premultiplied window is drawn onto an opaque framebuffer, and the wallpaper shows through" {
+  tab = open_diagram(window_on_desktop())
+  expect tab.is_visible("Mismatches 0")
+  expect tab.texts(css(".cautions p"))
+    == ["Desktop mixes sRGB values instead of light, so mixtures come out dark."]
+  expect readings_at(tab, 20, 24)[0] == "R 230 G 228 B 238"
+  tab.type("Stage to test", "Wallpaper")
+  expect readings_at(tab, 20, 24)[0] == "R 200 G 196 B 217"
+}
+
+test "straight alpha on top of an opaque blend is drawn too bright, until it's premultiplied" {
+  tab = open_diagram(window_on_desktop(window_format: straight))
+  expect tab.texts(css(".fault h3")) == ["Window → Desktop, top layer"]
+  expect tab.texts(css(".fault p")) == [
+    "Desktop takes sRGB 8-bit premultiplied, but gets sRGB 8-bit straight. Expect bright halos.",
+  ]
+  expect tab.texts(css(".finding .name")) == ["Premultiply"] and tab.is_visible("Cheapest chain: 2")
+  expect readings_at(tab, 20, 24)[0] == "R 255 G 255 B 255"
+  tab.click("Insert all chains")
+  expect tab.is_visible("Mismatches 0") and readings_at(tab, 20, 24)[0] == "R 230 G 228 B 238"
 }

@@ -1,6 +1,9 @@
+import ../rules/diagram { Socket }
 import ../rules/examples { Example }
-import ../rules/helpers { client, in_a_row, screen }
+import ../rules/helpers { client, in_a_row, screen, window_on_desktop }
 import ../rules/mending { insert_proposal }
+import ../rules/stage { Stage }
+import ../rules/stock { stock_chain }
 
 const gray = Color(100, 100, 100)
 
@@ -33,4 +36,16 @@ test "clear pixels are shown over checkers up to the last stage that needs them,
   ]))
   expect swatches.values().map(it => it.result.at(0, 0).red) == corners
   expect swatches.values().map(it => it.reference.at(0, 0).red) == corners
+}
+
+test "an opaque blend shows what a premultiplied one does with Drop alpha after it" {
+  var roundabout = window_on_desktop()
+  roundabout.replace_stage(3, Stage { ..roundabout.stage(3), format: client })
+  roundabout.set_chain(Socket(4, :main), stock_chain(["Drop alpha"]))
+  both = Swatch {
+    result: make_swatches(window_on_desktop()).get(4)?.result else panic("the monitor"),
+    reference: make_swatches(roundabout).get(4)?.result else panic("the monitor"),
+  }
+
+  expect both.errors().worst <= 1
 }

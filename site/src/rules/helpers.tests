@@ -35,6 +35,19 @@ pub fn window_to_screenshot(scaler_format: Format = linear) -> Diagram {
   diagram
 }
 
+// Desktop is an opaque blend, and its id is 3.
+pub fn window_on_desktop(window_format: Format = client) -> Diagram {
+  var diagram = Diagram()
+  window = add_named(edit diagram, "Window", :buffer(:window), window_format)
+  wallpaper = add_named(edit diagram, "Wallpaper", :buffer(:wallpaper), screen)
+  desktop = add_named(edit diagram, "Desktop", :blend(100), screen)
+  monitor = add_named(edit diagram, "Monitor", :output, screen)
+  diagram.connect(window, Socket(desktop, :top))
+  diagram.connect(wallpaper, Socket(desktop, :bottom))
+  diagram.connect(desktop, Socket(monitor, :main))
+  diagram
+}
+
 // Generated numbers pick among the earlier stages and the stock converters, so that every sketch is
 // of a diagram, and most are well wired.
 pub type Picks = List<u8> where it.size <= 5
