@@ -62,6 +62,23 @@ test "an opaque stage ignores the opacity that it's given" {
   expect at_glass(last_frame(diagram).stored) == glass
 }
 
+// With no bottom layer, a premultiplied blend's colors are those of its top layer over black.
+test "whatever is on top, an opaque blend gives a premultiplied blend's colors, made solid" (
+  card: stage.Card,
+  top: Format,
+  blend: Format,
+  opacity: stage.Opacity,
+  has_bottom: Bool,
+) {
+  var diagram = glass_over_bars(top, Format { ..blend, alpha: :opaque }, opacity: opacity)
+  diagram.replace_stage(1, Stage { ..diagram.stage(1), kind: :buffer(card) })
+  if not has_bottom { diagram.disconnect(Socket(2, :bottom)) }
+  solid = last_frame(diagram).stored
+  with_alpha = Format { ..blend, alpha: :premultiplied }
+  diagram.replace_stage(2, Stage { ..diagram.stage(2), format: with_alpha })
+  expect solid == last_frame(diagram).stored.map(pixel => Pixel { ..pixel, alpha: 1.0 })
+}
+
 test "a converter that takes opaque pixels ignores the opacity that it's given" {
   var diagram =
     in_a_row([(:buffer(:window), Format { ..client, alpha: :straight }), (:blend(100), client)])

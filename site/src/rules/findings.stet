@@ -3,7 +3,7 @@ import ./converter { Converter, cost_of, total_cost }
 import ./diagram { Diagram, Socket, Wire }
 import ./format { Pattern }
 import ./job { Job }
-import ./meaning { carried, fits, reads_alpha }
+import ./meaning { alpha_read_at, carried, fits, reads_alpha }
 import ./search { cheapest_chain, is_made_from }
 
 // A number here is a position in the wire's chain.
@@ -29,7 +29,7 @@ pub spec fn declared_job(diagram: Diagram, socket: Socket) -> Job? {
   depth = if target.reads_any_depth { none } else { some(target.format.depth) }
   Job {
     start: source.format,
-    socket: Pattern { curve: target.format.curve, depth, alpha: target.format.alpha },
+    socket: Pattern { curve: target.format.curve, depth, alpha: alpha_read_at(target, socket.inlet) },
     needs_transparency: diagram.has_path_to_alpha_reader(socket.stage),
   }
 }
@@ -208,7 +208,20 @@ pub proof fn proposals_fit(diagram: Diagram, socket: Socket, wire: Wire, chain: 
   claim every i in 0..chain.size { fits(carried(start, chain[..i]), chain[i].takes) }
   claim end.curve == target.format.curve
   claim end.depth == target.format.depth or target.reads_any_depth
-  claim end.alpha == target.format.alpha or end.alpha == :opaque
+  claim end.alpha == alpha_read_at(target, socket.inlet) or end.alpha == :opaque
+}
+
+// The harm: no blend leaves a see-through window without a way onto it. In the blend's curve and
+// depth, one of the two conventions goes on top as it is.
+pub proof fn any_blend_takes_a_window(diagram: Diagram, id: Int, wire: Wire) {
+  require diagram.wires.get(Socket(id, :top)) == wire and wire.chain.is_empty()
+
+  spec window = diagram.stage(wire.from).format
+  spec blend = diagram.stage(id).format
+  claim if window.curve == blend.curve and window.depth == blend.depth {
+    (check_wire(diagram, Socket(id, :top)) is none)
+      == (window.alpha == :opaque or (window.alpha == :straight) == (blend.alpha == :straight))
+  }
 }
 
 // Each socket's stage is wired to the next socket, and the last socket's stage reads alpha.

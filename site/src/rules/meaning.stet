@@ -2,7 +2,7 @@
 // the code that it judges, or one slip would change both.
 import ./converter { Converter }
 import ./format { Alpha, Depth, Format, Pattern }
-import ./stage { Stage }
+import ./stage { Inlet, Stage }
 
 pub spec fn fits(format: Format, pattern: Pattern) -> Bool {
   (pattern.curve is none or pattern.curve == format.curve)
@@ -43,5 +43,13 @@ pub spec fn reads_alpha(stage: Stage) -> Bool {
     :blend(_) => true
     :output => stage.format.alpha is :straight | :premultiplied
     :buffer(_) | :scale(_) => false
+  }
+}
+
+// The alpha convention in which a socket is read. An opaque blend still has to see through its top.
+pub spec fn alpha_read_at(stage: Stage, inlet: Inlet) -> Alpha {
+  match (stage.format.alpha, inlet) {
+    (:opaque, :top) => :premultiplied
+    (own, _) => own
   }
 }
