@@ -81,7 +81,7 @@ view SocketDot(socket: Socket, stage: Stage) {
     class.wired={workspace.diagram.wires.has(socket)}
     class.faulty={workspace.report.findings.any(it => it.socket == socket and it.fault is not none)}
     style.top="{inlet_offset(socket.inlet)}px"
-    data-tip="The {socket.inlet.label} takes {stage.takes().label()}"
+    data-tip="The {socket.inlet.label} takes {stage.takes(socket.inlet).label()}"
     on.click={if workspace.diagram.wires.has(socket) { workspace.select(:wire(socket)) }}
     on.pointerdown={dragging.grab(:socket(socket), event)}
     on.pointermove={}

@@ -1,5 +1,6 @@
 import test_tabs { css, open_tab }
-import ../helpers { open_example }
+import ../helpers { open_diagram, open_example }
+import ../rules/helpers as diagrams { window_on_desktop }
 
 with test_tabs
 
@@ -69,4 +70,26 @@ test "a deleted stage's wires go too, and a new stage doesn't inherit its swatch
   tab.type("Opacity", "40")
   expect tab.is_visible("Blend at 40%") and tab.value("Stage to test") == "3"
   expect not tab.bounding_box(css("#stage-2")).overlaps(tab.bounding_box(css("#stage-3")))
+}
+
+test "an opaque blend says what each socket takes, in its settings, on the board and on a wire" {
+  tab = open_diagram(window_on_desktop())
+  expect tab.attribute(css("#socket-3-top"), "data-tip")
+    == "The top layer takes sRGB 8-bit premultiplied"
+  expect tab.attribute(css("#socket-3-bottom"), "data-tip")
+    == "The bottom layer takes sRGB 8-bit opaque"
+  tab.click(css("#socket-3-top"))
+  expect tab.texts(css(".end-format span"))[2..] == ["Desktop takes", "sRGB 8-bit premultiplied"]
+  tab.click(css("#stage-3"))
+  expect tab.texts(css(".socket-formats p")) == [
+    "The top layer takes sRGB 8-bit premultiplied or opaque.",
+    "The bottom layer takes only sRGB 8-bit opaque.",
+  ]
+  tab.click("Also reads other depths")
+  expect tab.texts(css(".socket-formats p")) == [
+    "The top layer takes sRGB premultiplied or opaque.",
+    "The bottom layer takes only sRGB opaque.",
+  ]
+  tab.click(css("#inspector button", text: "straight"))
+  expect tab.count(css(".socket-formats")) == 0
 }

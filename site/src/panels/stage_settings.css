@@ -12,3 +12,4 @@
 .segmented button { flex: auto; padding-inline: 0.3rem; font-size: 1em; white-space: nowrap; }
 .segmented [aria-pressed="true"] { background: #3b465e; }
 .any-depth { margin-inline-start: 5.7rem; font-size: 0.93em; }
+.socket-formats p { margin: 0; font-size: 0.93em; }

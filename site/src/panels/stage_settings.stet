@@ -45,6 +45,12 @@ pub view StageSettings(id: Int, stage: Stage) {
       "Also reads other depths"
     </label>
   }
+  if stage.is_opaque_blend() {
+    <div class="socket-formats muted">
+      <p>"The top layer takes {stage.takes(:top).label()} or opaque."</p>
+      <p>"The bottom layer takes only {stage.takes(:bottom).label()}."</p>
+    </div>
+  }
 }
 
 view KindSetting(id: Int, kind: Kind) {

@@ -26,7 +26,9 @@ pub view WireSettings(socket: Socket, wire: Wire) {
   </ChainList>
   <div class="spread end-format">
     <span>"{target.title()} takes"</span>
-    <span class="format-tag curve-{target.format.curve.name}">{target.takes().label()}</span>
+    <span class="format-tag curve-{target.format.curve.name}">
+      {target.takes(socket.inlet).label()}
+    </span>
   </div>
   <menus.Menu class="small" disabled={workspace.diagram.converters.is_empty()}>
     view label() { "Add a converter by hand" }

@@ -40,7 +40,7 @@ fn render_stage(diagram: Diagram, frames: Map<Int, Frame>, id: Int) -> Frame {
     :blend(opacity) => {
       top = arriving(diagram, frames, Socket(id, :top))
       bottom = arriving(diagram, frames, Socket(id, :bottom))
-      blend(top, bottom, F64(opacity) / 100.0, stage.format)
+      blend(top, bottom, F64(opacity) / 100.0, stage)
     }
     :output => arriving(diagram, frames, Socket(id, :main))
   }
@@ -57,8 +57,8 @@ fn written(pixel: Pixel, format: Format) -> Pixel {
   if format.has_transparency() { rounded } else { Pixel { ..rounded, alpha: 1.0 } }
 }
 
-// Returns the numbers that reach a socket. Its stage takes them to be in its own format, which is
-// how a mismatch comes to show. A socket with no wire gets clear pixels.
+// Returns the numbers that reach a socket. Its stage takes them to be what it expects there, which
+// is how a mismatch comes to show. A socket with no wire gets clear pixels.
 fn arriving(diagram: Diagram, frames: Map<Int, Frame>, socket: Socket) -> Frame {
   claim light_into(diagram, frames, socket.stage, socket.inlet) is some(it)
     and identical(result.reference, it)
@@ -86,11 +86,12 @@ fn fill_buffer(card: Picture, format: Format) -> Frame {
   Frame { stored: reference.map(pixel => pixel.recoded(light, format)), reference }
 }
 
-fn blend(top: Frame, bottom: Frame, opacity: F64, format: Format) -> Frame {
-  working = Format { ..format, alpha: :premultiplied }
+fn blend(top: Frame, bottom: Frame, opacity: F64, stage: Stage) -> Frame {
+  working = Format { ..stage.format, alpha: :premultiplied }
+  (top_format, bottom_format) = (stage.format_read_at(:top), stage.format_read_at(:bottom))
   stored = top.stored.paired_with(bottom.stored, (above, below) => {
-    faded = as_layer(above, format).times(opacity)
-    faded.over(as_layer(below, format)).recoded(working, format)
+    faded = as_layer(above, top_format).times(opacity)
+    faded.over(as_layer(below, bottom_format)).recoded(working, stage.format)
   })
 
   reference =
@@ -98,7 +99,7 @@ fn blend(top: Frame, bottom: Frame, opacity: F64, format: Format) -> Frame {
   Frame { stored, reference }
 }
 
-// Returns the premultiplied pixel that a blend working in this format takes the numbers for.
+// Returns the premultiplied pixel that a blend reading this format takes the numbers for.
 fn as_layer(pixel: Pixel, format: Format) -> Pixel {
   pixel.recoded(format, Format { ..format, alpha: :premultiplied })
 }

@@ -55,11 +55,24 @@ test "every kind of stage rounds to its own depth" {
   expect at_glass(last_frame(diagram).stored).red == 51.0 / 63.0
 }
 
-test "an opaque stage ignores the opacity that it's given" {
+test "an opaque stage ignores the opacity that it's given, except in a blend's top layer" {
   glass = Pixel(140.0 / 255.0, 140.0 / 255.0, 140.0 / 255.0, 1.0)
-  expect at_glass(last_frame(glass_over_bars(client, screen)).stored) == glass
+  var beneath = in_a_row([(:buffer(:window), client), (:blend(0), screen)])
+  beneath.connect(1, Socket(2, :bottom))
+  expect at_glass(last_frame(beneath).stored) == glass
   diagram = in_a_row([(:buffer(:window), client), (each(Kind.scale(105), :output), screen)])
   expect at_glass(last_frame(diagram).stored) == glass
+}
+
+test "an opaque blend fades its top layer over the bottom one, or over black if there's none" {
+  var diagram = glass_over_bars(client, screen, opacity: 50)
+
+  // 70 + 48 * (1 - 70 / 255) is 104.8.
+  expect at_glass(last_frame(diagram).stored).blue == 105.0 / 255.0
+  diagram.disconnect(Socket(2, :bottom))
+  stored = last_frame(diagram).stored
+  expect at_glass(stored) == Pixel(70.0 / 255.0, 70.0 / 255.0, 70.0 / 255.0, 1.0)
+  expect stored.at(127, 0) == Pixel { alpha: 1.0 }
 }
 
 // With no bottom layer, a premultiplied blend's colors are those of its top layer over black.

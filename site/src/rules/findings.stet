@@ -29,7 +29,11 @@ pub spec fn declared_job(diagram: Diagram, socket: Socket) -> Job? {
   depth = if target.reads_any_depth { none } else { some(target.format.depth) }
   Job {
     start: source.format,
-    socket: Pattern { curve: target.format.curve, depth, alpha: alpha_read_at(target, socket.inlet) },
+    socket: Pattern {
+      curve: target.format.curve,
+      depth,
+      alpha: alpha_read_at(target, socket.inlet),
+    },
     needs_transparency: diagram.has_path_to_alpha_reader(socket.stage),
   }
 }
@@ -60,7 +64,7 @@ fn job_for(diagram: Diagram, socket: Socket, wire: Wire) -> Job {
 
   Job {
     start: diagram.stage(wire.from).format,
-    socket: diagram.stage(socket.stage).takes(),
+    socket: diagram.stage(socket.stage).takes(socket.inlet),
     needs_transparency: diagram.needs_transparency(socket.stage),
   }
 }

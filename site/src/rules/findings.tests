@@ -21,6 +21,20 @@ test "a stage that reads any depth still minds the curve" {
   expect check_wire(diagram, second)?.fault == :socket_misreads
 }
 
+test "an opaque blend's top layer keeps its transparency, in the blend's curve and depth" {
+  top = Socket(2, :top)
+  var diagram =
+    in_a_row([(:buffer(:icon), Format { ..client, depth: :ten }), (:blend(100), screen)])
+  expect check_wire(diagram, top)?.proposal == stock_chain(["Pack to 8-bit"])
+  diagram.replace_stage(2, Stage { ..diagram.stage(2), reads_any_depth: true })
+  expect check_wire(diagram, top) is none
+  diagram.set_chain(top, stock_chain(["Drop alpha"]))
+  expect check_wire(diagram, top)?.fault == :drops_transparency(0)
+  diagram.replace_stage(2, Stage { ..diagram.stage(2), format: Format(:linear, :half, :opaque) })
+  expect check_wire(diagram, top)?.proposal
+    == stock_chain(["Unpremultiply", "Pack to 8-bit", "sRGB sampler", "Premultiply"])
+}
+
 test "a blend three stages on rules out the cheaper chain" {
   diagram = in_a_row([
     (:buffer(:icon), client),

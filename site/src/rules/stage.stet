@@ -55,8 +55,8 @@ pub data Point is Json { x: F64 = 0.0, y: F64 = 0.0 }
 
 pub fn Point.moved(self, right: F64, down: F64) -> Point { Point { x: @x + right, y: @y + down } }
 
-// A stage reads, works in and writes its one format. With `reads_any_depth` it reads other depths
-// too, as a texture sampler does, and still writes its own.
+// A stage works in and writes its one format, and reads as `format_read_at` says. With
+// `reads_any_depth` it reads other depths too, as a texture sampler does, and still writes its own.
 pub data Stage is Json {
   name: Text,
   kind: Kind,
@@ -69,10 +69,23 @@ pub fn Stage.title(self) -> Text {
   if @name.is_blank() { @kind.label() } else { @name.trim() }
 }
 
-// What each of the stage's sockets accepts.
-pub fn Stage.takes(self) -> Pattern {
-  depth = if @reads_any_depth { none } else { some(@format.depth) }
-  Pattern { curve: @format.curve, depth, alpha: @format.alpha }
+pub fn Stage.is_opaque_blend(self) -> Bool { @kind is :blend(_) and not @format.has_transparency() }
+
+// What the stage takes the numbers at a socket to be. That's its own format, except that an opaque
+// blend needs its top layer's opacity to lay it over the bottom one.
+pub fn Stage.format_read_at(self, inlet: Inlet) -> Format {
+  if @is_opaque_blend() and inlet == :top {
+    Format { ..@format, alpha: :premultiplied }
+  } else {
+    @format
+  }
+}
+
+// What one of the stage's sockets accepts.
+pub fn Stage.takes(self, inlet: Inlet) -> Pattern {
+  expected = @format_read_at(inlet)
+  depth = if @reads_any_depth { none } else { some(expected.depth) }
+  Pattern { curve: expected.curve, depth, alpha: expected.alpha }
 }
 
 // Each kind of stage as it starts out.
