@@ -4,7 +4,9 @@ import ./helpers { open_diagram }
 import ./pixels/picture { height, width }
 import ./rules/diagram { Socket }
 import ./rules/diagram_file { write_diagram }
-import ./rules/helpers as diagrams { straight, window_on_desktop, window_to_screenshot }
+import ./rules/format { Format }
+import ./rules/helpers as diagrams { client, straight, window_on_desktop, window_to_screenshot }
+import ./rules/stage { Stage }
 import ./rules/stock { stock_chain }
 
 with test_tabs
@@ -84,4 +86,25 @@ test "straight alpha on top of an opaque blend is drawn too bright, until it's p
   expect readings_at(tab, 20, 24)[0] == "R 255 G 255 B 255"
   tab.click("Insert all chains")
   expect tab.is_visible("Mismatches 0") and readings_at(tab, 20, 24)[0] == "R 230 G 228 B 238"
+}
+
+test "an opaque scaler before an output with alpha gets no chain, and is to be declared with alpha" {
+  tab = open_diagram(window_to_screenshot(scaler_format: Format(:linear, :half, :opaque)))
+  expect tab.texts(css(".fault h3")) == ["Window → Scaler", "Scaler → Screenshot"]
+  expect tab.texts(css(".finding .name")) == ["Encode sRGB", "Pack to 8-bit loses depth"]
+  expect tab.texts(css(".note")) == [
+    "Scaler is opaque, so no chain can keep the transparency that an output needs. Declare Scaler with alpha.",
+  ]
+}
+
+test "a see-through bottom layer gets no chain, and its opaque blend is to be declared with alpha" {
+  var diagram = window_on_desktop()
+  cloud = Stage { ..diagram.stage(2), name: "Cloud", kind: :buffer(:icon), format: client }
+  diagram.replace_stage(2, cloud)
+  tab = open_diagram(diagram)
+  expect tab.texts(css(".fault h3")) == ["Cloud → Desktop, bottom layer"]
+  expect tab.is_visible("Mismatches 1") and tab.count(css(".finding .name")) == 0
+  expect tab.texts(css(".note")) == [
+    "Desktop is opaque, so no chain can keep the transparency that a blend needs. Declare Desktop with alpha.",
+  ]
 }
