@@ -1,7 +1,7 @@
-import ./findings { check_wires }
-import ./helpers { client, in_a_row, linear, screen }
-import ./stage { Kind }
-import ./stock { stock_chain }
+import ./findings { check_wire, check_wires }
+import ./helpers { Picks, Sketch, client, in_a_row, linear, screen }
+import ./stage { Kind, Stage }
+import ./stock { stock_chain, stock_converters }
 
 test "a difference in depth alone has no symptom" {
   expect misreading("Panel", Pattern { depth: :six }, screen)
@@ -35,4 +35,42 @@ test "a socket is said to get what comes out of the wire's last converter" {
   diagram.set_chain(Socket(2, :main), stock_chain(["Drop alpha"]))
   expect problem_text(diagram, check_wires(diagram)[0])
     == "Output takes sRGB 8-bit opaque, but gets Linear 16F opaque. Expect murky midtones."
+}
+
+// Adds a converter that turns anything into just what the socket takes, so no other could do more.
+fn can_a_converter_help(diagram: Diagram, socket: Socket) -> Bool {
+  var helped = copy diagram
+  wanted = diagram.stage(socket.stage).takes(socket.inlet)
+  helped.put_converter("Direct", Converter("Direct", 0, Pattern {}, wanted))
+  finding = check_wire(helped, socket) else return true
+  finding.proposal is not none
+}
+
+test "where there's no chain, the advice is to add a converter just if one could help" (
+  sketch: Sketch,
+  missing: Picks,
+) {
+  var diagram = sketch.diagram()
+  for pick in missing {
+    diagram.remove_converter(stock_converters[pick % stock_converters.size].name)
+  }
+
+  for finding in check_wires(diagram).filter(it => it.proposal is none) {
+    (socket, note) = (finding.socket, proposal_note(diagram, finding) else "")
+    expect note.contains("add a converter") == can_a_converter_help(diagram, socket)
+    if note.contains("add a converter") { continue }
+
+    // The other advice has to lead somewhere too.
+    stage = diagram.stage(socket.stage)
+    expect stage.format.alpha == :opaque and note.ends_with("Declare {stage.title()} with alpha.")
+    for alpha in [Alpha.straight, :premultiplied] {
+      var declared = copy diagram
+      declared.replace_stage(socket.stage, Stage {
+        ..stage,
+        format: Format { ..stage.format, alpha },
+      })
+
+      expect can_a_converter_help(declared, socket)
+    }
+  }
 }
