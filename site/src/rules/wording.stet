@@ -68,6 +68,12 @@ pub fn problem_text(diagram: Diagram, finding: Finding) -> Text {
 
 // Says why there's no proposal, or why it isn't the very cheapest chain.
 pub fn proposal_note(diagram: Diagram, finding: Finding) -> Text? {
+  if finding.job.must_keep_transparency() and finding.job.socket.alpha == :opaque {
+    stage = diagram.stage(finding.socket.stage).title()
+    needed = needed_transparency(diagram, finding.socket)
+    return "{stage} is opaque, so no chain can keep the {needed}. Declare {stage} with alpha."
+  }
+
   match (finding.proposal, finding.passed_over) {
     (some(_), none) => none
     (some(_), some(chain)) => {

@@ -13,8 +13,20 @@ test "a wire that drops needed transparency says so, and why nothing is proposed
   diagram.set_chain(Socket(2, :main), stock_chain(["Drop alpha"]))
   finding = check_wires(diagram)[0]
   expect problem_text(diagram, finding) == "Drop alpha drops transparency that a later blend needs."
-  expect proposal_note(diagram, finding)?.starts_with("Every chain that fits drops transparency")
-    == true
+  advice = "Scale is opaque, so no chain can keep the transparency that a blend needs. Declare Scale with alpha."
+  expect proposal_note(diagram, finding) == advice
+  diagram.remove_converter("Drop alpha")
+  expect proposal_note(diagram, check_wires(diagram)[0]) == advice
+}
+
+test "a converter is advised if the list lacks one that keeps transparency, or any that fits" {
+  var diagram = in_a_row([(:buffer(:icon), client), (:output, linear)])
+  diagram.remove_converter("Unpremultiply")
+  expect proposal_note(diagram, check_wires(diagram)[0])
+    == "Every chain that fits drops transparency that an output needs. Change a format, or add a converter."
+  diagram.remove_converter("Drop alpha")
+  expect proposal_note(diagram, check_wires(diagram)[0])
+    == "No chain from your list fits. Change a format, or add a converter."
 }
 
 test "whatever needs the transparency is named, and an opaque output doesn't" {
