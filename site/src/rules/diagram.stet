@@ -148,6 +148,13 @@ pub fn Diagram.connect(edit self, from: Int, socket: Socket) {
     == (has_ends(old @stages, from, socket) and not flows(old @wires, socket.stage, from))
   claim @differs_only_at(old self, socket)
 
+  // The harm: trying another source never costs a wire its chain, or its place in the lists.
+  claim if (old @wires).get(socket) is some(before) {
+    @wires.get(socket)?.chain == before.chain and @wires.keys() == (old @wires).keys()
+  } else {
+    fails or @wires.get(socket) == Wire { from }
+  }
+
   if @refusal(from, socket) is some(reason) { fail reason }
   if @wires.get(socket)?.from != from { @wires[socket] = Wire { from } }
   proof flow.new_wire_makes_no_loop(old @wires, @wires, from, socket)
