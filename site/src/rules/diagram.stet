@@ -141,7 +141,7 @@ pub fn Diagram.refusal(self, from: Int, socket: Socket) -> Refusal? {
   if @leading_to([from]).has(socket.stage) { :would_loop } else { none }
 }
 
-// A wire from another stage gives way to the new one, along with its converters.
+// If the socket has a wire already, that gets the new source and keeps its chain, fitting or not.
 pub fn Diagram.connect(edit self, from: Int, socket: Socket) {
   claim if fails { identical(self, old self) } else { @wires.get(socket)?.from == from }
   claim succeeds
@@ -156,7 +156,7 @@ pub fn Diagram.connect(edit self, from: Int, socket: Socket) {
   }
 
   if @refusal(from, socket) is some(reason) { fail reason }
-  if @wires.get(socket)?.from != from { @wires[socket] = Wire { from } }
+  @wires.get_or_insert(socket, Wire { from }).from = from
   proof flow.new_wire_makes_no_loop(old @wires, @wires, from, socket)
 }
 

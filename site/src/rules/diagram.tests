@@ -28,14 +28,20 @@ test "a wire needs an outlet and a socket" {
   expect diagram.refusal(1, Socket(3, :bottom)) is none
 }
 
-test "a wire keeps its converters if it's drawn again, but not if it's replaced" {
+test "a wire keeps its converters whatever its source, until it or its source is deleted" {
   var diagram = pipeline()
-  socket = Socket(4, :main)
-  diagram.set_chain(socket, stock_chain(["Drop alpha"]))
+  (socket, chain) = (Socket(4, :main), stock_chain(["Drop alpha"]))
+  diagram.set_chain(socket, chain)
+  for from in [3, 2] {
+    diagram.connect(from, socket)
+    expect diagram.wires.get(socket) == Wire { from, chain }
+  }
+
+  expect diagram.connect(4, socket) fails Refusal.no_such_end
+  expect diagram.wires.get(socket) == Wire { from: 2, chain }
+  if each(true, false) { diagram.disconnect(socket) } else { diagram.remove_stage(2) }
   diagram.connect(3, socket)
-  expect diagram.wires.get(socket)?.chain.size == 1
-  diagram.connect(2, socket)
-  expect diagram.wires.get(socket) == Wire { from: 2 }
+  expect diagram.wires.get(socket) == Wire { from: 3 }
 }
 
 test "removing a stage removes its wires and no others" {
