@@ -16,6 +16,7 @@
   --secondary: var(--edge);
   --fault: #ff6b7a;
   --loss: #ffd166;
+  --spoil: #ff9ee0;
   --good: #6fe0a5;
 }
 
@@ -25,6 +26,7 @@
 .curve-pq { --curve: #d99bff; }
 
 .format-tag { color: var(--curve); font-size: 0.86em; white-space: nowrap; }
+.spoil-mark { width: 1em; height: 1em; margin-inline-end: 0.25em; vertical-align: -0.12em; }
 
 .app { display: grid; grid-template: auto minmax(0, 1fr) / minmax(0, 1fr); height: 100dvh; background: var(--panel); }
 .app > main { display: grid; grid-template: minmax(0, 1fr) auto / minmax(0, 1fr) 23.5rem; }

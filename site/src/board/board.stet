@@ -3,6 +3,7 @@ import browser
 import icons
 import extra/gestures
 import ../icon_button { IconButton }
+import ../rules/spoiling { ends_of }
 import ../workspace
 import ./dragging
 import ./layout { inlet_point, outlet_point, pipe_path }
@@ -18,7 +19,7 @@ live runs = workspace.diagram.wires.map((socket, wire) => {
   start = outlet_point(dragging.place_of(wire.from, source.place))
   end = inlet_point(dragging.place_of(socket.stage, target.place), socket.inlet)
   finding = copy workspace.report.findings.first_where(it => it.socket == socket)
-  Run { socket, wire, format: source.format, start, end, finding }
+  Run { socket, wire, ends: ends_of(workspace.diagram, socket), start, end, finding }
 })
 
 var pointers = gestures.Pointers.new()

@@ -30,3 +30,5 @@
 .fittings.selected { box-shadow: 0 0 0 2px white; }
 .fitting.lossy:not(.faulty) { color: var(--loss); }
 .fitting.lossy::before { content: "▾ "; }
+.fitting.spoiling { padding-inline-start: 2px; }
+.fitting:not(.faulty) :global(.spoil-mark) { color: var(--spoil); }

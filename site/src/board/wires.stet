@@ -2,18 +2,19 @@
 import ../rules/converter { Converter, format_after }
 import ../rules/diagram { Socket, Wire }
 import ../rules/findings { Finding }
-import ../rules/format { Format }
+import ../rules/spoiling { Ends }
 import ../rules/stage { Point }
 import ../rules/wording { wire_name }
+import ../spoil_mark { SpoilMark }
 import ../workspace
 import ./layout { fitting_height, fitting_width, pipe_path, stack_corner, stack_ends }
 import ./pipe { Pipe }
 
-// A wire as it lies on the board. `format` is what its source puts into it.
+// A wire as it lies on the board.
 pub data Run {
   key socket: Socket,
   wire: Wire,
-  format: Format,
+  ends: Ends,
   start: Point,
   end: Point,
   finding: Finding?,
@@ -33,11 +34,11 @@ pub view Pipes(run: Run) {
     on.pointerdown={workspace.select(:wire(run.socket))}
   >
     if count == 0 {
-      <Pipe path={pipe_path(run.start, run.end)} format={run.format}/>
+      <Pipe path={pipe_path(run.start, run.end)} format={run.ends.source}/>
     } else {
       (entry, exit) = stack_ends(run.start, run.end, count)
-      <Pipe path={pipe_path(run.start, entry)} format={run.format}/>
-      <Pipe path={pipe_path(exit, run.end)} format={format_after(run.format, run.wire.chain)}/>
+      <Pipe path={pipe_path(run.start, entry)} format={run.ends.source}/>
+      <Pipe path={pipe_path(exit, run.end)} format={format_after(run.ends.source, run.wire.chain)}/>
     }
   </g>
 }
@@ -72,14 +73,17 @@ pub view Fittings(run: Run) {
     }
   >
     for at, converter in chain key at {
-      input = format_after(run.format, chain[..at])
+      input = format_after(run.ends.source, chain[..at])
       output = converter.output(input)
+      spoils = run.ends.reason_against(output) is not none
       <span
         class="fitting curve-{output.curve.name}"
         class.faulty={fault == :converter_misreads(at) or fault == :drops_transparency(at)}
         class.lossy={output.depth.bits < input.depth.bits}
+        class.spoiling={spoils}
         style.height="{fitting_height}px"
       >
+        if spoils { <SpoilMark/> }
         {converter.name}
       </span>
     }

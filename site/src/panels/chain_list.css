@@ -3,8 +3,9 @@
 
 li {
   display: flex;
+  flex-wrap: wrap;
   align-items: center;
-  gap: 0.5rem;
+  gap: 0 0.5rem;
   margin: 0;
   padding: 0.15rem 0.55rem;
   border-left: 3px solid var(--curve);
@@ -14,4 +15,5 @@ li {
 
 .name { flex: 1; overflow-wrap: anywhere; }
 .loss { display: block; line-height: 1.1; color: var(--loss); }
+.spoils { flex-basis: 100%; color: var(--spoil); }
 .cost { min-width: 1em; text-align: end; font-variant-numeric: tabular-nums; }

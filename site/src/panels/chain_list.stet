@@ -1,12 +1,14 @@
 import ../format_tag { FormatTag }
 import ../rules/converter { Converter, format_after }
-import ../rules/format { Format }
+import ../rules/spoiling { Ends }
+import ../rules/wording { reason_text }
+import ../spoil_mark { SpoilMark }
 
 // Lists a chain's converters, each with the format that it puts out and its cost.
-pub view ChainList(start: Format, chain: [Converter], button: view(Int)) {
+pub view ChainList(ends: Ends, chain: [Converter], button: view(Int)) {
   <ol class="chain">
     for at, converter in chain key at {
-      input = format_after(start, chain[..at])
+      input = format_after(ends.source, chain[..at])
       output = converter.output(input)
       <li class="curve-{output.curve.name}">
         <span class="name">
@@ -16,6 +18,9 @@ pub view ChainList(start: Format, chain: [Converter], button: view(Int)) {
         <FormatTag format={output}/>
         <span class="cost">"{converter.cost}"</span>
         button(at)
+        if ends.reason_against(output) is some(reason) {
+          <small class="spoils"><SpoilMark/>"Spoils: {reason_text(reason, output)}"</small>
+        }
       </li>
     }
   </ol>

@@ -2,6 +2,7 @@
 import ../rules/cautions { cautions }
 import ../rules/converter { total_cost }
 import ../rules/findings { Finding }
+import ../rules/spoiling { ends_of }
 import ../rules/wording { problem_text, proposal_note, wire_name }
 import ../workspace
 import ./chain_list { ChainList }
@@ -54,7 +55,7 @@ view Mismatch(finding: Finding) {
       } else {
         "Replace"
       }
-      <ChainList start={finding.job.start} chain={chain}/>
+      <ChainList ends={ends_of(workspace.diagram, finding.socket)} chain={chain}/>
       <div class="spread">
         <strong>
           if chain.is_empty() {

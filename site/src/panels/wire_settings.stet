@@ -3,6 +3,7 @@ import icons { Icon }
 import widgets/menus
 import ../format_tag { FormatTag }
 import ../rules/diagram { Socket, Wire }
+import ../rules/spoiling { Ends }
 import ../workspace
 import ./chain_list { ChainList }
 
@@ -13,7 +14,7 @@ pub view WireSettings(socket: Socket, wire: Wire) {
   <div class="spread end-format">
     <span>"{source.title()} gives"</span><FormatTag format={source.format}/>
   </div>
-  <ChainList start={source.format} chain={wire.chain}>
+  <ChainList ends={Ends { source: source.format, stage: target.format }} chain={wire.chain}>
     view button(at) {
       <button
         class="icon ghost small"

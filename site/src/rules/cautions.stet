@@ -42,15 +42,13 @@ fn stage_cautions(stage: Stage) -> List<Text> {
     )
   }
 
-  if will_band(stage.format) { found.push(banding(stage.title(), stage.format)) }
+  if stage.format.will_band() { found.push(banding(stage.title(), stage.format)) }
   found
 }
 
 fn has_solid_border(stage: Stage) -> Bool {
   stage.kind is :scale(zoom) and zoom < 100 and not stage.format.has_transparency()
 }
-
-fn will_band(format: Format) -> Bool { format.curve == :linear and format.depth != :half }
 
 fn banding(holder: Str, format: Format) -> Text {
   "{holder} holds linear light in {format.depth.bits} bits, so shadows band."
@@ -64,5 +62,5 @@ fn narrowest_linear(diagram: Diagram, socket: Socket, wire: Wire) -> Format? {
     _ = outputs.pop()
   }
 
-  outputs.filter(will_band).min_by(format => format.depth.bits)
+  outputs.filter(format => format.will_band()).min_by(format => format.depth.bits)
 }

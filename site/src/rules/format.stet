@@ -35,6 +35,9 @@ pub fn Format.new(curve: Curve, depth: Depth, alpha: Alpha) -> Format {
 
 pub fn Format.has_transparency(self) -> Bool { @alpha != :opaque }
 
+// Whole numbers have too few steps for the shadows of linear light.
+pub fn Format.will_band(self) -> Bool { @curve == :linear and @depth != :half }
+
 pub fn Format.label(self) -> Text { "{@curve.label} {@depth.label} {@alpha.label}" }
 
 // A format in which any part may be left open.

@@ -35,6 +35,22 @@ pub fn window_to_screenshot(scaler_format: Format = linear) -> Diagram {
   diagram
 }
 
+pub const hdr = Format(:pq, :ten, :opaque)
+
+// The wire's socket is `Socket(2, :main)`.
+pub fn photo_to_monitor(photo: Format, monitor: Format) -> Diagram {
+  photo_into(photo, "Monitor", :output, monitor)
+}
+
+pub fn photo_to_scaler(photo: Format) -> Diagram { photo_into(photo, "Scaler", :scale(125), linear) }
+
+fn photo_into(photo: Format, name: Str, kind: Kind, format: Format) -> Diagram {
+  var diagram = Diagram()
+  source = add_named(edit diagram, "Photo", :buffer(:night), photo)
+  diagram.connect(source, Socket(add_named(edit diagram, name, kind, format), :main))
+  diagram
+}
+
 // Desktop is an opaque blend, and its id is 3.
 pub fn window_on_desktop(window_format: Format = client) -> Diagram {
   var diagram = Diagram()

@@ -2,6 +2,7 @@
 // the code that it judges, or one slip would change both.
 import ./converter { Converter }
 import ./format { Alpha, Depth, Format, Pattern }
+import ./spoiling { Ends, Reason }
 import ./stage { Inlet, Stage }
 
 pub spec fn fits(format: Format, pattern: Pattern) -> Bool {
@@ -35,6 +36,25 @@ pub spec fn narrows(from: Depth, to: Depth) -> Bool {
     :eight => to is :six
     :six => false
   }
+}
+
+// Why a converter that gives this format, on a wire with these ends, spoils the picture.
+pub spec fn spoilage(format: Format, ends: Ends) -> Reason? {
+  if narrows(ends.source.depth, format.depth) and narrows(ends.stage.depth, format.depth) {
+    return :fewer_bits
+  }
+
+  if is_whole_linear(format)
+      and not (is_whole_linear(ends.source) and not narrows(ends.source.depth, format.depth))
+      and not (is_whole_linear(ends.stage) and not narrows(ends.stage.depth, format.depth)) {
+    return :linear_light
+  }
+
+  none
+}
+
+spec fn is_whole_linear(format: Format) -> Bool {
+  format.curve == :linear and format.depth is :six | :eight | :ten
 }
 
 // The stage goes wrong if see-through pixels are made solid on their way to it.

@@ -3,6 +3,7 @@ import ./converter { Converter, format_after, total_cost }
 import ./diagram { Diagram, Socket }
 import ./findings { Finding }
 import ./format { Alpha, Curve, Format, Pattern }
+import ./spoiling { Reason }
 
 pub fn wire_name(diagram: Diagram, socket: Socket) -> Text {
   wire = diagram.wires.get(socket) else return "No wire"
@@ -46,6 +47,14 @@ fn needed_transparency(diagram: Diagram, socket: Socket, blend: Str = "a blend")
     "transparency that {blend} and an output need"
   } else {
     "transparency that an output needs"
+  }
+}
+
+// Says what's wrong with the format that a converter gives.
+pub fn reason_text(reason: Reason, gives: Format) -> Text {
+  match reason {
+    :fewer_bits => "{gives.depth.bits} bits, fewer than both ends"
+    :linear_light => "linear light in {gives.depth.bits} bits"
   }
 }
 
