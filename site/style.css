@@ -26,6 +26,7 @@
 .curve-pq { --curve: #d99bff; }
 
 .format-tag { color: var(--curve); font-size: 0.86em; white-space: nowrap; }
+.spoils { color: var(--spoil); }
 .spoil-mark { width: 1em; height: 1em; margin-inline-end: 0.25em; vertical-align: -0.12em; }
 
 .app { display: grid; grid-template: auto minmax(0, 1fr) / minmax(0, 1fr); height: 100dvh; background: var(--panel); }

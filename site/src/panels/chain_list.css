@@ -15,5 +15,5 @@ li {
 
 .name { flex: 1; overflow-wrap: anywhere; }
 .loss { display: block; line-height: 1.1; color: var(--loss); }
-.spoils { flex-basis: 100%; color: var(--spoil); }
+li :global(.spoils) { flex-basis: 100%; }
 .cost { min-width: 1em; text-align: end; font-variant-numeric: tabular-nums; }

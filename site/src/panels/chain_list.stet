@@ -1,8 +1,7 @@
 import ../format_tag { FormatTag }
 import ../rules/converter { Converter, format_after }
 import ../rules/spoiling { Ends }
-import ../rules/wording { reason_text }
-import ../spoil_mark { SpoilMark }
+import ../spoil_mark { SpoilNote }
 
 // Lists a chain's converters, each with the format that it puts out and its cost.
 pub view ChainList(ends: Ends, chain: [Converter], button: view(Int)) {
@@ -19,7 +18,7 @@ pub view ChainList(ends: Ends, chain: [Converter], button: view(Int)) {
         <span class="cost">"{converter.cost}"</span>
         button(at)
         if ends.reason_against(output) is some(reason) {
-          <small class="spoils"><SpoilMark/>"Spoils: {reason_text(reason, output)}"</small>
+          <SpoilNote reason={reason} gives={output}/>
         }
       </li>
     }

@@ -1,6 +1,7 @@
 // Every stage and converter that reduces bit depth.
 import ../rules/depth_steps { Step, later_widening }
 import ../rules/wording { wire_name }
+import ../spoil_mark { SpoilNote }
 import ../workspace
 
 pub view Losses() {
@@ -18,10 +19,17 @@ pub view Losses() {
 
 view Loss(loss: Step) {
   <article class="entry depth-loss">
-    <h3>"{loss.name(workspace.diagram)}: {loss.from.label} → {loss.to.label}"</h3>
+    <h3>
+      <button class="plain" on.click={workspace.select(:wire(loss.socket))}>
+        "{loss.name(workspace.diagram)}: {loss.from.label} → {loss.to.label}"
+      </button>
+    </h3>
     <div class="bits" aria-hidden="true">
       for bit in 0..loss.from.bits { <span class.lost={bit >= loss.to.bits}></span> }
     </div>
+    if loss.spoiler(workspace.diagram) is some(it) {
+      <SpoilNote reason={it.reason} gives={it.gives}/>
+    }
     <p>"On {wire_name(workspace.diagram, loss.socket)}."</p>
     if later_widening(workspace.diagram, loss) is some(later) {
       <p>

@@ -24,6 +24,25 @@ test "every loss is listed in a pipeline that ends as deep as it began" {
   expect tab.texts(css(".lossy")) == ["Pack to 8-bit", "Old scaler"]
 }
 
+test "a loss says if its converter spoils, and a click anywhere on it selects its wire" {
+  set_time_limit(120s)
+  tab = open_tab("/")
+  open_example(tab, "Hidden bottleneck")
+  tab.click("Depth losses 2")
+  expect tab.count(css(".depth-loss .spoils")) == 0
+  tab.click(css("#stage-2"))
+  tab.click("16F")
+  expect tab.texts(css(".depth-loss h3"))
+    == ["Pack to 8-bit: 10-bit → 8-bit", "Pack to 10-bit: 16F → 10-bit"]
+  expect tab.texts(css(".depth-loss .spoils"))
+    == ["Spoils: 8 bits, fewer than both ends", "Spoils: linear light in 10 bits"]
+  tab.click("Close")
+  tab.click(css(".depth-loss:first-of-type"))
+  expect tab.texts(css("#inspector h2")) == ["Night photo → Old scaler"]
+  tab.press_in("Pack to 10-bit: 16F → 10-bit", "enter")
+  expect tab.texts(css("#inspector h2")) == ["Old scaler → Monitor"]
+}
+
 test "a pipeline of one depth has no losses" {
   tab = open_tab("/")
   open_example(tab, "Matched but wrong")

@@ -2,7 +2,8 @@
 import ./converter { format_after }
 import ./diagram { Diagram, Socket, Wire }
 import ./format { Depth, Format }
-import ./meaning { carried, narrows }
+import ./meaning { carried, narrows, spoilage }
+import ./spoiling { Spoiler, declared_ends, ends_of }
 
 // What one converter or stage does to the depth. `position` counts along the chain of the wire
 // into `socket`, and the position just past the last converter is the socket's own stage.
@@ -74,6 +75,22 @@ pub fn Step.is_stage(self, diagram: Diagram) -> Bool {
 // Returns the name of the step's converter or stage.
 pub fn Step.name(self, diagram: Diagram) -> Text {
   diagram.wires.get(@socket)?.chain.get(@position)?.name else diagram.stage(@socket.stage).title()
+}
+
+// Returns none unless the step is a converter that spoils the picture.
+pub fn Step.spoiler(self, diagram: Diagram) -> Spoiler? {
+  claim if diagram.wires.get(@socket) is some(wire)
+      and declared_ends(diagram, @socket) is some(ends)
+      and 0 <= @position < wire.chain.size {
+    result?.reason == spoilage(carried(ends.source, wire.chain[..@position + 1]), ends)
+  } else {
+    result is none
+  }
+
+  chain = try diagram.wires.get(@socket)?.chain
+  ends = ends_of(diagram, @socket)
+  gives = (try chain.get(@position)).output(format_after(ends.source, chain[..@position]))
+  Spoiler { at: @position, gives, reason: try ends.reason_against(gives) }
 }
 
 // Returns the nearest later step that widens the pixels again, and so disguises the loss.
