@@ -85,6 +85,7 @@ spec fn is_first_fault(job: Job, chain: [Converter], fault: Fault) -> Bool {
 
 // Returns the first thing that goes wrong along a chain.
 pub fn find_fault(job: Job, chain: [Converter]) -> Fault? {
+  proved require job.clean_between is none
   claim (result is none) == job.is_done_by(chain)
   claim if result is some(fault) { is_first_fault(job, chain, fault) }
 

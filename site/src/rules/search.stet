@@ -1,8 +1,9 @@
 // Finds the cheapest chain of converters that does a job.
-import ./converter { Converter, cost_of }
+import ./converter { Converter, cost_of, total_cost }
 import ./format { Alpha, Curve, Depth, Format }
 import ./job { Job }
 import ./meaning { carried }
+import ./spoiling { Ends }
 
 // Between chains of equal cost, the one that spends fewer steps at a low depth wins. So a chain
 // widens before it decodes, and packs last. No route meets a format twice, so one step at any depth
@@ -30,8 +31,10 @@ fn Route.beats(self, other: Route) -> Bool {
 }
 
 fn may_use(job: Job, converter: Converter, input: Format) -> Bool {
-  converter.takes.accepts(input)
-    and (converter.output(input).has_transparency() or not job.must_keep_transparency())
+  if not converter.takes.accepts(input) { return false }
+  output = converter.output(input)
+  (output.has_transparency() or not job.must_keep_transparency())
+    and job.clean_between?.reason_against(output) is none
 }
 
 pub spec fn is_made_from(chain: [Converter], converters: [Converter]) -> Bool {
@@ -84,6 +87,49 @@ pub fn cheapest_chain(job: Job, converters: [Converter]) -> List<Converter>? {
   }
 
   best?.chain
+}
+
+// The two prices of a job. They're the same chain if the cheapest one is clean.
+pub data Choice { cheapest: List<Converter>, clean: List<Converter>? }
+
+// Returns none if no chain does the job.
+pub fn choose_chains(job: Job, ends: Ends, converters: [Converter]) -> Choice? {
+  proved require job.clean_between is none and job.start == ends.source
+  claim if result?.cheapest is some(chain) {
+    is_made_from(chain, converters) and job.is_done_by(chain)
+  }
+
+  claim if result?.clean is some(chain) {
+    is_made_from(chain, converters) and job.is_done_by(chain) and ends.are_unspoiled_by(chain)
+  }
+
+  claim every other: List<Converter> {
+    if is_made_from(other, converters) and job.is_done_by(other) {
+      result is some(choice)
+        and cost_of(choice.cheapest) <= cost_of(other)
+        and if ends.are_unspoiled_by(other) {
+          choice.clean is some(chain) and cost_of(chain) <= cost_of(other)
+        }
+    }
+  }
+
+  // Among equally cheap chains a clean one wins.
+  claim if result is some(choice) {
+    if ends.are_unspoiled_by(choice.cheapest) {
+      choice.clean == choice.cheapest
+    } else if choice.clean is some(chain) {
+      cost_of(choice.cheapest) < cost_of(chain)
+    }
+  }
+
+  cheapest = try cheapest_chain(job, converters)
+  if ends.first_spoiler(cheapest) is none { return Choice { cheapest, clean: cheapest } }
+  clean = cheapest_chain(Job { ..job, clean_between: ends }, converters)
+  if clean is some(chain) and total_cost(chain) == total_cost(cheapest) {
+    return Choice { cheapest: chain, clean }
+  }
+
+  Choice { cheapest, clean }
 }
 
 // Returns the best route to every format that can be reached. There are only 48 formats, so it

@@ -1,6 +1,6 @@
 import ./converter { total_cost }
 import ./format { Pattern }
-import ./helpers { client }
+import ./helpers { client, hdr, screen }
 import ./stock { stock_chain, stock_converters }
 
 const linear_blend = Pattern { curve: :linear, depth: :half, alpha: :premultiplied }
@@ -20,8 +20,8 @@ test "premultiplied color is divided out before its curve is changed" {
 
 test "among chains of equal cost, the work is done at the greater depth" {
   expect names_for(Format(:pq, :ten, :opaque), linear_blend) == "Widen to 16F, Decode PQ"
-  screen = Pattern { curve: :srgb, depth: :eight, alpha: :opaque }
-  expect names_for(Format(:linear, :half, :opaque), screen) == "Encode sRGB, Pack to 8-bit"
+  monitor = Pattern { curve: :srgb, depth: :eight, alpha: :opaque }
+  expect names_for(Format(:linear, :half, :opaque), monitor) == "Encode sRGB, Pack to 8-bit"
 }
 
 test "a short chain that loses depth doesn't beat a long one that costs the same and keeps it" {
@@ -96,4 +96,43 @@ test "the search ends, and the order of the list doesn't change the cost" (
 
 test "the stock list turns any format into any other" (start: Format, socket: Pattern) {
   expect names_for(start, socket, needs_transparency: false) is not none
+}
+
+fn choice_for(source: Format, stage: Format, converters: [Converter]) -> Choice {
+  job = Job { start: source, socket: exactly(stage), needs_transparency: false }
+  choose_chains(job, Ends { source, stage }, converters) else panic("some chain would do")
+}
+
+const old_photo = Format(:gamma22, :eight, :opaque)
+
+test "a clean chain is found beside a cheaper one that spoils, if the list allows one" {
+  spoiling = stock_chain(["Decode PQ", "Encode sRGB", "Pack to 8-bit"])
+  expect choice_for(hdr, screen, stock_converters)
+    == Choice { cheapest: spoiling, clean: stock_chain(["Widen to 16F"]) + spoiling }
+  expect choice_for(hdr, screen, spoiling) == Choice { cheapest: spoiling, clean: none }
+}
+
+test "a clean chain wins a tie, even with one that spends fewer steps at a low depth" {
+  deep = Format(:srgb, :ten, :opaque)
+  table =
+    Converter("Table", 7, Pattern { curve: :gamma22, depth: :eight }, Pattern { curve: :srgb })
+  expect choice_for(old_photo, deep, stock_converters).cheapest
+    == stock_chain(["Pack to 10-bit", "Decode 2.2", "Encode sRGB"])
+  winner = [table] + stock_chain(["Pack to 10-bit"])
+  expect choice_for(old_photo, deep, stock_converters + [table])
+    == Choice { cheapest: winner, clean: winner }
+}
+
+test "the clean chain goes no narrower than any other clean one of the same cost" (
+  start: Format,
+  ways: [Stops; 3],
+  end: Format,
+) {
+  ends = Ends { source: start, stage: end }
+  clean_ways = ways.map(stops => stops.filter(it => ends.reason_against(it) is none))
+  chains = clean_ways.map(stops => free_chain_through([start] + stops + [end]))
+  others = ways.flat_map(stops => free_chain_through([start] + stops + [end]))
+  choice = choice_for(start, end, others + chains.flat_map(it => it))
+  expect choice.clean == choice.cheapest
+  expect chains.all(it => fewest_bits(choice.cheapest) >= fewest_bits(it))
 }
