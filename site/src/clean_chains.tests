@@ -1,16 +1,34 @@
 // Follows chains that spoil the picture, and the clean ones that are offered, as the page shows
 // them.
-import test_tabs { css }
+import test_tabs { BrowserTab, css }
 import ./helpers { open_diagram }
 import ./rules/diagram { Socket }
 import ./rules/format { Format }
 import ./rules/helpers as diagrams { hdr, photo_to_monitor, photo_to_scaler, screen }
+import ./rules/stage { Stage }
 import ./rules/stock { stock_chain }
 
 with test_tabs
 
 const only_wire = Socket(2, :main)
 const deep = Format(:srgb, :ten, :opaque)
+const old_photo = Format(:gamma22, :eight, :opaque)
+const matches = "Matches the reference to within 1 level in 255"
+const no_clean_chain = "Your list allows no clean chain."
+
+// Returns each offer's converters and its price, as in "Decode 2.2; Cheapest chain: 3 clean".
+fn offers(tab: BrowserTab) -> List<Text> {
+  var found = List<Text>()
+  for entry in 1..=tab.count(css(".finding")) {
+    for offer in 1..=tab.count(css(".finding:nth-of-type({entry}) .offer")) {
+      place = ".finding:nth-of-type({entry}) .offer:nth-of-type({offer})"
+      names = tab.texts(css("{place} .name")).join(", ").replace(" loses depth", "")
+      found.push("{names}; {tab.texts(css("{place} .spread > span"))[0]}")
+    }
+  }
+
+  found
+}
 
 test "a converter that spoils is marked, whether it's proposed or inserted, and a mere loss isn't" {
   tab = open_diagram(photo_to_monitor(hdr, screen))
@@ -37,4 +55,70 @@ test "each converter that spoils is marked with its own reason, even in a mismat
     "Spoils: 8 bits, fewer than both ends",
     "Spoils: linear light in 10 bits",
   ]
+}
+
+test "a clean chain is offered beside a proposal that spoils, and draws the reference" {
+  tab = open_diagram(photo_to_monitor(hdr, screen))
+  expect offers(tab) == [
+    "Decode PQ, Encode sRGB, Pack to 8-bit; Cheapest chain: 12",
+    "Widen to 16F, Decode PQ, Encode sRGB, Pack to 8-bit; Cheapest clean chain: 13 clean",
+  ]
+  expect not tab.is_visible(no_clean_chain)
+  tab.click("Insert clean chain on Photo → Monitor")
+  expect tab.is_visible("Inserted converters cost 13")
+    and tab.texts(css("#verdict span")) == [matches]
+  tab.click("Depth losses 1")
+  expect tab.texts(css(".depth-loss h3")) == ["Pack to 8-bit: 16F → 8-bit"]
+  expect tab.count(css(".spoil-mark")) == 0
+}
+
+test "the page says if the list allows no clean chain, until it does" {
+  set_time_limit(120s)
+  tab = open_diagram(photo_to_monitor(old_photo, screen))
+  tab.click("Converters")
+  tab.click("Edit Widen to 16F")
+  tab.click("Delete")
+  tab.click("Mismatches 1")
+  expect offers(tab) == ["Decode 2.2, Encode sRGB; Cheapest chain: 7"]
+  expect tab.texts(css(".finding li:has(.spoil-mark) .name")) == ["Decode 2.2"]
+  expect tab.is_visible(no_clean_chain)
+  tab.click("Undo")
+  expect offers(tab) == [
+    "Decode 2.2, Encode sRGB; Cheapest chain: 7",
+    "Widen to 16F, Decode 2.2, Encode sRGB, Pack to 8-bit; Cheapest clean chain: 9 clean",
+  ]
+  expect not tab.is_visible(no_clean_chain)
+}
+
+test "a new converter that makes a clean chain as cheap as the proposal takes its place" {
+  set_time_limit(120s)
+  tab = open_diagram(photo_to_monitor(old_photo, deep))
+  expect offers(tab)[0] == "Pack to 10-bit, Decode 2.2, Encode sRGB; Cheapest chain: 8"
+  tab.click("Converters")
+  tab.click("New converter")
+  tab.type("Converter name", "Table")
+  tab.type("Cost to run", "7")
+  tab.type("Takes curve", "Gamma 2.2")
+  tab.type("Takes depth", "8-bit")
+  tab.type("Gives curve", "sRGB")
+  tab.click("Save")
+  tab.click("Mismatches 1")
+  expect offers(tab) == ["Table, Pack to 10-bit; Cheapest chain: 8 clean"]
+  tab.click("Insert all chains")
+  expect tab.texts(css(".fitting")) == ["Table", "Pack to 10-bit"]
+}
+
+test "a stage that reads other depths is an end in the format that it declares" {
+  var diagram = photo_to_scaler(old_photo)
+  diagram.replace_stage(2, Stage { ..diagram.stage(2), reads_any_depth: true })
+  tab = open_diagram(diagram)
+  expect offers(tab)
+    == ["Decode 2.2; Cheapest chain: 3", "Widen to 16F, Decode 2.2; Cheapest clean chain: 4 clean"]
+  expect tab.texts(css(".spoils")) == ["Spoils: linear light in 8 bits"]
+  expect tab.count(css(".cautions")) == 0
+  tab.click(css("#stage-2"))
+  tab.click("8-bit")
+  expect offers(tab) == ["Decode 2.2; Cheapest chain: 3 clean"]
+  expect tab.count(css(".spoil-mark")) == 0
+  expect tab.texts(css(".cautions p")) == ["Scaler holds linear light in 8 bits, so shadows band."]
 }

@@ -120,6 +120,10 @@ pub fn open(replacement: Replacement) -> Bool {
 
 pub fn insert_proposal(socket: Socket) { change(it => mending.insert_proposal(edit it, socket)) }
 
+pub fn insert_clean_chain(socket: Socket) {
+  change(it => mending.insert_clean_chain(edit it, socket))
+}
+
 pub fn insert_all_chains() { change(it => mending.insert_all_chains(edit it)) }
 
 pub fn select(chosen: Selection?) {

@@ -1,8 +1,7 @@
 // The wires that need attention, each with its proposed chain.
 import ../rules/cautions { cautions }
-import ../rules/converter { total_cost }
+import ../rules/converter { Converter, total_cost }
 import ../rules/findings { Finding }
-import ../rules/spoiling { ends_of }
 import ../rules/wording { problem_text, proposal_note, wire_name }
 import ../workspace
 import ./chain_list { ChainList }
@@ -47,34 +46,59 @@ view Mismatch(finding: Finding) {
       <button class="plain" on.click={workspace.select(:wire(finding.socket))}>{name}</button>
     </h3>
     <p>{problem_text(workspace.diagram, finding)}</p>
-    if finding.proposal is some(chain) {
-      verb = if finding.wire.chain.is_empty() {
-        "Insert"
-      } else if chain.is_empty() {
-        "Remove"
-      } else {
-        "Replace"
-      }
-      <ChainList ends={ends_of(workspace.diagram, finding.socket)} chain={chain}/>
-      <div class="spread">
-        <strong>
-          if chain.is_empty() {
-            "It needs no converters"
-          } else {
-            "Cheapest chain: {total_cost(chain)}"
-          }
-        </strong>
-        <button
-          class="small"
-          aria-label="{verb} chain on {name}"
-          on.click={workspace.insert_proposal(finding.socket)}
-        >
-          "{verb} chain"
-        </button>
-      </div>
+    if finding.proposal is some(chain) { <Offer finding={finding} chain={chain}/> }
+    if finding.clean_chain is some(chain) and finding.proposal != chain {
+      <Offer finding={finding} chain={chain}/>
+    }
+    if finding.lacks_clean_chain() {
+      <small class="no-clean-chain">"Your list allows no clean chain."</small>
     }
     if proposal_note(workspace.diagram, finding) is some(note) {
       <small class="muted note">{note}</small>
     }
   </article>
+}
+
+// The chain is the finding's proposal, or its clean chain, or both.
+view Offer(finding: Finding, chain: [Converter]) {
+  is_proposal = finding.proposal == chain
+  noun = if is_proposal { "chain" } else { "clean chain" }
+  label = if finding.wire.chain.is_empty() {
+    "Insert {noun}"
+  } else if chain.is_empty() {
+    "Remove chain"
+  } else if is_proposal {
+    "Replace chain"
+  } else {
+    "Use clean chain"
+  }
+
+  <div class="offer">
+    <ChainList ends={finding.ends} chain={chain}/>
+    <div class="spread">
+      <span>
+        <strong>
+          if chain.is_empty() {
+            "It needs no converters"
+          } else {
+            "Cheapest {noun}: {total_cost(chain)}"
+          }
+        </strong>
+        if finding.clean_chain == chain { " " <span class="badge success">"clean"</span> }
+      </span>
+      <button
+        class="small"
+        aria-label="{label} on {wire_name(workspace.diagram, finding.socket)}"
+        on.click={
+          if is_proposal {
+            workspace.insert_proposal(finding.socket)
+          } else {
+            workspace.insert_clean_chain(finding.socket)
+          }
+        }
+      >
+        {label}
+      </button>
+    </div>
+  </div>
 }

@@ -68,9 +68,14 @@ test "a long chain is shown and inserted on the way into every kind of socket" {
   up = "Pack to 10-bit, Unpremultiply, Decode 2.2, Encode PQ, Premultiply"
   tab = open_diagram(diagram)
   expect tab.is_visible("Mismatches 4") and tab.count(css(".socket.faulty")) == 4
-  expect tab.texts(css(".finding strong")) == [17, 16, 17, 16].map(cost => "Cheapest chain: {cost}")
+  expect tab.texts(css(".finding strong")) == [17, 16, 17, 16].flat_map(cost => [
+    "Cheapest chain: {cost}",
+    "Cheapest clean chain: {cost + 1}",
+  ])
+  clean_up = "Widen to 16F, Unpremultiply, Decode 2.2, Encode PQ, Premultiply, Pack to 10-bit"
+  offered = "{down}, Widen to 16F, {down}, {up}, {clean_up}"
   expect tab.texts(css(".finding .name")).join(", ").replace(" loses depth", "")
-    == "{down}, {up}, {down}, {up}"
+    == "{offered}, {offered}"
   expect tab.texts(css(".proposed .fitting")).join(", ") == "{down}, {up}, {down}, {up}"
   tab.click("Insert chain on Scale → Blend, top layer")
   expect tab.texts(css(".proposed .fitting")).join(", ") == "{down}, {down}, {up}"

@@ -4,7 +4,8 @@ import ./diagram { Diagram, Socket, Wire }
 import ./format { Pattern }
 import ./job { Job }
 import ./meaning { alpha_read_at, carried, fits, reads_alpha }
-import ./search { cheapest_chain, is_made_from }
+import ./search { cheapest_chain, choose_chains, is_made_from }
+import ./spoiling { Ends, Spoiler, declared_ends, ends_of }
 
 // A number here is a position in the wire's chain.
 pub type Fault = socket_misreads | converter_misreads(Int) | drops_transparency(Int)
@@ -13,10 +14,15 @@ pub data Finding {
   key socket: Socket,
   wire: Wire,
   job: Job,
+  ends: Ends,
   // This is none for a wire that works, but could be cheaper.
   fault: Fault?,
-  // The chain to put in place of the wire's own, or none if no chain will do.
+  // The first converter of the wire's own chain that spoils.
+  spoiler: Spoiler?,
+  // The cheapest chain to put in place of the wire's own, or none if no chain will do.
   proposal: List<Converter>?,
+  // The cheapest clean chain, which is the proposal if that's clean.
+  clean_chain: List<Converter>?,
   // A chain that would have won, but for dropping transparency.
   passed_over: List<Converter>?,
 }
@@ -55,6 +61,27 @@ pub spec fn is_candidate(diagram: Diagram, socket: Socket, chain: [Converter]) -
 pub spec fn is_cheapest(diagram: Diagram, socket: Socket, chain: [Converter]) -> Bool {
   is_candidate(diagram, socket, chain) and every other: List<Converter> {
     if is_candidate(diagram, socket, other) { cost_of(chain) <= cost_of(other) }
+  }
+}
+
+// A converter of the chain would spoil the picture on the wire into this socket.
+pub spec fn would_spoil(diagram: Diagram, socket: Socket, chain: [Converter]) -> Bool {
+  declared_ends(diagram, socket) is some(ends) and not ends.are_unspoiled_by(chain)
+}
+
+pub spec fn is_clean(diagram: Diagram, socket: Socket) -> Bool {
+  works(diagram, socket)
+    and diagram.wires.get(socket) is some(wire)
+    and not would_spoil(diagram, socket, wire.chain)
+}
+
+pub spec fn is_clean_candidate(diagram: Diagram, socket: Socket, chain: [Converter]) -> Bool {
+  is_candidate(diagram, socket, chain) and not would_spoil(diagram, socket, chain)
+}
+
+pub spec fn is_cheapest_clean(diagram: Diagram, socket: Socket, chain: [Converter]) -> Bool {
+  is_clean_candidate(diagram, socket, chain) and every other: List<Converter> {
+    if is_clean_candidate(diagram, socket, other) { cost_of(chain) <= cost_of(other) }
   }
 }
 
@@ -114,9 +141,21 @@ pub fn check_wire(diagram: Diagram, socket: Socket) -> Finding? {
     finding.socket == socket
       and finding.wire == diagram.wires.get(socket)
       and finding.job == declared_job(diagram, socket)
+      and finding.ends == declared_ends(diagram, socket)
+      and finding.spoiler == finding.ends.first_spoiler(finding.wire.chain)
   }
 
   claim if result?.proposal is some(chain) { is_cheapest(diagram, socket, chain) }
+  claim if result?.clean_chain is some(chain) { is_cheapest_clean(diagram, socket, chain) }
+
+  // A clean proposal stands alone, and one that spoils is strictly cheaper than any clean chain.
+  claim if result is some(finding) and finding.proposal is some(chain) {
+    if not would_spoil(diagram, socket, chain) {
+      finding.clean_chain == chain
+    } else if finding.clean_chain is some(clean) {
+      cost_of(chain) < cost_of(clean)
+    }
+  }
 
   // No wire goes without a chain that would mend it, or that would save it something.
   claim every other: List<Converter> {
@@ -157,7 +196,10 @@ pub fn check_wire(diagram: Diagram, socket: Socket) -> Finding? {
   job = job_for(diagram, socket, wire)
   fault = find_fault(job, wire.chain)
   if fault is none and wire.chain.is_empty() { return none }
-  proposal = cheapest_chain(job, diagram.converters)
+  ends = ends_of(diagram, socket)
+  spoiler = ends.first_spoiler(wire.chain)
+  choice = choose_chains(job, ends, diagram.converters)
+  (proposal, clean_chain) = (choice?.cheapest, choice?.clean)
   if fault is none and not is_cheaper(try proposal, wire.chain) { return none }
   careless = cheapest_chain(Job { ..job, needs_transparency: false }, diagram.converters)
   passed_over = if careless is some(chain) and is_cheaper(chain, proposal) {
@@ -166,7 +208,12 @@ pub fn check_wire(diagram: Diagram, socket: Socket) -> Finding? {
     none
   }
 
-  Finding { socket, wire, job, fault, proposal, passed_over }
+  Finding { socket, wire, job, ends, fault, spoiler, proposal, clean_chain, passed_over }
+}
+
+// The wire's chain or its proposal spoils, and there's no clean one to offer instead.
+pub fn Finding.lacks_clean_chain(self) -> Bool {
+  @clean_chain is none and (@spoiler is not none or @proposal is not none)
 }
 
 fn is_cheaper(chain: [Converter], other: [Converter]?) -> Bool {

@@ -42,7 +42,9 @@ pub fn photo_to_monitor(photo: Format, monitor: Format) -> Diagram {
   photo_into(photo, "Monitor", :output, monitor)
 }
 
-pub fn photo_to_scaler(photo: Format) -> Diagram { photo_into(photo, "Scaler", :scale(125), linear) }
+pub fn photo_to_scaler(photo: Format) -> Diagram {
+  photo_into(photo, "Scaler", :scale(125), linear)
+}
 
 fn photo_into(photo: Format, name: Str, kind: Kind, format: Format) -> Diagram {
   var diagram = Diagram()

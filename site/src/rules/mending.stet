@@ -1,7 +1,7 @@
 // Puts proposed chains into a diagram.
 import ./converter { Converter }
 import ./diagram { Diagram, Socket }
-import ./findings { check_wire, declared_job, is_candidate, is_cheapest, works }
+import ./findings { check_wire, declared_job, is_candidate, is_cheapest, is_clean, works }
 import ./flow
 
 // The wire now has a cheapest chain, unless no chain would do, and then it's as it was.
@@ -30,6 +30,23 @@ pub fn insert_proposal(edit diagram: Diagram, socket: Socket) {
 
   finding = check_wire(diagram, socket) else return
   diagram.set_chain(socket, finding.proposal else return)
+  proof jobs_ignore_chains(old diagram, diagram, socket)
+}
+
+pub fn insert_clean_chain(edit diagram: Diagram, socket: Socket) {
+  claim diagram.differs_only_in_chains(old diagram)
+  claim every other, wire in old diagram.wires {
+    other == socket or diagram.wires.get(other) == wire
+  }
+
+  claim if check_wire(old diagram, socket)?.clean_chain is some(chain) {
+    diagram.wires.get(socket)?.chain == chain and is_clean(diagram, socket)
+  } else {
+    identical(diagram, old diagram)
+  }
+
+  finding = check_wire(diagram, socket) else return
+  diagram.set_chain(socket, finding.clean_chain else return)
   proof jobs_ignore_chains(old diagram, diagram, socket)
 }
 

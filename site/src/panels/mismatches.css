@@ -1,0 +1,3 @@
+.offer { display: grid; gap: 0.4rem; }
+.offer + .offer { margin-top: 0.4rem; }
+.offer button { flex: none; }
