@@ -1,7 +1,7 @@
 // Follows chains that spoil the picture, and the clean ones that are offered, as the page shows
 // them.
-import test_tabs { BrowserTab, css }
-import ./helpers { open_diagram }
+import test_tabs { BrowserTab, css, open_tab }
+import ./helpers { open_diagram, open_example }
 import ./rules/diagram { Socket }
 import ./rules/format { Format }
 import ./rules/helpers as diagrams { hdr, photo_to_monitor, photo_to_scaler, screen }
@@ -65,6 +65,7 @@ test "a clean chain is offered beside a proposal that spoils, and draws the refe
   ]
   expect not tab.is_visible(no_clean_chain)
   tab.click("Insert clean chain on Photo → Monitor")
+  expect tab.count(css(".finding")) == 0
   expect tab.is_visible("Inserted converters cost 13")
     and tab.texts(css("#verdict span")) == [matches]
   tab.click("Depth losses 1")
@@ -121,4 +122,71 @@ test "a stage that reads other depths is an end in the format that it declares" 
   expect offers(tab) == ["Decode 2.2; Cheapest chain: 3 clean"]
   expect tab.count(css(".spoil-mark")) == 0
   expect tab.texts(css(".cautions p")) == ["Scaler holds linear light in 8 bits, so shadows band."]
+}
+
+test "a wire that works but spoils is listed, and is no mismatch" {
+  tab = open_diagram(photo_to_monitor(hdr, screen))
+  tab.click("Insert all chains")
+  expect tab.is_visible("Inserted converters cost 12") and tab.is_visible("Mismatches 0")
+  expect tab.texts(css("#verdict span"))[..2] == ["4.3% too dark", "3.5% too bright"]
+  expect tab.texts(css(".finding p")) == [
+    "This wire works at a cost of 12, but Decode PQ spoils the picture by giving linear light in 10 bits.",
+  ]
+  expect offers(tab)
+    == ["Widen to 16F, Decode PQ, Encode sRGB, Pack to 8-bit; Cheapest clean chain: 13 clean"]
+  expect tab.count(css(".cautions, .note, .no-clean-chain, .fault, .faulty")) == 0
+  tab.click("Use clean chain on Photo → Monitor")
+  expect tab.is_visible("Inserted converters cost 13") and tab.count(css(".finding")) == 0
+}
+
+test "chains that suit a narrow stage spoil once it's declared deeper" {
+  set_time_limit(120s)
+  tab = open_tab("/")
+  open_example(tab, "Hidden bottleneck")
+  expect tab.count(css(".finding")) == 0
+  expect tab.texts(css(".cautions p"))
+    == ["Old scaler holds linear light in 8 bits, so shadows band."]
+  tab.click(css("#stage-2"))
+  tab.click("16F")
+  expect tab.is_visible("Mismatches 0")
+  expect tab.texts(css(".finding h3")) == ["Night photo → Old scaler", "Old scaler → Monitor"]
+  expect tab.texts(css(".finding p")) == [
+    "This wire works at a cost of 2, but Pack to 8-bit spoils the picture by giving 8 bits, fewer than both ends.",
+    "This wire works at a cost of 5, but Pack to 10-bit spoils the picture by giving linear light in 10 bits.",
+  ]
+  expect offers(tab) == [
+    "Widen to 16F, Decode sRGB; Cheapest clean chain: 5 clean",
+    "Encode sRGB, Pack to 10-bit; Cheapest clean chain: 5 clean",
+  ]
+}
+
+fn open_by_hand(photo: Format, chain: [Str]) -> BrowserTab {
+  var diagram = photo_to_scaler(photo)
+  diagram.set_chain(only_wire, stock_chain(chain))
+  open_diagram(diagram)
+}
+
+test "a clean wire is offered a cheaper clean chain, and never one that spoils" {
+  tab = open_by_hand(deep, ["Widen to 16F", "Widen to 16F", "Decode sRGB"])
+  expect tab.texts(css(".finding p")) == ["This wire works, but its chain costs 6."]
+  expect offers(tab) == ["Widen to 16F, Decode sRGB; Cheapest clean chain: 5 clean"]
+  expect not tab.is_visible("Insert all chains")
+  tab.click("Use clean chain on Photo → Scaler")
+  expect tab.is_visible("Inserted converters cost 5") and tab.count(css(".finding")) == 0
+}
+
+test "a costly wire that spoils is offered both prices, each with its own button" {
+  (button, cost) = each(("Replace chain", 2), ("Use clean chain", 5))
+  tab = open_by_hand(deep, ["Decode sRGB", "Widen to 16F", "Widen to 16F"])
+  expect offers(tab) == [
+    "Pack to 8-bit, sRGB sampler; Cheapest chain: 2",
+    "Widen to 16F, Decode sRGB; Cheapest clean chain: 5 clean",
+  ]
+  tab.click("{button} on Photo → Scaler")
+  expect tab.is_visible("Inserted converters cost {cost}")
+}
+
+test "a chain that's both the cheapest and clean is offered once" {
+  tab = open_by_hand(screen, ["Decode sRGB", "Widen to 16F"])
+  expect offers(tab) == ["sRGB sampler; Cheapest chain: 1 clean"]
 }

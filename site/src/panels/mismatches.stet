@@ -1,4 +1,4 @@
-// The wires that need attention, each with its proposed chain.
+// The wires that need attention, each with the chains that it's offered.
 import ../rules/cautions { cautions }
 import ../rules/converter { Converter, total_cost }
 import ../rules/findings { Finding }
@@ -41,7 +41,11 @@ view Cautions(texts: [Text]) {
 view Mismatch(finding: Finding) {
   name = wire_name(workspace.diagram, finding.socket)
 
-  <article class="entry finding" class.fault={finding.fault is not none}>
+  <article
+    class="entry finding"
+    class.fault={finding.fault is not none}
+    class.spoiled={finding.fault is none and finding.spoiler is not none}
+  >
     <h3>
       <button class="plain" on.click={workspace.select(:wire(finding.socket))}>{name}</button>
     </h3>

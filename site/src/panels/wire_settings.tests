@@ -15,7 +15,7 @@ test "a converter that's taken out by hand is missed, and can be put back" {
     == ["Drop alpha", "Pack to 8-bit loses depth", "Encode sRGB"]
   expect tab.is_visible("Mismatches 3")
   expect tab.is_visible(
-    "The chain on Overlay → Monitor holds linear light in 8 bits, so shadows band."
+    "This wire works at a cost of 6, but Pack to 8-bit spoils the picture by giving linear light in 8 bits."
   )
 }
 

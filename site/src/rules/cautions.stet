@@ -1,9 +1,6 @@
-// What can spoil the picture even though every wire matches. No chain is proposed for these.
-import ./converter { format_after }
-import ./diagram { Diagram, Socket, Wire }
-import ./format { Format }
+// How a stage can harm the picture even though every wire matches. No chain is proposed for these.
+import ./diagram { Diagram, Socket }
 import ./stage { Stage }
-import ./wording { wire_name }
 
 pub fn cautions(diagram: Diagram) -> List<Text> {
   var found = List<Text>()
@@ -17,12 +14,6 @@ pub fn cautions(diagram: Diagram) -> List<Text> {
     found += stage_cautions(stage)
     if has_solid_border(stage) and diagram.needs_transparency(id) {
       found.push("{stage.title()} is opaque, so it leaves black round what it shrinks.")
-    }
-  }
-
-  for socket, wire in diagram.wires {
-    if narrowest_linear(diagram, socket, wire) is some(format) {
-      found.push(banding("The chain on {wire_name(diagram, socket)}", format))
     }
   }
 
@@ -42,25 +33,15 @@ fn stage_cautions(stage: Stage) -> List<Text> {
     )
   }
 
-  if stage.format.will_band() { found.push(banding(stage.title(), stage.format)) }
+  if stage.format.will_band() {
+    found.push(
+      "{stage.title()} holds linear light in {stage.format.depth.bits} bits, so shadows band."
+    )
+  }
+
   found
 }
 
 fn has_solid_border(stage: Stage) -> Bool {
   stage.kind is :scale(zoom) and zoom < 100 and not stage.format.has_transparency()
-}
-
-fn banding(holder: Str, format: Format) -> Text {
-  "{holder} holds linear light in {format.depth.bits} bits, so shadows band."
-}
-
-// If the chain ends in its stage's own curve and depth, that's the stage's to answer for.
-fn narrowest_linear(diagram: Diagram, socket: Socket, wire: Wire) -> Format? {
-  (start, own) = (diagram.stage(wire.from).format, diagram.stage(socket.stage).format)
-  var outputs = List.filled_by(wire.chain.size, i => format_after(start, wire.chain[..i + 1]))
-  if outputs.last() is some(end) and end.curve == own.curve and end.depth == own.depth {
-    _ = outputs.pop()
-  }
-
-  outputs.filter(format => format.will_band()).min_by(format => format.depth.bits)
 }

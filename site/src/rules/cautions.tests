@@ -1,4 +1,6 @@
 import ./examples { Example }
+import ./findings { check_wire }
+import ./format { Format }
 import ./helpers { Sketch, in_a_row, linear }
 import ./mending { insert_all_chains }
 
@@ -14,11 +16,9 @@ test "stages that mix the wrong numbers are named" {
   ]
 }
 
-test "too few bits for linear light are found in a stage and inside a chain" {
-  expect cautions(Example.bottleneck.diagram()) == [
-    "Old scaler holds linear light in 8 bits, so shadows band.",
-    "The chain on Old scaler → Monitor holds linear light in 10 bits, so shadows band.",
-  ]
+test "too few bits for linear light are found in a stage, and its chains aren't blamed" {
+  expect cautions(Example.bottleneck.diagram())
+    == ["Old scaler holds linear light in 8 bits, so shadows band."]
 }
 
 test "an empty socket is named" {
@@ -42,16 +42,16 @@ test "an opaque stage that shrinks a picture is named before an output with alph
     == List.filled(said, "Scale is opaque, so it leaves black round what it shrinks.")
 }
 
-test "a chain that ends in narrow linear light is named, if its stage reads any depth" {
+test "a chain that ends in narrow linear light spoils, if its stage reads any depth" {
   photo = Format(:gamma22, :eight, :opaque)
   var diagram = in_a_row([(:buffer(:night), photo), (:scale(200), linear)])
   diagram.replace_stage(2, Stage { ..diagram.stage(2), reads_any_depth: true })
   insert_all_chains(edit diagram)
-  expect cautions(diagram)
-    == ["The chain on Window buffer → Scale holds linear light in 8 bits, so shadows band."]
+  expect cautions(diagram) == []
+  expect check_wire(diagram, Socket(2, :main))?.spoiler?.reason == :linear_light
 }
 
-test "a chain's narrowest linear light is always named, as its own or its stage's" (
+test "a chain's narrowest linear light spoils, unless one of its ends is cautioned for as narrow" (
   sketch: Sketch,
 ) {
   diagram = sketch.diagram()
@@ -63,8 +63,10 @@ test "a chain's narrowest linear light is always named, as its own or its stage'
       if format.curve == :linear { bits = min(bits, format.depth.bits) }
     }
 
-    if bits == 16 { continue }
-    holders = ["The chain on {wire_name(diagram, socket)}", diagram.stage(socket.stage).title()]
-    expect holders.any(it => said.has("{it} holds linear light in {bits} bits, so shadows band."))
+    if bits == 16 or check_wire(diagram, socket)?.spoiler is not none { continue }
+    expect [diagram.stage(wire.from), diagram.stage(socket.stage)].any(end => {
+      own = end.format.depth.bits
+      own <= bits and said.has("{end.title()} holds linear light in {own} bits, so shadows band.")
+    })
   }
 }

@@ -15,11 +15,12 @@ pub data Finding {
   wire: Wire,
   job: Job,
   ends: Ends,
-  // This is none for a wire that works, but could be cheaper.
+  // This is none for a wire that works, but spoils or could be cheaper.
   fault: Fault?,
   // The first converter of the wire's own chain that spoils.
   spoiler: Spoiler?,
-  // The cheapest chain to put in place of the wire's own, or none if no chain will do.
+  // The cheapest chain. A wire that works is offered it only for a saving, and a clean wire only if
+  // it's clean too.
   proposal: List<Converter>?,
   // The cheapest clean chain, which is the proposal if that's clean.
   clean_chain: List<Converter>?,
@@ -157,18 +158,40 @@ pub fn check_wire(diagram: Diagram, socket: Socket) -> Finding? {
     }
   }
 
-  // No wire goes without a chain that would mend it, or that would save it something.
+  // No wire goes without a chain that would mend it, or, if it spoils, save it something.
   claim every other: List<Converter> {
     if diagram.wires.get(socket) is some(it)
         and is_candidate(diagram, socket, other)
-        and (not would_work(diagram, socket, it.chain) or cost_of(other) < cost_of(it.chain)) {
+        and not is_clean(diagram, socket)
+        and (not works(diagram, socket) or cost_of(other) < cost_of(it.chain)) {
       result?.proposal is not none
     }
   }
 
-  // A wire that works is mentioned only for a saving.
-  claim if result is some(finding) and finding.fault is none {
-    finding.proposal is some(chain) and cost_of(chain) < cost_of(finding.wire.chain)
+  // Nor without a clean chain that would make it clean, or save it something.
+  claim every other: List<Converter> {
+    if diagram.wires.get(socket) is some(it)
+        and is_clean_candidate(diagram, socket, other)
+        and (not is_clean(diagram, socket) or cost_of(other) < cost_of(it.chain)) {
+      result?.clean_chain is not none
+    }
+  }
+
+  // A wire is said to spoil just when it does, and then it's always listed.
+  claim if diagram.wires.get(socket) is some(it) {
+    (result?.spoiler is not none) == would_spoil(diagram, socket, it.chain)
+  }
+
+  // A wire that works is proposed a chain only for a saving.
+  claim if result is some(finding) and finding.fault is none and finding.proposal is some(chain) {
+    cost_of(chain) < cost_of(finding.wire.chain)
+  }
+
+  // A clean wire is mentioned only for a saving, and is offered nothing but the clean chain.
+  claim if result is some(finding) and is_clean(diagram, socket) {
+    finding.clean_chain is some(chain)
+      and cost_of(chain) < cost_of(finding.wire.chain)
+      and (finding.proposal is none or finding.proposal == chain)
   }
 
   // The page says that such a chain fits and costs less, but drops transparency.
@@ -176,12 +199,17 @@ pub fn check_wire(diagram: Diagram, socket: Socket) -> Finding? {
     is_made_from(chain, diagram.converters)
       and Job { ..finding.job, needs_transparency: false }.is_done_by(chain)
       and not finding.job.is_done_by(chain)
-      and if finding.proposal is some(chosen) { cost_of(chain) < cost_of(chosen) }
+      and if finding.proposal is some(chosen) {
+        cost_of(chain) < cost_of(chosen)
+      } else {
+        finding.fault is not none
+      }
   }
 
   // So it says that no chain fits only if that's so, even for a chain that drops transparency.
   claim every other: List<Converter> {
     if result is some(finding)
+        and finding.fault is not none
         and is_made_from(other, diagram.converters)
         and Job { ..finding.job, needs_transparency: false }.is_done_by(other) {
       finding.proposal is not none or finding.passed_over is not none
@@ -199,21 +227,30 @@ pub fn check_wire(diagram: Diagram, socket: Socket) -> Finding? {
   ends = ends_of(diagram, socket)
   spoiler = ends.first_spoiler(wire.chain)
   choice = choose_chains(job, ends, diagram.converters)
-  (proposal, clean_chain) = (choice?.cheapest, choice?.clean)
-  if fault is none and not is_cheaper(try proposal, wire.chain) { return none }
-  careless = cheapest_chain(Job { ..job, needs_transparency: false }, diagram.converters)
-  passed_over = if careless is some(chain) and is_cheaper(chain, proposal) {
-    careless
+  clean_chain = choice?.clean
+  is_already_clean = fault is none and spoiler is none
+  if is_already_clean and not is_cheaper(try clean_chain, wire.chain) { return none }
+  is_cheapest_offered = if is_already_clean {
+    choice?.cheapest == clean_chain
   } else {
-    none
+    fault is not none or (choice is some(it) and is_cheaper(it.cheapest, wire.chain))
   }
 
+  proposal = if is_cheapest_offered { choice?.cheapest } else { none }
+  passed_over = if is_cheapest_offered { careless_chain(diagram, job, proposal) } else { none }
   Finding { socket, wire, job, ends, fault, spoiler, proposal, clean_chain, passed_over }
 }
 
 // The wire's chain or its proposal spoils, and there's no clean one to offer instead.
 pub fn Finding.lacks_clean_chain(self) -> Bool {
   @clean_chain is none and (@spoiler is not none or @proposal is not none)
+}
+
+// Returns a chain that would beat the proposal if transparency didn't matter.
+fn careless_chain(diagram: Diagram, job: Job, proposal: [Converter]?) -> List<Converter>? {
+  if not job.must_keep_transparency() { return none }
+  chain = try cheapest_chain(Job { ..job, needs_transparency: false }, diagram.converters)
+  if is_cheaper(chain, proposal) { chain } else { none }
 }
 
 fn is_cheaper(chain: [Converter], other: [Converter]?) -> Bool {
@@ -228,6 +265,13 @@ pub fn check_wires(diagram: Diagram) -> List<Finding> {
   claim every socket, _ in diagram.wires {
     works(diagram, socket)
       or any finding in result { finding.socket == socket and finding.fault is not none }
+  }
+
+  // Every wire that works but spoils is listed.
+  claim every socket, wire in diagram.wires {
+    if would_spoil(diagram, socket, wire.chain) {
+      any finding in result { finding.socket == socket and finding.spoiler is not none }
+    }
   }
 
   claim every finding in result {
@@ -263,6 +307,42 @@ pub proof fn proposals_fit(diagram: Diagram, socket: Socket, wire: Wire, chain: 
   claim end.alpha == alpha_read_at(target, socket.inlet) or end.alpha == :opaque
 }
 
+// The page says that the list allows no clean chain just when that's so, for an entry whose chain
+// or proposal spoils.
+pub proof fn no_clean_chain_is_true(diagram: Diagram, socket: Socket, finding: Finding) {
+  require check_wire(diagram, socket) == finding
+
+  spec spoils = would_spoil(diagram, socket, finding.wire.chain)
+    or (finding.proposal is some(chain) and would_spoil(diagram, socket, chain))
+  spec has_clean_chain = any chain: List<Converter> { is_clean_candidate(diagram, socket, chain) }
+  claim finding.lacks_clean_chain() == (spoils and not has_clean_chain)
+}
+
+// The harm: a chain that's offered as clean is never coarser than both of its wire's ends, and
+// between ends that don't band, its linear light is all in floats. It fits, as a proposal does.
+pub proof fn clean_chains_fit_and_never_band(
+  diagram: Diagram,
+  socket: Socket,
+  wire: Wire,
+  chain: List<Converter>,
+) {
+  require diagram.wires.get(socket) == wire and check_wire(diagram, socket)?.clean_chain == chain
+
+  spec start = diagram.stage(wire.from).format
+  spec target = diagram.stage(socket.stage)
+  claim every i in 0..chain.size {
+    format = carried(start, chain[..i + 1])
+    format.depth.bits >= min(start.depth.bits, target.format.depth.bits)
+      and (start.will_band() or target.format.will_band() or not format.will_band())
+  }
+
+  spec end = carried(start, chain)
+  claim every i in 0..chain.size { fits(carried(start, chain[..i]), chain[i].takes) }
+  claim end.curve == target.format.curve
+  claim end.depth == target.format.depth or target.reads_any_depth
+  claim end.alpha == alpha_read_at(target, socket.inlet) or end.alpha == :opaque
+}
+
 // The harm: no blend leaves a see-through window without a way onto it. In the blend's curve and
 // depth, one of the two conventions goes on top as it is.
 pub proof fn any_blend_takes_a_window(diagram: Diagram, id: Int, wire: Wire) {
@@ -286,8 +366,8 @@ pub spec fn is_path_to_alpha_reader(diagram: Diagram, path: [Socket]) -> Bool {
   diagram.wires.get(path[1])?.from == first.stage and is_path_to_alpha_reader(diagram, path[1..])
 }
 
-// The second rule: no proposed chain drops transparency that a blend or an output with alpha needs,
-// however much later.
+// The second rule: no proposed chain, and no clean one, drops transparency that a blend or an
+// output with alpha needs, however much later.
 pub proof fn proposals_keep_transparency(
   diagram: Diagram,
   path: [Socket],
@@ -295,7 +375,9 @@ pub proof fn proposals_keep_transparency(
   chain: List<Converter>,
 ) {
   require is_path_to_alpha_reader(diagram, path)
-  require diagram.wires.get(path[0]) == wire and check_wire(diagram, path[0])?.proposal == chain
+  require diagram.wires.get(path[0]) == wire
+  require check_wire(diagram, path[0]) is some(it)
+    and (it.proposal == chain or it.clean_chain == chain)
 
   spec start = diagram.stage(wire.from).format
   claim if start.alpha != :opaque {

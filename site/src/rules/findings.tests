@@ -88,3 +88,26 @@ test "a chain is proposed however long it has to be" {
     "Unpremultiply", "Decode PQ", "Encode 2.2", "Premultiply", "Pack to 8-bit", "Pack to 6-bit",
   ])
 }
+
+fn finding_with(source: Format, chain: [Str], without: [Str] = []) -> Finding {
+  var diagram = in_a_row([(:buffer(:night), source), (:scale(200), linear)])
+  for name in without { diagram.remove_converter(name) }
+  diagram.set_chain(second, stock_chain(chain))
+  check_wire(diagram, second) else panic("the wire is listed")
+}
+
+const deep = Format(:srgb, :ten, :opaque)
+
+test "a wire that spoils is offered the clean chain at any price, and the cheapest for a saving" {
+  (cheap, clean) = (["Pack to 8-bit", "sRGB sampler"], stock_chain(["Widen to 16F", "Decode sRGB"]))
+  finding = finding_with(deep, cheap)
+  expect finding.fault is none and finding.proposal is none and finding.clean_chain == clean
+  costly = finding_with(deep, ["Decode sRGB", "Widen to 16F"])
+  expect costly.proposal == stock_chain(cheap) and costly.clean_chain == clean
+}
+
+test "a wire that spoils is listed even if the list has no chain for it at all" {
+  finding =
+    finding_with(deep, ["Decode sRGB", "Widen to 16F"], without: ["sRGB sampler", "Decode sRGB"])
+  expect finding.spoiler?.at == 0 and finding.proposal is none and finding.lacks_clean_chain()
+}

@@ -13,6 +13,13 @@ spec fn is_mended(before: Diagram, after: Diagram, socket: Socket) -> Bool {
   }
 }
 
+// The harm that this rules out is that taking the page's advice brings banding back.
+spec fn keeps_clean_wires(before: Diagram, after: Diagram) -> Bool {
+  every socket, _ in before.wires {
+    if is_clean(before, socket) { is_clean(after, socket) }
+  }
+}
+
 // The proposal is worked out afresh, so that one for an earlier diagram can't be inserted.
 pub fn insert_proposal(edit diagram: Diagram, socket: Socket) {
   claim diagram.differs_only_in_chains(old diagram)
@@ -27,6 +34,7 @@ pub fn insert_proposal(edit diagram: Diagram, socket: Socket) {
   }
 
   claim if not works(old diagram, socket) { is_mended(old diagram, diagram, socket) }
+  claim keeps_clean_wires(old diagram, diagram)
 
   finding = check_wire(diagram, socket) else return
   diagram.set_chain(socket, finding.proposal else return)
@@ -44,6 +52,8 @@ pub fn insert_clean_chain(edit diagram: Diagram, socket: Socket) {
   } else {
     identical(diagram, old diagram)
   }
+
+  claim keeps_clean_wires(old diagram, diagram)
 
   finding = check_wire(diagram, socket) else return
   diagram.set_chain(socket, finding.clean_chain else return)
@@ -68,6 +78,8 @@ pub fn insert_all_chains(edit diagram: Diagram) {
       works(diagram, socket)
     }
   }
+
+  claim keeps_clean_wires(old diagram, diagram)
 
   sockets = diagram.wires.keys()
   for at, socket in sockets {

@@ -3,7 +3,7 @@ import ./converter { Converter, format_after, total_cost }
 import ./diagram { Diagram, Socket }
 import ./findings { Finding }
 import ./format { Alpha, Curve, Format, Pattern }
-import ./spoiling { Reason }
+import ./spoiling { Reason, Spoiler }
 
 pub fn wire_name(diagram: Diagram, socket: Socket) -> Text {
   wire = diagram.wires.get(socket) else return "No wire"
@@ -58,9 +58,16 @@ pub fn reason_text(reason: Reason, gives: Format) -> Text {
   }
 }
 
+fn working_text(chain: [Converter], spoiler: Spoiler?) -> Text {
+  cost = total_cost(chain)
+  first = spoiler else return "This wire works, but its chain costs {cost}."
+  reason = reason_text(first.reason, first.gives)
+  "This wire works at a cost of {cost}, but {chain[first.at].name} spoils the picture by giving {reason}."
+}
+
 pub fn problem_text(diagram: Diagram, finding: Finding) -> Text {
   (start, chain) = (finding.job.start, finding.wire.chain[..])
-  fault = finding.fault else return "This wire works, but its chain costs {total_cost(chain)}."
+  fault = finding.fault else return working_text(chain, finding.spoiler)
   match fault {
     :socket_misreads => {
       reader = diagram.stage(finding.socket.stage).title()
@@ -75,8 +82,9 @@ pub fn problem_text(diagram: Diagram, finding: Finding) -> Text {
   }
 }
 
-// Says why there's no proposal, or why it isn't the very cheapest chain.
+// Says why a mismatch has no proposal, or why a proposal isn't the very cheapest chain.
 pub fn proposal_note(diagram: Diagram, finding: Finding) -> Text? {
+  if finding.fault is none and finding.proposal is none { return none }
   if finding.job.must_keep_transparency() and finding.job.socket.alpha == :opaque {
     stage = diagram.stage(finding.socket.stage).title()
     needed = needed_transparency(diagram, finding.socket)

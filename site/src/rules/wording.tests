@@ -1,5 +1,6 @@
 import ./findings { check_wire, check_wires }
 import ./helpers { Picks, Sketch, client, in_a_row, linear, screen }
+import ./mending { insert_all_chains }
 import ./stage { Kind, Stage }
 import ./stock { stock_chain, stock_converters }
 
@@ -67,7 +68,7 @@ test "where there's no chain, the advice is to add a converter just if one could
     diagram.remove_converter(stock_converters[pick % stock_converters.size].name)
   }
 
-  for finding in check_wires(diagram).filter(it => it.proposal is none) {
+  for finding in check_wires(diagram).filter(it => it.fault is not none and it.proposal is none) {
     (socket, note) = (finding.socket, proposal_note(diagram, finding) else "")
     expect note.contains("add a converter") == can_a_converter_help(diagram, socket)
     if note.contains("add a converter") { continue }
@@ -84,5 +85,21 @@ test "where there's no chain, the advice is to add a converter just if one could
 
       expect can_a_converter_help(declared, socket)
     }
+  }
+}
+
+test "a wire that works is never told that no chain fits" (sketch: Sketch, missing: Picks) {
+  var diagram = sketch.diagram()
+  insert_all_chains(edit diagram)
+  chains = copy diagram.wires
+  for pick in missing {
+    diagram.remove_converter(stock_converters[pick % stock_converters.size].name)
+  }
+
+  // As in an example, the wires hold stock converters that the list may lack.
+  for socket, wire in chains { diagram.set_chain(socket, wire.chain) }
+  for finding in check_wires(diagram).filter(it => it.fault is none) {
+    note = proposal_note(diagram, finding) else continue
+    expect finding.proposal is not none and note.contains(" would cost ")
   }
 }
