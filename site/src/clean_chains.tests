@@ -4,7 +4,9 @@ import test_tabs { BrowserTab, css, open_tab }
 import ./helpers { open_diagram, open_example }
 import ./rules/diagram { Socket }
 import ./rules/format { Format }
-import ./rules/helpers as diagrams { hdr, photo_to_monitor, photo_to_scaler, screen }
+import ./rules/helpers as diagrams {
+  hdr, photo_to_monitor, photo_to_scaler, screen, window_on_hdr_desktop,
+}
 import ./rules/stage { Stage }
 import ./rules/stock { stock_chain }
 
@@ -14,6 +16,7 @@ const only_wire = Socket(2, :main)
 const deep = Format(:srgb, :ten, :opaque)
 const old_photo = Format(:gamma22, :eight, :opaque)
 const matches = "Matches the reference to within 1 level in 255"
+const clean_all = "Insert all clean chains"
 const no_clean_chain = "Your list allows no clean chain."
 
 // Returns each offer's converters and its price, as in "Decode 2.2; Cheapest chain: 3 clean".
@@ -82,13 +85,13 @@ test "the page says if the list allows no clean chain, until it does" {
   tab.click("Mismatches 1")
   expect offers(tab) == ["Decode 2.2, Encode sRGB; Cheapest chain: 7"]
   expect tab.texts(css(".finding li:has(.spoil-mark) .name")) == ["Decode 2.2"]
-  expect tab.is_visible(no_clean_chain)
+  expect tab.is_visible(no_clean_chain) and not tab.is_visible(clean_all)
   tab.click("Undo")
   expect offers(tab) == [
     "Decode 2.2, Encode sRGB; Cheapest chain: 7",
     "Widen to 16F, Decode 2.2, Encode sRGB, Pack to 8-bit; Cheapest clean chain: 9 clean",
   ]
-  expect not tab.is_visible(no_clean_chain)
+  expect not tab.is_visible(no_clean_chain) and tab.is_visible(clean_all)
 }
 
 test "a new converter that makes a clean chain as cheap as the proposal takes its place" {
@@ -158,6 +161,11 @@ test "chains that suit a narrow stage spoil once it's declared deeper" {
     "Widen to 16F, Decode sRGB; Cheapest clean chain: 5 clean",
     "Encode sRGB, Pack to 10-bit; Cheapest clean chain: 5 clean",
   ]
+  expect tab.is_visible("Inserted converters cost 7")
+  expect tab.is_visible("They would then cost 10")
+  tab.click(clean_all)
+  expect tab.is_visible("Inserted converters cost 10") and not tab.is_visible(clean_all)
+  expect tab.texts(css("#verdict span")) == [matches]
 }
 
 fn open_by_hand(photo: Format, chain: [Str]) -> BrowserTab {
@@ -170,7 +178,7 @@ test "a clean wire is offered a cheaper clean chain, and never one that spoils" 
   tab = open_by_hand(deep, ["Widen to 16F", "Widen to 16F", "Decode sRGB"])
   expect tab.texts(css(".finding p")) == ["This wire works, but its chain costs 6."]
   expect offers(tab) == ["Widen to 16F, Decode sRGB; Cheapest clean chain: 5 clean"]
-  expect not tab.is_visible("Insert all chains")
+  expect not tab.is_visible("Insert all chains") and not tab.is_visible(clean_all)
   tab.click("Use clean chain on Photo → Scaler")
   expect tab.is_visible("Inserted converters cost 5") and tab.count(css(".finding")) == 0
 }
@@ -189,4 +197,32 @@ test "a costly wire that spoils is offered both prices, each with its own button
 test "a chain that's both the cheapest and clean is offered once" {
   tab = open_by_hand(screen, ["Decode sRGB", "Widen to 16F"])
   expect offers(tab) == ["sRGB sampler; Cheapest chain: 1 clean"]
+}
+
+test "inserting all clean chains costs what it says, and is one step to undo" {
+  set_time_limit(120s)
+  tab = open_diagram(window_on_hdr_desktop())
+  expect offers(tab) == [
+    "Unpremultiply, Pack to 8-bit, sRGB sampler, Premultiply; Cheapest chain: 7",
+    "Widen to 16F, Unpremultiply, Decode sRGB, Premultiply; Cheapest clean chain: 10 clean",
+    "sRGB sampler; Cheapest chain: 1 clean",
+    "Drop alpha, Encode PQ, Pack to 10-bit; Cheapest chain: 9 clean",
+  ]
+  expect tab.texts(css(".fitting:has(.spoil-mark)")) == ["Pack to 8-bit"]
+  expect tab.is_visible("They would then cost 20")
+  tab.click(clean_all)
+  expect tab.is_visible("Inserted converters cost 20") and tab.count(css(".finding")) == 0
+  tab.click("Undo")
+  expect tab.is_visible("Mismatches 3") and tab.is_disabled("Undo")
+  tab.click("Insert all chains")
+  expect tab.is_visible("Inserted converters cost 17")
+  expect tab.is_visible("They would then cost 20")
+}
+
+test "Insert all clean chains is hidden where every proposal is clean" {
+  tab = open_tab("/")
+  expect tab.is_visible("Insert all chains") and not tab.is_visible(clean_all)
+  expect tab.count(css(".offer .badge")) == 3 and tab.count(css(".offer")) == 3
+  tab.click("Insert all chains")
+  expect tab.is_visible("Inserted converters cost 19") and not tab.is_visible(clean_all)
 }

@@ -126,6 +126,8 @@ pub fn insert_clean_chain(socket: Socket) {
 
 pub fn insert_all_chains() { change(it => mending.insert_all_chains(edit it)) }
 
+pub fn insert_all_clean_chains() { change(it => mending.insert_all_clean_chains(edit it)) }
+
 pub fn select(chosen: Selection?) {
   @selection = chosen
   @last_burst = none

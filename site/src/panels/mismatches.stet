@@ -9,7 +9,7 @@ import ./chain_list { ChainList }
 pub view Mismatches() {
   live can_mend =
     workspace.report.findings.any(it => it.fault is not none and it.proposal is not none)
-  live inserted_cost = workspace.diagram.wires.values().sum(wire => total_cost(wire.chain))
+  live inserted_cost = workspace.diagram.inserted_cost()
 
   <div class="entries" tabindex="-1">
     <div class="spread">
@@ -20,6 +20,14 @@ pub view Mismatches() {
         </button>
       }
     </div>
+    if workspace.report.clean_cost is some(cost) {
+      <div class="spread">
+        <span class="muted" id="clean-cost">"They would then cost {cost}"</span>
+        <button aria-describedby="clean-cost" on.click={workspace.insert_all_clean_chains()}>
+          "Insert all clean chains"
+        </button>
+      </div>
+    }
     if workspace.diagram.wires.is_empty() {
       <p class="muted">"There are no wires to check yet."</p>
     } else if workspace.report.mismatch_count == 0 {

@@ -1,6 +1,6 @@
 // The stages, the wires between them, and the maintainer's list of converters.
 import json { Json }
-import ./converter { Converter, can_be_listed, is_proper_list }
+import ./converter { Converter, can_be_listed, is_proper_list, total_cost }
 import ./flow { are_among, flows, has_no_loop, is_closed }
 import ./meaning { reads_alpha }
 import ./stage { Inlet, Point, Stage }
@@ -79,6 +79,8 @@ pub fn Diagram.stage(self, id: Int) -> read Stage {
 
   @stages.get(id) else panic("the stage exists")
 }
+
+pub fn Diagram.inserted_cost(self) -> Int { @wires.values().sum(wire => total_cost(wire.chain)) }
 
 // The harm that these two rule out is an edit that loses work elsewhere in the diagram.
 pub spec fn Diagram.keeps_stages_of(self, before: Diagram, edited: Int) -> Bool {

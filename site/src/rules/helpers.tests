@@ -66,6 +66,14 @@ pub fn window_on_desktop(window_format: Format = client) -> Diagram {
   diagram
 }
 
+// The same wiring, with a 10-bit window, a blend in linear light and an HDR monitor.
+pub fn window_on_hdr_desktop() -> Diagram {
+  var diagram = window_on_desktop(window_format: Format(:srgb, :ten, :premultiplied))
+  diagram.replace_stage(3, Stage { ..diagram.stage(3), format: linear })
+  diagram.replace_stage(4, Stage { ..diagram.stage(4), format: hdr })
+  diagram
+}
+
 // Generated numbers pick among the earlier stages and the stock converters, so that every sketch is
 // of a diagram, and most are well wired.
 pub type Picks = List<u8> where it.size <= 5

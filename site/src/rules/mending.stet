@@ -1,7 +1,10 @@
 // Puts proposed chains into a diagram.
 import ./converter { Converter }
 import ./diagram { Diagram, Socket }
-import ./findings { check_wire, declared_job, is_candidate, is_cheapest, is_clean, works }
+import ./findings {
+  Finding, check_wire, check_wires, declared_job, is_candidate, is_cheapest, is_cheapest_clean,
+  is_clean, is_clean_candidate, works,
+}
 import ./flow
 
 // The wire now has a cheapest chain, unless no chain would do, and then it's as it was.
@@ -102,6 +105,56 @@ pub fn insert_all_chains(edit diagram: Diagram) {
   } by {
     jobs_ignore_chains(old diagram, diagram, socket)
   }
+}
+
+// Returns the chain that Insert all clean chains gives the finding's wire, or none if it's left.
+fn cleaning(finding: Finding) -> List<Converter>? {
+  if finding.fault is none and finding.spoiler is none { none } else { finding.clean_chain }
+}
+
+// Insert all clean chains would do something, and not just what Insert all chains would.
+pub fn is_cleaning_worth_offering(findings: [Finding]) -> Bool {
+  findings.any(it => cleaning(it) is not none)
+    and findings.any(it => cleaning(it) != if it.fault is none { none } else { it.proposal })
+}
+
+// The wire now has a cheapest clean chain, unless it was clean or can't be, and then it's as it
+// was.
+spec fn is_cleaned(before: Diagram, after: Diagram, socket: Socket) -> Bool {
+  if not is_clean(before, socket)
+      and any chain: List<Converter> { is_clean_candidate(before, socket, chain) } {
+    after.wires.get(socket) is some(wire) and is_cheapest_clean(before, socket, wire.chain)
+  } else {
+    after.wires.get(socket) == before.wires.get(socket)
+  }
+}
+
+// It takes the findings so that the page can price the outcome without searching again.
+pub fn with_clean_chains(diagram: Diagram, findings: [Finding]) -> Diagram {
+  proved require findings == check_wires(diagram)
+  claim result.differs_only_in_chains(diagram)
+  claim every socket, _ in diagram.wires { is_cleaned(diagram, result, socket) }
+
+  var cleaned = copy diagram
+  for finding in findings {
+    if cleaning(finding) is some(chain) { cleaned.set_chain(finding.socket, chain) }
+  }
+
+  cleaned
+}
+
+pub fn insert_all_clean_chains(edit diagram: Diagram) {
+  claim identical(diagram, with_clean_chains(old diagram, check_wires(old diagram)))
+  claim keeps_clean_wires(old diagram, diagram)
+
+  // The harm: no wire that could be clean is left a mismatch, or spoiling.
+  claim every socket, _ in diagram.wires {
+    if any chain: List<Converter> { is_clean_candidate(old diagram, socket, chain) } {
+      is_clean(diagram, socket)
+    }
+  }
+
+  diagram = with_clean_chains(diagram, check_wires(diagram))
 }
 
 proof fn jobs_ignore_chains(before: Diagram, after: Diagram, socket: Socket) {

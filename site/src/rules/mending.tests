@@ -1,6 +1,8 @@
 import ./findings { check_wires }
-import ./helpers { client, in_a_row, linear, screen }
-import ./stock { stock_chain }
+import ./format { Format }
+import ./helpers { Picks, Sketch, client, in_a_row, linear, screen }
+import ./report { Report }
+import ./stock { stock_chain, stock_converters }
 
 test "inserting all chains goes on past a wire that has none, and leaves a costly one that works" {
   var diagram = in_a_row([
@@ -14,4 +16,44 @@ test "inserting all chains goes on past a wire that has none, and leaves a costl
   expect diagram.wires.map((_, wire) => wire.chain.map(it => it.name).join(", "))
     == ["", "Widen to 16F, Decode sRGB", "Drop alpha, Encode sRGB, Pack to 8-bit"]
   expect check_wires(diagram).map(it => it.fault) == [some(:socket_misreads), none]
+}
+
+test "inserting all clean chains leaves a wire that can't be clean, and a costly one that is" {
+  deep = Format(:srgb, :ten, :opaque)
+  var diagram = in_a_row([
+    (:buffer(:night), Format(:pq, :ten, :opaque)),
+    (:scale(200), screen),
+    (:scale(200), deep),
+    (:scale(200), deep),
+    (:output, screen),
+  ])
+  diagram.remove_converter("Widen to 16F")
+  diagram.set_chain(Socket(3, :main), stock_chain(["Pack to 8-bit", "Pack to 10-bit"]))
+  diagram.set_chain(Socket(4, :main), stock_chain(["Pack to 8-bit", "Pack to 10-bit"]))
+  expect Report(diagram).clean_cost == 3
+  insert_all_clean_chains(edit diagram)
+  expect diagram.wires.map((_, wire) => wire.chain.map(it => it.name).join(", "))
+    == ["", "Pack to 8-bit, Pack to 10-bit", "", "Pack to 8-bit"]
+}
+
+test "Insert all clean chains is priced, unless it would do nothing or the same as the other" (
+  sketch: Sketch,
+  missing: Picks,
+  is_mended_first: Bool,
+) {
+  var diagram = sketch.diagram()
+  for pick in missing {
+    diagram.remove_converter(stock_converters[pick % stock_converters.size].name)
+  }
+
+  if is_mended_first { insert_all_chains(edit diagram) }
+  var mended = copy diagram, cleaned = copy diagram
+  insert_all_chains(edit mended)
+  insert_all_clean_chains(edit cleaned)
+  if cleaned == diagram or cleaned == mended {
+    expect Report(diagram).clean_cost is none
+  } else {
+    expect Report(diagram).clean_cost
+      == cleaned.wires.values().flat_map(wire => wire.chain).sum(it => Int(it.cost))
+  }
 }

@@ -3,17 +3,23 @@
 import ./depth_steps { Step, are_the_losses, depth_losses }
 import ./diagram { Diagram }
 import ./findings { Finding, check_wires, works }
+import ./mending { is_cleaning_worth_offering, with_clean_chains }
 
 pub type Report {
   pub readonly findings: List<Finding>,
   pub readonly mismatch_count: Int,
   pub readonly losses: List<Step>,
+  // What all inserted converters would cost after Insert all clean chains, if that's offered.
+  pub readonly clean_cost: Int?,
 }
 
 pub fn Report.new(diagram: Diagram) -> Report {
   claim result.findings == check_wires(diagram)
   claim result.mismatch_count == result.findings.count(it => not works(diagram, it.socket))
   claim are_the_losses(result.losses, diagram)
+  claim if result.clean_cost is some(cost) {
+    cost == with_clean_chains(diagram, check_wires(diagram)).inserted_cost()
+  }
 
   // The harm: the page never gives the all-clear while a wire is broken.
   claim (result.mismatch_count == 0) == every socket, _ in diagram.wires { works(diagram, socket) }
@@ -21,5 +27,11 @@ pub fn Report.new(diagram: Diagram) -> Report {
 
   findings = check_wires(diagram)
   mismatch_count = findings.count(it => it.fault is not none)
-  Report { findings, mismatch_count, losses: depth_losses(diagram) }
+  clean_cost = if is_cleaning_worth_offering(findings) {
+    some(with_clean_chains(diagram, findings).inserted_cost())
+  } else {
+    none
+  }
+
+  Report { findings, mismatch_count, losses: depth_losses(diagram), clean_cost }
 }
