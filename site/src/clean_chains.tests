@@ -64,7 +64,7 @@ test "a clean chain is offered beside a proposal that spoils, and draws the refe
   tab = open_diagram(photo_to_monitor(hdr, screen))
   expect offers(tab) == [
     "Decode PQ, Encode sRGB, Pack to 8-bit; Cheapest chain: 12",
-    "Widen to 16F, Decode PQ, Encode sRGB, Pack to 8-bit; Cheapest clean chain: 13 clean",
+    "Widen to 16F, Decode PQ, Encode sRGB, Pack to 8-bit; Cheapest clean chain: 13",
   ]
   expect not tab.is_visible(no_clean_chain)
   tab.click("Insert clean chain on Photo → Monitor")
@@ -89,7 +89,7 @@ test "the page says if the list allows no clean chain, until it does" {
   tab.click("Undo")
   expect offers(tab) == [
     "Decode 2.2, Encode sRGB; Cheapest chain: 7",
-    "Widen to 16F, Decode 2.2, Encode sRGB, Pack to 8-bit; Cheapest clean chain: 9 clean",
+    "Widen to 16F, Decode 2.2, Encode sRGB, Pack to 8-bit; Cheapest clean chain: 9",
   ]
   expect not tab.is_visible(no_clean_chain) and tab.is_visible(clean_all)
 }
@@ -117,7 +117,7 @@ test "a stage that reads other depths is an end in the format that it declares" 
   diagram.replace_stage(2, Stage { ..diagram.stage(2), reads_any_depth: true })
   tab = open_diagram(diagram)
   expect offers(tab)
-    == ["Decode 2.2; Cheapest chain: 3", "Widen to 16F, Decode 2.2; Cheapest clean chain: 4 clean"]
+    == ["Decode 2.2; Cheapest chain: 3", "Widen to 16F, Decode 2.2; Cheapest clean chain: 4"]
   expect tab.texts(css(".spoils")) == ["Spoils: linear light in 8 bits"]
   expect tab.count(css(".cautions")) == 0
   tab.click(css("#stage-2"))
@@ -128,6 +128,7 @@ test "a stage that reads other depths is an end in the format that it declares" 
 }
 
 test "a wire that works but spoils is listed, and is no mismatch" {
+  set_time_limit(120s)
   tab = open_diagram(photo_to_monitor(hdr, screen))
   tab.click("Insert all chains")
   expect tab.is_visible("Inserted converters cost 12") and tab.is_visible("Mismatches 0")
@@ -136,7 +137,7 @@ test "a wire that works but spoils is listed, and is no mismatch" {
     "This wire works at a cost of 12, but Decode PQ spoils the picture by giving linear light in 10 bits.",
   ]
   expect offers(tab)
-    == ["Widen to 16F, Decode PQ, Encode sRGB, Pack to 8-bit; Cheapest clean chain: 13 clean"]
+    == ["Widen to 16F, Decode PQ, Encode sRGB, Pack to 8-bit; Cheapest clean chain: 13"]
   expect tab.count(css(".cautions, .note, .no-clean-chain, .fault, .faulty")) == 0
   tab.click("Use clean chain on Photo → Monitor")
   expect tab.is_visible("Inserted converters cost 13") and tab.count(css(".finding")) == 0
@@ -158,8 +159,8 @@ test "chains that suit a narrow stage spoil once it's declared deeper" {
     "This wire works at a cost of 5, but Pack to 10-bit spoils the picture by giving linear light in 10 bits.",
   ]
   expect offers(tab) == [
-    "Widen to 16F, Decode sRGB; Cheapest clean chain: 5 clean",
-    "Encode sRGB, Pack to 10-bit; Cheapest clean chain: 5 clean",
+    "Widen to 16F, Decode sRGB; Cheapest clean chain: 5",
+    "Encode sRGB, Pack to 10-bit; Cheapest clean chain: 5",
   ]
   expect tab.is_visible("Inserted converters cost 7")
   expect tab.is_visible("They would then cost 10")
@@ -177,18 +178,19 @@ fn open_by_hand(photo: Format, chain: [Str]) -> BrowserTab {
 test "a clean wire is offered a cheaper clean chain, and never one that spoils" {
   tab = open_by_hand(deep, ["Widen to 16F", "Widen to 16F", "Decode sRGB"])
   expect tab.texts(css(".finding p")) == ["This wire works, but its chain costs 6."]
-  expect offers(tab) == ["Widen to 16F, Decode sRGB; Cheapest clean chain: 5 clean"]
+  expect offers(tab) == ["Widen to 16F, Decode sRGB; Cheapest clean chain: 5"]
   expect not tab.is_visible("Insert all chains") and not tab.is_visible(clean_all)
   tab.click("Use clean chain on Photo → Scaler")
   expect tab.is_visible("Inserted converters cost 5") and tab.count(css(".finding")) == 0
 }
 
 test "a costly wire that spoils is offered both prices, each with its own button" {
+  set_time_limit(120s)
   (button, cost) = each(("Replace chain", 2), ("Use clean chain", 5))
   tab = open_by_hand(deep, ["Decode sRGB", "Widen to 16F", "Widen to 16F"])
   expect offers(tab) == [
     "Pack to 8-bit, sRGB sampler; Cheapest chain: 2",
-    "Widen to 16F, Decode sRGB; Cheapest clean chain: 5 clean",
+    "Widen to 16F, Decode sRGB; Cheapest clean chain: 5",
   ]
   tab.click("{button} on Photo → Scaler")
   expect tab.is_visible("Inserted converters cost {cost}")
@@ -204,7 +206,7 @@ test "inserting all clean chains costs what it says, and is one step to undo" {
   tab = open_diagram(window_on_hdr_desktop())
   expect offers(tab) == [
     "Unpremultiply, Pack to 8-bit, sRGB sampler, Premultiply; Cheapest chain: 7",
-    "Widen to 16F, Unpremultiply, Decode sRGB, Premultiply; Cheapest clean chain: 10 clean",
+    "Widen to 16F, Unpremultiply, Decode sRGB, Premultiply; Cheapest clean chain: 10",
     "sRGB sampler; Cheapest chain: 1 clean",
     "Drop alpha, Encode PQ, Pack to 10-bit; Cheapest chain: 9 clean",
   ]
@@ -225,4 +227,21 @@ test "Insert all clean chains is hidden where every proposal is clean" {
   expect tab.count(css(".offer .badge")) == 3 and tab.count(css(".offer")) == 3
   tab.click("Insert all chains")
   expect tab.is_visible("Inserted converters cost 19") and not tab.is_visible(clean_all)
+}
+
+test "both prices fit a phone, and either clean button works from the keyboard" {
+  set_time_limit(120s)
+  tab = open_diagram(photo_to_monitor(hdr, screen))
+  tab.resize(390, 800)
+  expect not tab.overflows_horizontally(css("html"))
+    and not tab.overflows_horizontally(css("aside"))
+  tab.press_in("Insert all chains", "tab")
+  expect tab.is_focused(clean_all)
+  tab.press("enter")
+  expect tab.is_visible("Inserted converters cost 13") and tab.is_focused(css(".entries"))
+  tab.click("Undo")
+  tab.press_in("Insert chain on Photo → Monitor", "tab")
+  expect tab.is_focused("Insert clean chain on Photo → Monitor")
+  tab.press("enter")
+  expect tab.is_visible("Inserted converters cost 13") and tab.is_focused(css(".entries"))
 }

@@ -3,6 +3,7 @@ import widgets/dialog
 import widgets/shortcuts
 import ./commands { commands }
 import ./icon_button { IconButton }
+import ./spoil_mark { SpoilMark }
 
 pub view Help() {
   var is_open = false
@@ -10,7 +11,8 @@ pub view Help() {
   <IconButton label="Help" icon={icons.info} on.click={@is_open = true}/>
   if @is_open {
     <dialog.Dialog aria-label="How it works" on.close={@is_open = false}>
-      <h2>"How it works"</h2>
+      // If the button took the focus, a phone would open this scrolled to its end.
+      <h2 tabindex="-1" autofocus>"How it works"</h2>
       <p>
         <strong>"Wire it. "</strong>
         "Drag from the dot on a stage's right to a socket on another's left. A blend's upper socket "
@@ -19,7 +21,16 @@ pub view Help() {
       <p>
         <strong>"Mend it. "</strong>
         "A red socket has a mismatch on its wire. Dashed converters are the cheapest chain from "
-        "your list, and go in when you click them. Whatever has a yellow name reduces bit depth."
+        "your list, and go in when you click them. Whatever has a yellow name and a ▾ reduces bit depth."
+      </p>
+      <p>
+        <strong>"Keep it clean. "</strong>
+        "A converter marked "
+        <SpoilMark/>
+        "spoils the picture: it gives fewer bits than both ends of its wire, or linear light in "
+        "whole numbers where neither end has that in as few bits. A chain that works and has no such "
+        "converter is clean, and the cheapest clean one is offered beside any that spoils. Insert "
+        "all clean chains gives it to every wire that's a mismatch or spoils."
       </p>
       <p>
         <strong>"Check it. "</strong>
