@@ -96,7 +96,9 @@ view Offer(finding: Finding, chain: [Converter]) {
             "Cheapest {noun}: {total_cost(chain)}"
           }
         </strong>
-        if is_proposal and finding.clean_chain == chain { " " <span class="badge success">"clean"</span> }
+        if is_proposal and finding.clean_chain == chain {
+          " " <span class="badge success">"clean"</span>
+        }
       </span>
       <button
         class="small"

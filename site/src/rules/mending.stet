@@ -118,25 +118,52 @@ pub fn is_cleaning_worth_offering(findings: [Finding]) -> Bool {
     and findings.any(it => cleaning(it) != if it.fault is none { none } else { it.proposal })
 }
 
+spec fn can_be_cleaned(diagram: Diagram, socket: Socket) -> Bool {
+  not is_clean(diagram, socket)
+    and any chain: List<Converter> { is_clean_candidate(diagram, socket, chain) }
+}
+
 // The wire now has a cheapest clean chain, unless it was clean or can't be, and then it's as it
 // was.
 spec fn is_cleaned(before: Diagram, after: Diagram, socket: Socket) -> Bool {
-  if not is_clean(before, socket)
-      and any chain: List<Converter> { is_clean_candidate(before, socket, chain) } {
+  if can_be_cleaned(before, socket) {
     after.wires.get(socket) is some(wire) and is_cheapest_clean(before, socket, wire.chain)
   } else {
     after.wires.get(socket) == before.wires.get(socket)
   }
 }
 
+// The findings have a cheapest clean chain for each wire that needs and can have one, and no other.
+spec fn has_every_cleaning(findings: [Finding], diagram: Diagram) -> Bool {
+  (every finding in findings {
+    if cleaning(finding) is some(chain) {
+      not is_clean(diagram, finding.socket) and is_cheapest_clean(diagram, finding.socket, chain)
+    }
+  })
+    and every socket, _ in diagram.wires {
+      if can_be_cleaned(diagram, socket) {
+        any finding in findings { finding.socket == socket and cleaning(finding) is not none }
+      }
+    }
+}
+
 // It takes the findings so that the page can price the outcome without searching again.
 pub fn with_clean_chains(diagram: Diagram, findings: [Finding]) -> Diagram {
-  proved require findings == check_wires(diagram)
+  proved require has_every_cleaning(findings, diagram)
   claim result.differs_only_in_chains(diagram)
   claim every socket, _ in diagram.wires { is_cleaned(diagram, result, socket) }
 
   var cleaned = copy diagram
-  for finding in findings {
+  for at, finding in findings {
+    invariant cleaned.differs_only_in_chains(diagram)
+    invariant every socket, wire in diagram.wires {
+      if any done in findings[..at] { done.socket == socket and cleaning(done) is not none } {
+        is_cleaned(diagram, cleaned, socket)
+      } else {
+        cleaned.wires.get(socket) == wire
+      }
+    }
+
     if cleaning(finding) is some(chain) { cleaned.set_chain(finding.socket, chain) }
   }
 
@@ -145,6 +172,8 @@ pub fn with_clean_chains(diagram: Diagram, findings: [Finding]) -> Diagram {
 
 pub fn insert_all_clean_chains(edit diagram: Diagram) {
   claim identical(diagram, with_clean_chains(old diagram, check_wires(old diagram)))
+  claim diagram.differs_only_in_chains(old diagram)
+  claim every socket, _ in diagram.wires { is_cleaned(old diagram, diagram, socket) }
   claim keeps_clean_wires(old diagram, diagram)
 
   // The harm: no wire that could be clean is left a mismatch, or spoiling.
@@ -155,6 +184,11 @@ pub fn insert_all_clean_chains(edit diagram: Diagram) {
   }
 
   diagram = with_clean_chains(diagram, check_wires(diagram))
+  prove every socket, _ in diagram.wires {
+    declared_job(diagram, socket) == declared_job(old diagram, socket)
+  } by {
+    jobs_ignore_chains(old diagram, diagram, socket)
+  }
 }
 
 proof fn jobs_ignore_chains(before: Diagram, after: Diagram, socket: Socket) {
