@@ -245,3 +245,13 @@ test "both prices fit a phone, and either clean button works from the keyboard" 
   tab.press("enter")
   expect tab.is_visible("Inserted converters cost 13") and tab.is_focused(css(".entries"))
 }
+
+test "a wire that spoils and can't be made clean says just that, and is offered nothing" {
+  var diagram = photo_to_monitor(old_photo, screen)
+  diagram.remove_converter("Widen to 16F")
+  diagram.set_chain(only_wire, stock_chain(["Decode 2.2", "Encode sRGB"]))
+  tab = open_diagram(diagram)
+  expect tab.is_visible("Mismatches 0") and tab.texts(css(".finding h3")) == ["Photo → Monitor"]
+  expect tab.texts(css(".finding small")) == [no_clean_chain]
+  expect offers(tab) == [] and not tab.is_visible(clean_all)
+}

@@ -73,6 +73,9 @@ test "an opaque blend fades its top layer over the bottom one, or over black if 
   stored = last_frame(diagram).stored
   expect at_glass(stored) == Pixel(70.0 / 255.0, 70.0 / 255.0, 70.0 / 255.0, 1.0)
   expect stored.at(127, 0) == Pixel { alpha: 1.0 }
+
+  // The black isn't part of the scene, so the reference stays clear.
+  expect last_frame(diagram).reference.at(127, 0).alpha == 0.0
 }
 
 // With no bottom layer, a premultiplied blend's colors are those of its top layer over black.
