@@ -1,6 +1,6 @@
 import ./findings { check_wire, check_wires }
 import ./helpers { Picks, Sketch, client, in_a_row, linear, screen }
-import ./mending { insert_all_chains }
+import ./mending { insert_all_chains, insert_proposal }
 import ./stage { Kind, Stage }
 import ./stock { stock_chain, stock_converters }
 
@@ -99,7 +99,19 @@ test "a wire that works is never told that no chain fits" (sketch: Sketch, missi
   // As in an example, the wires hold stock converters that the list may lack.
   for socket, wire in chains { diagram.set_chain(socket, wire.chain) }
   for finding in check_wires(diagram).filter(it => it.fault is none) {
-    note = proposal_note(diagram, finding) else continue
-    expect finding.proposal is not none and note.contains(" would cost ")
+    expect (proposal_note(diagram, finding) is none) == (finding.passed_over is none)
   }
+}
+
+test "a wire that works is told of a chain that drops transparency only beside the cheapest" {
+  deep = Format(:srgb, :ten, :premultiplied)
+  var diagram = in_a_row([(:buffer(:icon), deep), (:output, linear)])
+  socket = Socket(2, :main)
+  diagram.set_chain(socket, stock_chain([
+    "Unpremultiply", "Decode sRGB", "Premultiply", "Widen to 16F",
+  ]))
+  expect proposal_note(diagram, check_wires(diagram)[0])
+    == "Drop alpha + Pack to 8-bit + sRGB sampler would cost 3, but drops transparency that an output needs."
+  insert_proposal(edit diagram, socket)
+  expect proposal_note(diagram, check_wires(diagram)[0]) is none
 }
