@@ -86,7 +86,7 @@ pub spec fn is_cheapest_clean(diagram: Diagram, socket: Socket, chain: [Converte
   }
 }
 
-fn job_for(diagram: Diagram, socket: Socket, wire: Wire) -> Job {
+pub fn job_for(diagram: Diagram, socket: Socket, wire: Wire) -> Job {
   proved require diagram.wires.get(socket) == wire
   claim result == declared_job(diagram, socket)
 

@@ -74,6 +74,17 @@ pub fn window_on_hdr_desktop() -> Diagram {
   diagram
 }
 
+// The source's id is 1, and each of the stages after it has the source in its first socket.
+pub fn fanned_out(name: Str, format: Format, stages: [(Str, Kind, Format)]) -> Diagram {
+  var diagram = Diagram()
+  source = add_named(edit diagram, name, :buffer(:window), format)
+  for (title, kind, declared) in stages {
+    diagram.connect(source, Socket(add_named(edit diagram, title, kind, declared), kind.inlets()[0]))
+  }
+
+  diagram
+}
+
 // Generated numbers pick among the earlier stages and the stock converters, so that every sketch is
 // of a diagram, and most are well wired.
 pub type Picks = List<u8> where it.size <= 5

@@ -1,9 +1,9 @@
-// Puts proposed chains into a diagram.
+// Puts chains into a diagram: those that are proposed, or one wire's into the wires like it.
 import ./converter { Converter }
 import ./diagram { Diagram, Socket }
 import ./findings {
-  Finding, check_wire, check_wires, declared_job, is_candidate, is_cheapest, is_cheapest_clean,
-  is_clean, is_clean_candidate, works,
+  Finding, check_wire, check_wires, declared_job, find_fault, is_candidate, is_cheapest,
+  is_cheapest_clean, is_clean, is_clean_candidate, job_for, works,
 }
 import ./flow
 
@@ -189,6 +189,26 @@ pub fn insert_all_clean_chains(edit diagram: Diagram) {
   } by {
     jobs_ignore_chains(old diagram, diagram, socket)
   }
+}
+
+// Returns the mismatches that are like the model wire, and that its chain would mend. It wouldn't
+// mend one that needs transparency which it drops.
+pub fn mismatches_like(diagram: Diagram, model: Socket) -> List<Socket> {
+  wire = diagram.wires.get(model) else return []
+  job = job_for(diagram, model, wire)
+  if wire.chain.is_empty() or find_fault(job, wire.chain) is not none { return [] }
+  diagram.wires.keys().filter(socket => {
+    other = diagram.wires.get(socket) else panic("the wire exists")
+    if diagram.stage(other.from).format != job.start { return false }
+    if diagram.stage(socket.stage).takes(socket.inlet) != job.socket { return false }
+    other_job = job_for(diagram, socket, other)
+    find_fault(other_job, other.chain) is not none and find_fault(other_job, wire.chain) is none
+  })
+}
+
+pub fn mend_more_like(edit diagram: Diagram, model: Socket) {
+  chain = diagram.wires.get(model)?.chain else return
+  for socket in mismatches_like(diagram, model) { diagram.set_chain(socket, chain) }
 }
 
 proof fn jobs_ignore_chains(before: Diagram, after: Diagram, socket: Socket) {
