@@ -128,6 +128,8 @@ pub fn insert_all_chains() { change(it => mending.insert_all_chains(edit it)) }
 
 pub fn insert_all_clean_chains() { change(it => mending.insert_all_clean_chains(edit it)) }
 
+pub fn mend_more_like(model: Socket) { change(it => mending.mend_more_like(edit it, model)) }
+
 pub fn select(chosen: Selection?) {
   @selection = chosen
   @last_burst = none

@@ -3,6 +3,7 @@ import icons { Icon }
 import widgets/menus
 import ../format_tag { FormatTag }
 import ../rules/diagram { Socket, Wire }
+import ../rules/mending { mismatches_like }
 import ../rules/spoiling { Ends }
 import ../workspace
 import ./chain_list { ChainList }
@@ -39,4 +40,15 @@ pub view WireSettings(socket: Socket, wire: Wire) {
       </menus.MenuItem>
     }
   </menus.Menu>
+  <MendMore model={socket}/>
+}
+
+view MendMore(model: Socket) {
+  live count = mismatches_like(workspace.diagram, model).size
+
+  if @count > 0 {
+    <button class="small" on.click={workspace.mend_more_like(model)}>
+      "Mend {@count} more like this"
+    </button>
+  }
 }

@@ -74,6 +74,28 @@ pub fn window_on_hdr_desktop() -> Diagram {
   diagram
 }
 
+// Mail, Chat and Notes have the ids 1 to 3, and the blends Lower and Upper 4 and 5.
+pub fn three_windows() -> Diagram {
+  var diagram = Diagram()
+  mail = add_named(edit diagram, "Mail", :buffer(:window), client)
+  chat = add_named(edit diagram, "Chat", :buffer(:window), client)
+  notes = add_named(edit diagram, "Notes", :buffer(:window), client)
+  lower = add_named(edit diagram, "Lower", :blend(100), linear)
+  upper = add_named(edit diagram, "Upper", :blend(100), linear)
+  diagram.connect(mail, Socket(lower, :top))
+  diagram.connect(chat, Socket(lower, :bottom))
+  diagram.connect(notes, Socket(upper, :top))
+  diagram.connect(lower, Socket(upper, :bottom))
+
+  // In a row, Notes would hide the converters on Chat's wire.
+  for (id, column, row) in [(notes, 0, 0), (mail, 0, 2), (chat, 0, 4), (lower, 1, 3), (upper, 2, 1)] {
+    place = Point { x: F64(column * 304), y: F64(row * 90) }
+    diagram.replace_stage(id, Stage { ..diagram.stage(id), place })
+  }
+
+  diagram
+}
+
 // The source's id is 1, and each of the stages after it has the source in its first socket.
 pub fn fanned_out(name: Str, format: Format, stages: [(Str, Kind, Format)]) -> Diagram {
   var diagram = Diagram()
