@@ -7,6 +7,7 @@ test "the help opens and closes" {
   tab.click("Help")
   expect tab.has_text(role(:dialog), "Delete the selected stage or wire")
   expect tab.has_text(role(:dialog), "A chain that works and has no such converter is clean")
+  expect tab.has_text(role(:dialog), "Mend more like this gives a copy of its chain")
   tab.click("Got it")
   expect tab.count(role(:dialog)) == 0
 }

@@ -24,6 +24,12 @@ pub view Help() {
         "your list, and go in when you click them. Whatever has a yellow name and a ▾ reduces bit depth."
       </p>
       <p>
+        <strong>"Build it once. "</strong>
+        "Click a wire that works and has converters, and Mend more like this gives a copy of its "
+        "chain to each mismatch whose source gives the same format and whose socket takes the same. "
+        "It leaves wires that work, and any that need transparency which the chain drops."
+      </p>
+      <p>
         <strong>"Keep it clean. "</strong>
         "A converter marked "
         <SpoilMark/>

@@ -144,3 +144,18 @@ test "a chain that drops alpha is neither offered nor given to a blend's wire" {
     == ["Window → Desktop, top layer", "Window → Desktop, bottom layer"]
   expect tab.is_visible("Inserted converters cost 2") and mend_button(tab) == []
 }
+
+test "the button fits a phone, works from the keyboard, and leaves the focus in the settings" {
+  set_time_limit(120s)
+  tab = open_diagram(with_mail_built())
+  tab.resize(390, 800)
+  tab.press_in("Converters on {mail}", "enter")
+  expect not tab.overflows_horizontally(css("html"))
+    and not tab.overflows_horizontally(css("aside"))
+  tab.press_in("Add a converter by hand", "tab")
+  expect tab.is_focused("Mend 2 more like this")
+  tab.press("enter")
+  expect tab.is_visible("Mismatches 0") and tab.is_focused(css("#inspector .chain-buttons"))
+  tab.press("ctrl+z")
+  expect mend_button(tab) == ["Mend 2 more like this"] and tab.is_disabled("Undo")
+}

@@ -32,15 +32,19 @@ pub view WireSettings(socket: Socket, wire: Wire) {
       {target.takes(socket.inlet).label()}
     </span>
   </div>
-  <menus.Menu class="small" disabled={workspace.diagram.converters.is_empty()}>
-    view label() { "Add a converter by hand" }
-    for i, converter in workspace.diagram.converters key i {
-      <menus.MenuItem on.click={workspace.set_chain(socket, wire.chain + [converter])}>
-        {converter.name}
-      </menus.MenuItem>
-    }
-  </menus.Menu>
-  <MendMore model={socket}/>
+
+  // This takes the focus from Mend more like this, which goes once it's pressed.
+  <div class="chain-buttons" tabindex="-1">
+    <menus.Menu class="small" disabled={workspace.diagram.converters.is_empty()}>
+      view label() { "Add a converter by hand" }
+      for i, converter in workspace.diagram.converters key i {
+        <menus.MenuItem on.click={workspace.set_chain(socket, wire.chain + [converter])}>
+          {converter.name}
+        </menus.MenuItem>
+      }
+    </menus.Menu>
+    <MendMore model={socket}/>
+  </div>
 }
 
 view MendMore(model: Socket) {

@@ -1,0 +1,1 @@
+.chain-buttons { display: grid; gap: 0.45rem; outline: none; }
