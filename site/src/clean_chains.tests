@@ -163,7 +163,7 @@ test "chains that suit a narrow stage spoil once it's declared deeper" {
     "Encode sRGB, Pack to 10-bit; Cheapest clean chain: 5",
   ]
   expect tab.is_visible("Inserted converters cost 7")
-  expect tab.is_visible("They would then cost 10")
+  expect tab.is_visible("With clean chains, the cost would be 10")
   tab.click(clean_all)
   expect tab.is_visible("Inserted converters cost 10") and not tab.is_visible(clean_all)
   expect tab.texts(css("#verdict span")) == [matches]
@@ -211,14 +211,14 @@ test "inserting all clean chains costs what it says, and is one step to undo" {
     "Drop alpha, Encode PQ, Pack to 10-bit; Cheapest chain: 9 clean",
   ]
   expect tab.texts(css(".fitting:has(.spoil-mark)")) == ["Pack to 8-bit"]
-  expect tab.is_visible("They would then cost 20")
+  expect tab.is_visible("With clean chains, the cost would be 20")
   tab.click(clean_all)
   expect tab.is_visible("Inserted converters cost 20") and tab.count(css(".finding")) == 0
   tab.click("Undo")
   expect tab.is_visible("Mismatches 3") and tab.is_disabled("Undo")
   tab.click("Insert all chains")
   expect tab.is_visible("Inserted converters cost 17")
-  expect tab.is_visible("They would then cost 20")
+  expect tab.is_visible("With clean chains, the cost would be 20")
 }
 
 test "Insert all clean chains is hidden where every proposal is clean" {

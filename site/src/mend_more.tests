@@ -126,6 +126,9 @@ test "a chain that spoils is copied too, and both wires are then listed" {
     2,
     "This wire works at a cost of 12, but Decode PQ spoils the picture by giving linear light in 10 bits.",
   )
+  expect tab.texts(css("#clean-cost")) == ["With clean chains, the cost would be 26"]
+  tab.click("Insert all clean chains")
+  expect tab.is_visible("Inserted converters cost 26")
 }
 
 test "a chain that drops alpha is neither offered nor given to a blend's wire" {

@@ -22,7 +22,7 @@ pub view Mismatches() {
     </div>
     if workspace.report.clean_cost is some(cost) {
       <div class="spread">
-        <span class="muted" id="clean-cost">"They would then cost {cost}"</span>
+        <span class="muted" id="clean-cost">"With clean chains, the cost would be {cost}"</span>
         <button aria-describedby="clean-cost" on.click={workspace.insert_all_clean_chains()}>
           "Insert all clean chains"
         </button>
