@@ -18,6 +18,8 @@ fn mend_button(tab: BrowserTab) -> List<Text> {
   tab.texts(css("#inspector button")).filter(it => it.starts_with("Mend"))
 }
 
+fn green_tabs(tab: BrowserTab) -> List<Text> { tab.texts(css("[role=tab]:has(.success)")) }
+
 fn select_wire(tab: BrowserTab, name: Str) { tab.click("Converters on {name}") }
 
 fn chain_on(tab: BrowserTab, name: Str) -> Text {
@@ -61,9 +63,10 @@ test "a chain that's built by hand is copied in one step, and each copy is its w
   expect tab.texts(css(".finding h3")) == [mail, chat, notes]
   expect tab.texts(css(".offer strong")) == List.filled(3, "Cheapest chain: 6")
   expect tab.texts(css(".offer .badge")) == List.filled(3, "clean")
+  expect green_tabs(tab) == ["Mismatches 0", "Depth losses 0"]
   tab.click("Undo")
   expect tab.is_visible("Mismatches 2") and tab.is_visible("Inserted converters cost 10")
-  expect mend_button(tab) == ["Mend 2 more like this"]
+  expect mend_button(tab) == ["Mend 2 more like this"] and green_tabs(tab) == ["Depth losses 0"]
   tab.click("Redo")
   select_wire(tab, chat)
   tab.click("Take out Premultiply")
@@ -113,7 +116,7 @@ test "a socket that takes another format, or other depths too, isn't alike" {
   expect tab.is_visible("Mismatches 2") and mend_button(tab) == []
 }
 
-test "a chain that spoils is copied too, and both wires are then listed" {
+test "a chain that spoils is copied too, and the tab's 0 isn't green until both wires are clean" {
   set_time_limit(120s)
   var diagram = fanned_out("Photo", hdr, [("Left", :output, screen), ("Right", :output, screen)])
   diagram.set_chain(Socket(2, :main), stock_chain(["Decode PQ", "Encode sRGB", "Pack to 8-bit"]))
@@ -127,8 +130,9 @@ test "a chain that spoils is copied too, and both wires are then listed" {
     "This wire works at a cost of 12, but Decode PQ spoils the picture by giving linear light in 10 bits.",
   )
   expect tab.texts(css("#clean-cost")) == ["With clean chains, the cost would be 26"]
+  expect green_tabs(tab) == []
   tab.click("Insert all clean chains")
-  expect tab.is_visible("Inserted converters cost 26")
+  expect tab.is_visible("Inserted converters cost 26") and green_tabs(tab) == ["Mismatches 0"]
 }
 
 test "a chain that drops alpha is neither offered nor given to a blend's wire" {

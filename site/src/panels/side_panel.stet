@@ -25,6 +25,7 @@ pub view SidePanel() {
             label="Mismatches"
             count={workspace.report.mismatch_count}
             tone="danger"
+            tone_at_zero={if workspace.report.is_all_clean { "success" } else { "muted" }}
           />
           :losses => <Counted
             label="Depth losses"
@@ -45,7 +46,7 @@ pub view SidePanel() {
   </aside>
 }
 
-view Counted(label: Str, count: Int, tone: Literal) {
+view Counted(label: Str, count: Int, tone: Literal, tone_at_zero: Literal = "success") {
   "{label} "
-  <span class="badge {if count == 0 { "success" } else { tone }}">"{count}"</span>
+  <span class="badge {if count == 0 { tone_at_zero } else { tone }}">"{count}"</span>
 }

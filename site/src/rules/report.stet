@@ -2,12 +2,14 @@
 // the views are given is what's proved here.
 import ./depth_steps { Step, are_the_losses, depth_losses }
 import ./diagram { Diagram }
-import ./findings { Finding, check_wires, works }
+import ./findings { Finding, check_wires, is_clean, works }
 import ./mending { is_cleaning_worth_offering, with_clean_chains }
 
 pub type Report {
   pub readonly findings: List<Finding>,
   pub readonly mismatch_count: Int,
+  // No wire is a mismatch, and none spoils.
+  pub readonly is_all_clean: Bool,
   pub readonly losses: List<Step>,
   // What all inserted converters would cost after Insert all clean chains, if that's offered.
   pub readonly clean_cost: Int?,
@@ -23,15 +25,17 @@ pub fn Report.new(diagram: Diagram) -> Report {
 
   // The harm: the page never gives the all-clear while a wire is broken.
   claim (result.mismatch_count == 0) == every socket, _ in diagram.wires { works(diagram, socket) }
+  claim result.is_all_clean == every socket, _ in diagram.wires { is_clean(diagram, socket) }
   claim terminates
 
   findings = check_wires(diagram)
   mismatch_count = findings.count(it => it.fault is not none)
+  is_all_clean = findings.all(it => it.fault is none and it.spoiler is none)
   clean_cost = if is_cleaning_worth_offering(findings) {
     some(with_clean_chains(diagram, findings).inserted_cost())
   } else {
     none
   }
 
-  Report { findings, mismatch_count, losses: depth_losses(diagram), clean_cost }
+  Report { findings, mismatch_count, is_all_clean, losses: depth_losses(diagram), clean_cost }
 }
