@@ -88,7 +88,13 @@ pub fn three_windows() -> Diagram {
   diagram.connect(lower, Socket(upper, :bottom))
 
   // In a row, Notes would hide the converters on Chat's wire.
-  for (id, column, row) in [(notes, 0, 0), (mail, 0, 2), (chat, 0, 4), (lower, 1, 3), (upper, 2, 1)] {
+  for (id, column, row) in [
+    (notes, 0, 0),
+    (mail, 0, 2),
+    (chat, 0, 4),
+    (lower, 1, 3),
+    (upper, 2, 1),
+  ] {
     place = Point { x: F64(column * 304), y: F64(row * 90) }
     diagram.replace_stage(id, Stage { ..diagram.stage(id), place })
   }
@@ -101,7 +107,10 @@ pub fn fanned_out(name: Str, format: Format, stages: [(Str, Kind, Format)]) -> D
   var diagram = Diagram()
   source = add_named(edit diagram, name, :buffer(:window), format)
   for (title, kind, declared) in stages {
-    diagram.connect(source, Socket(add_named(edit diagram, title, kind, declared), kind.inlets()[0]))
+    diagram.connect(
+      source,
+      Socket(add_named(edit diagram, title, kind, declared), kind.inlets()[0]),
+    )
   }
 
   diagram

@@ -6,6 +6,8 @@ import ./findings {
   is_cheapest_clean, is_clean, is_clean_candidate, job_for, works,
 }
 import ./flow
+import ./job { Job }
+import ./meaning { carried }
 
 // The wire now has a cheapest chain, unless no chain would do, and then it's as it was.
 spec fn is_mended(before: Diagram, after: Diagram, socket: Socket) -> Bool {
@@ -191,24 +193,96 @@ pub fn insert_all_clean_chains(edit diagram: Diagram) {
   }
 }
 
+// Their sources give the same format, and their sockets take the same.
+spec fn are_alike(diagram: Diagram, first: Socket, second: Socket) -> Bool {
+  declared_job(diagram, first) is some(one)
+    and declared_job(diagram, second) is some(other)
+    and one.start == other.start
+    and one.socket == other.socket
+}
+
+// On the wire into this socket, the chain would make pixels solid whose transparency is needed.
+spec fn would_lose_transparency(diagram: Diagram, socket: Socket, chain: [Converter]) -> Bool {
+  declared_job(diagram, socket) is some(job)
+    and job.needs_transparency
+    and job.start.alpha != :opaque
+    and any i in 0..chain.size { carried(job.start, chain[..i + 1]).alpha == :opaque }
+}
+
+spec fn is_due_chain_of(diagram: Diagram, socket: Socket, model: Socket) -> Bool {
+  diagram.wires.get(model) is some(wire)
+    and not wire.chain.is_empty()
+    and works(diagram, model)
+    and are_alike(diagram, model, socket)
+    and not works(diagram, socket)
+    and not would_lose_transparency(diagram, socket, wire.chain)
+}
+
 // Returns the mismatches that are like the model wire, and that its chain would mend. It wouldn't
 // mend one that needs transparency which it drops.
 pub fn mismatches_like(diagram: Diagram, model: Socket) -> List<Socket> {
+  claim result == diagram.wires.keys().filter(it => is_due_chain_of(diagram, it, model))
+
   wire = diagram.wires.get(model) else return []
   job = job_for(diagram, model, wire)
   if wire.chain.is_empty() or find_fault(job, wire.chain) is not none { return [] }
-  diagram.wires.keys().filter(socket => {
-    other = diagram.wires.get(socket) else panic("the wire exists")
-    if diagram.stage(other.from).format != job.start { return false }
-    if diagram.stage(socket.stage).takes(socket.inlet) != job.socket { return false }
-    other_job = job_for(diagram, socket, other)
-    find_fault(other_job, other.chain) is not none and find_fault(other_job, wire.chain) is none
-  })
+  diagram.wires.keys().filter(socket => is_mended_by(diagram, socket, job, wire.chain))
+}
+
+// The formats are compared first, since it takes a search to tell whether transparency is needed.
+fn is_mended_by(diagram: Diagram, socket: Socket, model_job: Job, chain: [Converter]) -> Bool {
+  proved require model_job.clean_between is none and model_job.is_done_by(chain)
+  claim result
+    == (declared_job(diagram, socket) is some(it)
+      and it.start == model_job.start
+      and it.socket == model_job.socket
+      and not works(diagram, socket)
+      and not would_lose_transparency(diagram, socket, chain))
+
+  wire = diagram.wires.get(socket) else return false
+  if diagram.stage(wire.from).format != model_job.start { return false }
+  if diagram.stage(socket.stage).takes(socket.inlet) != model_job.socket { return false }
+  job = job_for(diagram, socket, wire)
+  find_fault(job, wire.chain) is not none and find_fault(job, chain) is none
 }
 
 pub fn mend_more_like(edit diagram: Diagram, model: Socket) {
+  claim diagram.differs_only_in_chains(old diagram)
+  claim every socket, wire in old diagram.wires {
+    if is_due_chain_of(old diagram, socket, model) {
+      diagram.wires.get(socket)?.chain == (old diagram).wires.get(model)?.chain
+    } else {
+      diagram.wires.get(socket) == wire
+    }
+  }
+
+  // The number on the button is the number of wires that change.
+  claim mismatches_like(old diagram, model).size
+    == diagram.wires.keys().count(it => diagram.wires.get(it) != (old diagram).wires.get(it))
+
+  // The harm: a press never costs a wire a chain that worked, or gives it one that doesn't.
+  claim every socket, wire in old diagram.wires {
+    diagram.wires.get(socket) == wire or (not works(old diagram, socket) and works(diagram, socket))
+  }
+
+  claim keeps_clean_wires(old diagram, diagram)
+
   chain = diagram.wires.get(model)?.chain else return
-  for socket in mismatches_like(diagram, model) { diagram.set_chain(socket, chain) }
+  sockets = mismatches_like(diagram, model)
+  for at, socket in sockets {
+    invariant diagram.differs_only_in_chains(old diagram)
+    invariant every other, wire in old diagram.wires {
+      diagram.wires.get(other)?.chain == if sockets[..at].has(other) { chain } else { wire.chain }
+    }
+
+    diagram.set_chain(socket, chain)
+  }
+
+  prove every socket, _ in diagram.wires {
+    declared_job(diagram, socket) == declared_job(old diagram, socket)
+  } by {
+    jobs_ignore_chains(old diagram, diagram, socket)
+  }
 }
 
 proof fn jobs_ignore_chains(before: Diagram, after: Diagram, socket: Socket) {
