@@ -226,7 +226,15 @@ pub fn mismatches_like(diagram: Diagram, model: Socket) -> List<Socket> {
   wire = diagram.wires.get(model) else return []
   job = job_for(diagram, model, wire)
   if wire.chain.is_empty() or find_fault(job, wire.chain) is not none { return [] }
-  diagram.wires.keys().filter(socket => is_mended_by(diagram, socket, job, wire.chain))
+  sockets = diagram.wires.keys()
+  var found = List<Socket>()
+  for at, socket in sockets {
+    invariant found == sockets[..at].filter(it => is_due_chain_of(diagram, it, model))
+
+    if is_mended_by(diagram, socket, job, wire.chain) { found.push(socket) }
+  }
+
+  found
 }
 
 // The formats are compared first, since it takes a search to tell whether transparency is needed.
