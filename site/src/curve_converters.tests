@@ -5,6 +5,7 @@ import ./rules/converter { Converter }
 import ./rules/diagram_file { write_diagram }
 import ./rules/examples { Example }
 import ./rules/format { Pattern }
+import ./rules/helpers { all_patterns, could_hide_fringes }
 
 with test_tabs
 
@@ -74,4 +75,21 @@ test "a file's decode that takes any alpha works as it did, and is named until i
   expect tab.count(css(".cautions")) == 0
   expect tab.texts(css(".fault h3"))
     == ["Weather icon → Icon zoom", "Notes window → Desktop, top layer"]
+}
+
+test "the form objects to every converter that could hide fringes, and to no other" {
+  set_time_limit(120s)
+
+  // Once a save has been refused, the form gives its objection after each change.
+  tab = describe([])
+  tab.type("Gives depth", "16F")
+  for gives in all_patterns().filter(it => it.depth == :half and it.alpha is none) {
+    tab.type("Gives curve", gives.curve?.label else "unchanged")
+    for takes in all_patterns().filter(it => it.depth is none) {
+      tab.type("Takes curve", takes.curve?.label else "any")
+      tab.type("Takes alpha", takes.alpha?.label else "any")
+      expect (tab.count(css("dialog [role=alert]")) == 1)
+        == could_hide_fringes(Converter("My decode", 1, takes, gives))
+    }
+  }
 }

@@ -1,7 +1,8 @@
+import ./converter { Converter }
 import ./examples { Example }
 import ./findings { check_wire }
 import ./format { Format }
-import ./helpers { Sketch, in_a_row, linear }
+import ./helpers { Sketch, all_patterns, could_hide_fringes, in_a_row, linear }
 import ./mending { insert_all_chains }
 
 test "a pipeline that mixes premultiplied linear light has no cautions" {
@@ -68,5 +69,17 @@ test "a chain's narrowest linear light spoils, unless one of its ends is caution
       own = end.format.depth.bits
       own <= bits and said.has("{end.title()} holds linear light in {own} bits, so shadows band.")
     })
+  }
+}
+
+test "every converter that could hide fringes is named once, and no other" {
+  for takes in all_patterns() {
+    for gives in all_patterns() {
+      converter = Converter("Mine", 1, takes, gives)
+      if not converter.is_complete() { continue }
+      said = cautions(Diagram(converters: [converter]))
+      expect said.map(it => it.starts_with("Mine "))
+        == List.filled(if could_hide_fringes(converter) { 1 } else { 0 }, true)
+    }
   }
 }

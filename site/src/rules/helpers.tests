@@ -1,5 +1,6 @@
+import ./converter { Converter }
 import ./diagram { Diagram, Socket }
-import ./format { Format }
+import ./format { Alpha, Curve, Depth, Format, Pattern }
 import ./stage { Kind, Point, Stage }
 import ./stock { stock_converters }
 
@@ -151,4 +152,27 @@ fn add_sketched(edit diagram: Diagram, sketch: StageSketch) {
       wire.chain.map(pick => stock_converters[pick % stock_converters.size]),
     )
   }
+}
+
+// Every pattern that the converter form can describe.
+pub fn all_patterns() -> List<Pattern> {
+  var patterns = List<Pattern>()
+  for curve in Curve.all.map(it => some(it)) + [none] {
+    for depth in Depth.all.map(it => some(it)) + [none] {
+      for alpha in Alpha.all.map(it => some(it)) + [none] {
+        patterns.push(Pattern { curve, depth, alpha })
+      }
+    }
+  }
+
+  patterns
+}
+
+// The harm: the page would trust one shader to change the curve of straight pixels and of
+// premultiplied ones, though those need different sums.
+pub fn could_hide_fringes(converter: Converter) -> Bool {
+  Curve.all.any(curve => Depth.all.any(depth => [Alpha.straight, :premultiplied].all(alpha => {
+    given = Format(curve, depth, alpha)
+    converter.takes.accepts(given) and converter.output(given).curve != curve
+  })))
 }
