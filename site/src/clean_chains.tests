@@ -104,6 +104,7 @@ test "a new converter that makes a clean chain as cheap as the proposal takes it
   tab.type("Cost to run", "7")
   tab.type("Takes curve", "Gamma 2.2")
   tab.type("Takes depth", "8-bit")
+  tab.type("Takes alpha", "straight")
   tab.type("Gives curve", "sRGB")
   tab.click("Save")
   tab.click("Mismatches 1")

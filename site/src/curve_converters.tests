@@ -93,3 +93,16 @@ test "the form objects to every converter that could hide fringes, and to no oth
     }
   }
 }
+
+test "the explanation fits a phone, and Enter in the form brings it up" {
+  tab = open_tab("/")
+  tab.resize(390, 700)
+  tab.click("Converters")
+  tab.click("New converter")
+  tab.type("Gives curve", "Linear")
+  tab.type("Converter name", "My decode")
+  tab.press("enter")
+  expect tab.has_text(role(:dialog), explanation) and not tab.overflows_horizontally(css("dialog"))
+  save = tab.bounding_box("Save")
+  expect save.y + save.height <= 700.0
+}

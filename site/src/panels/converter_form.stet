@@ -2,6 +2,7 @@
 import widgets/dialog
 import ../rules/converter { Converter, Cost }
 import ../rules/format { Alpha, Curve, Depth, Pattern }
+import ../rules/wording { curve_advice }
 import ../workspace
 
 pub view ConverterForm(original: Converter, on.close) {
@@ -11,6 +12,7 @@ pub view ConverterForm(original: Converter, on.close) {
   var gives = original.gives
   var has_tried = false
 
+  live described: Converter? = @cost.map(it => Converter(@name.trim(), it, @takes, @gives))
   live problem: Text? = if @name.is_blank() {
     "Give it a name."
   } else if @name.trim() != original.name
@@ -20,6 +22,8 @@ pub view ConverterForm(original: Converter, on.close) {
     "Give it a cost."
   } else if @gives == Pattern {} {
     "Choose at least one thing that it changes."
+  } else if @described is some(it) and it.changes_curve_of_any_alpha() {
+    "It changes the curve, so choose what alpha it takes. {curve_advice}"
   } else {
     none
   }
@@ -27,7 +31,7 @@ pub view ConverterForm(original: Converter, on.close) {
   fn save() {
     @has_tried = true
     if @problem is not none { return }
-    converter = Converter(@name.trim(), @cost else return, @takes, @gives)
+    converter = @described else return
     workspace.put_converter(
       if original.name.is_empty() { converter.name } else { original.name },
       converter,

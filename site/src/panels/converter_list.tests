@@ -25,6 +25,7 @@ test "a new converter is checked, listed, and proposed where it's cheapest" {
   tab.type("Cost to run", "5")
   expect tab.is_visible("Choose at least one thing that it changes.")
   tab.type("Takes curve", "sRGB")
+  tab.type("Takes alpha", "premultiplied")
   tab.type("Gives curve", "Linear")
   tab.type("Gives depth", "16F")
   tab.click("Save")

@@ -1,6 +1,7 @@
-// How a stage can harm the picture even though every wire matches. No chain is proposed for these.
+// How the picture can come to harm even though every wire matches. No chain is proposed for these.
 import ./diagram { Diagram, Socket }
 import ./stage { Stage }
+import ./wording { curve_advice }
 
 pub fn cautions(diagram: Diagram) -> List<Text> {
   var found = List<Text>()
@@ -14,6 +15,12 @@ pub fn cautions(diagram: Diagram) -> List<Text> {
     found += stage_cautions(stage)
     if has_solid_border(stage) and diagram.needs_transparency(id) {
       found.push("{stage.title()} is opaque, so it leaves black round what it shrinks.")
+    }
+  }
+
+  for converter in diagram.converters {
+    if converter.changes_curve_of_any_alpha() {
+      found.push("{converter.name} changes the curve, but takes any alpha. {curve_advice}")
     }
   }
 

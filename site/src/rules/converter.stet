@@ -18,6 +18,12 @@ pub fn Converter.is_complete(self) -> Bool {
   not @name.is_blank() and @name.trim() == @name and @gives != Pattern {}
 }
 
+// The page can't tell whether such a one undoes the multiplying before it changes the curve. The
+// form refuses it, but a file or a save may still hold one.
+pub fn Converter.changes_curve_of_any_alpha(self) -> Bool {
+  @gives.curve is not none and @gives.curve != @takes.curve and @takes.alpha is none
+}
+
 pub spec fn is_proper_list(converters: [Converter]) -> Bool {
   every i, converter in converters {
     converter.is_complete() and every earlier in 0..i { converters[earlier].name != converter.name }
