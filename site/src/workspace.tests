@@ -151,3 +151,59 @@ test "an example keeps a price that another tab sets while the question is open"
   first.click("Replace")
   expect first.is_visible("Inserted converters cost 30")
 }
+
+const download_replaced = "Download replaced diagram"
+
+// Returns the text of the replaced diagram's file, or none if it isn't offered.
+fn offered_file(tab: BrowserTab) -> Text? {
+  if not tab.is_visible(download_replaced) { return none }
+  tab.click(download_replaced)
+  tab.downloads().last()?.text()
+}
+
+// Adds a blend to Dark fringes, prices Premultiply at 9, and puts Hidden bottleneck in its place.
+fn replace_own_work() -> BrowserTab {
+  tab = open_tab("/")
+  tab.click("Add Blend")
+  tab.click("Converters")
+  tab.click("Edit Premultiply")
+  tab.type("Cost to run", "9")
+  tab.click("Save")
+  open_example(tab, "Hidden bottleneck")
+  tab.click("Cancel")
+  expect offered_file(tab) is none
+  open_example(tab, "Hidden bottleneck")
+  tab.click("Replace")
+  tab
+}
+
+fn offers_own_work(tab: BrowserTab) -> Bool {
+  mine = read_diagram(offered_file(tab) else return false) else return false
+  mine.stages.size == 8 and mine.converters[0] == Converter { ..stock_converters[0], cost: 9 }
+}
+
+test "a replaced diagram can be downloaded after another tab has ended Undo" {
+  set_time_limit(120s)
+  first = replace_own_work()
+  second = open_tab("/")
+  second.press_in(css("#stage-1"), "left")
+  expect downloaded(first) == downloaded(second) and first.is_disabled("Undo")
+  expect offers_own_work(first) and offered_file(second) is none
+}
+
+test "a replaced diagram can be downloaded after an example that needed no question" {
+  set_time_limit(120s)
+  tab = replace_own_work()
+  open_example(tab, "Empty diagram")
+  expect tab.count(css(".stage")) == 0 and offers_own_work(tab)
+}
+
+test "a replaced diagram can be downloaded after 1,000 more changes" {
+  set_time_limit(10m)
+  tab = replace_own_work()
+  tab.click("Mismatches 0")
+
+  // A run of nudges to one stage would be a single change.
+  for change in 0..1000 { tab.press_in(css("#stage-{change % 2 + 1}"), "down") }
+  expect offers_own_work(tab)
+}
