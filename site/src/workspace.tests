@@ -1,3 +1,4 @@
+import json
 import test_tabs { BrowserTab, css, open_tab }
 import ./helpers { open_diagram, open_example }
 import ./rules/diagram_file { write_diagram }
@@ -206,4 +207,52 @@ test "a replaced diagram can be downloaded after 1,000 more changes" {
   // A run of nudges to one stage would be a single change.
   for change in 0..1000 { tab.press_in(css("#stage-{change % 2 + 1}"), "down") }
   expect offers_own_work(tab)
+}
+
+type Answer = cancel | replace | replace_after_other_tab
+type Event = edit_here | edit_elsewhere | undo | redo | ask(Control, Answer)
+type Events = List<Event> where it.size <= 5
+
+// What a download would hold now.
+fn saved_file(tab: BrowserTab) -> Text? {
+  json.pretty(write_diagram(try read_diagram(try tab.stored(:unsent, "diagram"))))
+}
+
+// Adds a stage and changes a price, as another tab would, so that every control has cause to ask.
+fn edit_elsewhere(tab: BrowserTab) {
+  var theirs = read_diagram(saved_file(tab) else "") else panic("a diagram is saved")
+  id = theirs.add_stage(stage.new_stages[0])
+  theirs.put_converter("Premultiply", Converter { ..stock_converters[0], cost: 10 + id })
+  tab.store(:unsent, "diagram", write_diagram(theirs))
+}
+
+test "the page offers just what the latest Replace took away, whatever has happened since" (
+  first: Control,
+  later: Events,
+) {
+  set_time_limit(120s)
+  tab = open_diagram(Diagram())
+  var taken: Text? = none
+  for event in [Event.edit_elsewhere, :ask(first, :replace)] + later {
+    match event {
+      :edit_here => tab.click("Add Output")
+      :edit_elsewhere => edit_elsewhere(tab)
+      :undo => tab.press_in(css("#board"), "ctrl+z")
+      :redo => tab.press_in(css("#board"), "ctrl+shift+z")
+      :ask(control, answer) => {
+        tab.click("Converters")
+        if control == :restore and not tab.is_visible("Restore the stock converters") { continue }
+        use(tab, control)
+        if tab.is_visible("Replace") {
+          if answer == :replace_after_other_tab { edit_elsewhere(tab) }
+          if answer != :cancel { taken = saved_file(tab) }
+          tab.click(if answer == :cancel { "Cancel" } else { "Replace" })
+        }
+      }
+    }
+
+    expect offered_file(tab) == taken
+  }
+
+  expect taken is not none
 }
