@@ -4,6 +4,7 @@ import icons { Icon }
 import json
 import widgets/toasts
 import ./board/viewport
+import ./rules/diagram { Diagram }
 import ./rules/diagram_file { read_diagram, write_diagram }
 import ./workspace
 
@@ -23,8 +24,8 @@ action open_file(file: File) {
   }
 }
 
-fn download() {
-  Files.download(File([json.pretty(write_diagram(workspace.diagram))], "plumbing.json"))
+fn download(diagram: Diagram, file_name: Str) {
+  Files.download(File([json.pretty(write_diagram(diagram))], file_name))
 }
 
 pub view FileButtons() {
@@ -39,5 +40,15 @@ pub view FileButtons() {
       on.change={for file in event.files { open_file(file) }}
     />
   </label>
-  <button class="ghost" on.click={download()}><Icon name={icons.download}/>"Download"</button>
+  <button class="ghost" on.click={download(workspace.diagram, "plumbing.json")}>
+    <Icon name={icons.download}/>"Download"
+  </button>
+}
+
+pub view DownloadReplaced() {
+  if workspace.replaced is some(diagram) {
+    <button on.click={download(diagram, "plumbing-replaced.json")}>
+      <Icon name={icons.download}/>"Download replaced diagram"
+    </button>
+  }
 }

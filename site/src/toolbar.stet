@@ -1,7 +1,7 @@
 import icons { Icon }
 import widgets/menus
 import ./board/viewport
-import ./file_buttons { FileButtons }
+import ./file_buttons { DownloadReplaced, FileButtons }
 import ./help { Help }
 import ./icon_button { IconButton }
 import ./rules/examples { Example }
@@ -11,6 +11,7 @@ pub view Toolbar() {
   <header>
     <h1>"Pixel Format Plumbing"</h1>
     <p class="muted">"Wire up a compositor, and find the conversions that it's missing."</p>
+    <DownloadReplaced/>
     <div class="tools">
       <ExampleMenu/>
       <FileButtons/>

@@ -39,6 +39,10 @@ fn saved_diagram() -> Diagram {
 
 pub var diagram = saved_diagram()
 pub var history = undo.History<Diagram>.new()
+
+// What the latest press of Replace took away. It's kept apart from the history, which forgets.
+pub var replaced: Diagram? = none
+
 pub var selection: Selection? = none
 pub var tested_stage: Int? = none
 var last_burst: Burst? = none
@@ -96,14 +100,19 @@ pub fn redo_change() {
   if @history.redo(edit next) { save(next) }
 }
 
-// The history doesn't outlast the page, so this asks first. It returns false if the answer is no.
+// No copy outlasts the page, so this asks first. It returns false if the answer is no.
 fn replace_with(replacement: Replacement) -> Bool {
   if replacement.question(@diagram) is some(question) {
-    detail =
-      "You can undo this until you leave the page. To keep a copy, cancel and press Download."
+    var detail = "You can download what this replaces, with its converters, "
+    detail += "until you leave the page or press Replace again."
+    if @replaced is not none {
+      detail += " What you replaced before will no longer be offered."
+    }
+
     is_wanted =
       await dialog.confirm(question, detail: detail, accept: "Replace", is_destructive: true)
     if not is_wanted { return false }
+    @replaced = @diagram
   }
 
   change(it => replacement.apply(edit it))

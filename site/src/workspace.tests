@@ -1,5 +1,6 @@
 import json
-import test_tabs { BrowserTab, css, open_tab }
+import random
+import test_tabs { BrowserTab, css, open_tab, wait }
 import ./helpers { open_diagram, open_example }
 import ./rules/diagram_file { write_diagram }
 import ./rules/stock { stock_converters }
@@ -158,8 +159,12 @@ const download_replaced = "Download replaced diagram"
 // Returns the text of the replaced diagram's file, or none if it isn't offered.
 fn offered_file(tab: BrowserTab) -> Text? {
   if not tab.is_visible(download_replaced) { return none }
+
+  // Chromium drops a page's eleventh download in one second.
+  wait(2s)
+  earlier = tab.downloads().size
   tab.click(download_replaced)
-  tab.downloads().last()?.text()
+  tab.downloads()[earlier].text()
 }
 
 // Adds a blend to Dark fringes, prices Premultiply at 9, and puts Hidden bottleneck in its place.
@@ -211,7 +216,18 @@ test "a replaced diagram can be downloaded after 1,000 more changes" {
 
 type Answer = cancel | replace | replace_after_other_tab
 type Event = edit_here | edit_elsewhere | undo | redo | ask(Control, Answer)
-type Events = List<Event> where it.size <= 5
+
+// Every kind of event, in an order that the seed picks.
+fn shuffled_events(seed: u64) -> List<Event> {
+  var events: List<Event> = [:edit_here, :edit_elsewhere, :undo, :redo]
+  for control in Control.all {
+    events += Answer.all.map(answer => Event.ask(control, answer))
+  }
+
+  var rng = random.new(seed)
+  rng.shuffle(edit events)
+  events
+}
 
 // What a download would hold now.
 fn saved_file(tab: BrowserTab) -> Text? {
@@ -226,14 +242,12 @@ fn edit_elsewhere(tab: BrowserTab) {
   tab.store(:unsent, "diagram", write_diagram(theirs))
 }
 
-test "the page offers just what the latest Replace took away, whatever has happened since" (
-  first: Control,
-  later: Events,
-) {
-  set_time_limit(120s)
+test "the page offers just what the latest Replace took away, whatever has happened since" {
+  set_time_limit(5m)
+  (first, seed) = each((Control.example, 1), (Control.file, 2), (Control.restore, 3))
   tab = open_diagram(Diagram())
   var taken: Text? = none
-  for event in [Event.edit_elsewhere, :ask(first, :replace)] + later {
+  for event in [Event.edit_elsewhere, :ask(first, :replace)] + shuffled_events(u64(seed)) {
     match event {
       :edit_here => tab.click("Add Output")
       :edit_elsewhere => edit_elsewhere(tab)
@@ -255,4 +269,24 @@ test "the page offers just what the latest Replace took away, whatever has happe
   }
 
   expect taken is not none
+}
+
+test "the question promises only the download, which fits a phone and works from the keyboard" {
+  set_time_limit(120s)
+  promise = "You can download what this replaces, with its converters, until you leave the page or press Replace again."
+  tab = open_tab("/")
+  tab.resize(320, 700)
+  tab.click("Add Blend")
+  use(tab, :file)
+  expect tab.texts(css("dialog p")) == [promise]
+  tab.click("Replace")
+  expect not tab.overflows_horizontally(css("html"))
+  tab.press_in("Examples", "shift+tab")
+  expect tab.is_focused(download_replaced)
+  tab.press("enter")
+  expect tab.downloads().map(it => it.name) == ["plumbing-replaced.json"]
+  tab.click("Add Blend")
+  use(tab, :example)
+  expect tab.texts(css("dialog p"))
+    == ["{promise} What you replaced before will no longer be offered."]
 }
