@@ -1,5 +1,9 @@
 import test_tabs { BrowserTab, TestColor, css, open_tab }
-import ../helpers { open_example }
+import ../helpers { open_diagram, open_example }
+import ../rules/diagram { Socket }
+import ../rules/format { Format }
+import ../rules/helpers as diagrams { in_a_row, photo_to_monitor, screen }
+import ../rules/stock { stock_chain }
 
 with test_tabs
 
@@ -72,4 +76,49 @@ test "the verdict gives the share of wrong pixels and the worst error" {
   tab.type("Zoom", "50")
   expect tab.texts(css("#verdict span"))
     == ["25.0% too dark", "0.0% too bright", "off by up to 60 levels in 255"]
+}
+
+fn is_green(tab: BrowserTab) -> Bool {
+  tab.texts(css("#verdict .good")) == ["Matches the reference to within 1 level in 255"]
+}
+
+fn hides_fault_on(tab: BrowserTab, wire: Str) -> Bool {
+  tab.count(css("#verdict .good")) == 0
+    and tab.texts(css("#verdict"))
+      == ["The pixels match, but this picture doesn't show the fault on {wire}"]
+}
+
+test "the verdict isn't green over a misread depth, which the picture doesn't show" {
+  floats = Format(:srgb, :half, :opaque)
+  tab = open_diagram(in_a_row([(:buffer(:wallpaper), floats), (:output, screen)]))
+  expect hides_fault_on(tab, "Window buffer → Output")
+  tab.click("Insert all chains")
+  expect is_green(tab)
+}
+
+test "neither the verdict nor the banner is green over a wire that's packed to 8 bits and back" {
+  deep = Format(:srgb, :ten, :opaque)
+  var diagram = photo_to_monitor(deep, deep)
+  diagram.set_chain(Socket(2, :main), stock_chain(["Pack to 8-bit", "Pack to 10-bit"]))
+  tab = open_diagram(diagram)
+  expect tab.count(css(".all-clear")) == 0 and hides_fault_on(tab, "Photo → Monitor")
+  tab.click("Insert all clean chains")
+  expect is_green(tab) and tab.is_visible(css(".all-clear"))
+}
+
+test "a fault that doesn't show is named at each stage after it, and at no other" {
+  set_time_limit(120s)
+  tab = open_tab("/")
+  expect tab.texts(css("#verdict span"))
+    == ["4.0% too dark", "87.6% too bright", "off by up to 73 levels in 255"]
+  tab.click("Insert all chains")
+  tab.click("Converters on Weather icon → Icon zoom")
+  for name in ["Unpremultiply", "sRGB sampler", "Premultiply"] { tab.click("Take out {name}") }
+  for stage in ["Icon zoom", "Monitor"] {
+    tab.type("Stage to test", stage)
+    expect hides_fault_on(tab, "Weather icon → Icon zoom")
+  }
+
+  tab.type("Stage to test", "Desktop")
+  expect is_green(tab)
 }
