@@ -2,7 +2,8 @@ import test_tabs { css, open_tab }
 import ../helpers { open_diagram, open_example }
 import ../rules/diagram { Socket }
 import ../rules/format { Format }
-import ../rules/helpers as diagrams { in_a_row }
+import ../rules/helpers as diagrams { in_a_row, photo_to_monitor }
+import ../rules/stock { stock_chain }
 
 with test_tabs
 
@@ -82,4 +83,24 @@ test "a long chain is shown and inserted on the way into every kind of socket" {
   tab.click("Insert all chains")
   expect tab.is_visible("Mismatches 0") and tab.count(css(".proposed")) == 0
   expect tab.texts(css(".fitting")).join(", ") == "{down}, {up}, {down}, {up}"
+}
+
+// None of these chains changes a pixel by more than a level.
+test "every green mark shows over a clean wire, however costly, and none over any other" {
+  set_time_limit(120s)
+  (chain, is_clean) = each(
+    ("Pack to 10-bit", true),
+    ("Widen to 16F, Pack to 10-bit", true),
+    ("Widen to 16F", false),
+    ("Pack to 8-bit, Pack to 10-bit", false),
+    ("Pack to 8-bit", false),
+  )
+
+  deep = Format(:srgb, :ten, :opaque)
+  var diagram = photo_to_monitor(deep, deep)
+  diagram.set_chain(Socket(2, :main), stock_chain(chain.split_text(", ").list()))
+  tab = open_diagram(diagram)
+  marks = [".all-clear", "#verdict .good", "[role=tab]:first-child .success"]
+  expect marks.map(it => tab.is_visible(css(it))) == List.filled(3, is_clean)
+  expect tab.count(css(".too-dark")) == 0
 }

@@ -5,6 +5,7 @@ select { width: auto; max-width: 12rem; }
 
 #verdict { display: flex; flex-wrap: wrap; gap: 0 1rem; margin-inline-start: auto; }
 .good { color: var(--good); }
+.hidden-fault { color: var(--fault); overflow-wrap: anywhere; }
 .too-dark { color: #6cb4ff; }
 .too-bright { color: #ffb347; }
 

@@ -2,6 +2,8 @@
 import ../pixels/image { Color, Image }
 import ../pixels/picture { height, width }
 import ../pixels/swatch { Errors, Swatch, tolerance }
+import ../pixels/verdict { verdict_at }
+import ../rules/wording { wire_name }
 import ../workspace
 import ./image_canvas { ImageCanvas }
 import ./scanline { Scanline }
@@ -30,7 +32,7 @@ pub view Bench() {
             <option value={other}>{stage.title()}</option>
           }
         </select>
-        <Verdict errors={swatch.errors()}/>
+        <Verdict id={id} errors={swatch.errors()}/>
       </header>
       <Figures swatch={swatch}/>
     } else {
@@ -39,14 +41,20 @@ pub view Bench() {
   </section>
 }
 
-view Verdict(errors: Errors) {
+view Verdict(id: Int, errors: Errors) {
   <p id="verdict" role="status">
-    if errors.worst <= tolerance {
-      <span class="good">"Matches the reference to within {tolerance} level in 255"</span>
-    } else {
-      <span class="too-dark">"{share(errors.too_dark)} too dark"</span>
-      <span class="too-bright">"{share(errors.too_bright)} too bright"</span>
-      <span>"off by up to {errors.worst} levels in 255"</span>
+    match verdict_at(workspace.diagram, workspace.report.findings, id, errors) {
+      :matches =>
+        <span class="good">"Matches the reference to within {tolerance} level in 255"</span>
+      :hides_fault(socket) => <span class="hidden-fault">
+        "The pixels match, but this picture doesn't show the fault on "
+        {wire_name(workspace.diagram, socket)}
+      </span>
+      :differs => {
+        <span class="too-dark">"{share(errors.too_dark)} too dark"</span>
+        <span class="too-bright">"{share(errors.too_bright)} too bright"</span>
+        <span>"off by up to {errors.worst} levels in 255"</span>
+      }
     }
   </p>
 }
