@@ -41,7 +41,8 @@ pub view Help() {
       <p>
         <strong>"Check it. "</strong>
         "The result is what your stages would draw, misreadings and rounding included. The "
-        "reference is the same scene in linear light at full precision. Point at either to read a pixel."
+        "reference is the same scene in linear light at full precision. Point at either to read a pixel. "
+        "A picture can hide a fault, so the verdict is green only if the wires before it are clean too."
       </p>
       <p>"The arrow keys move the stage, the board or the probe, whichever has the focus."</p>
       <shortcuts.Sheet commands={commands}/>

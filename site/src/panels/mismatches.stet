@@ -30,7 +30,7 @@ pub view Mismatches() {
     }
     if workspace.diagram.wires.is_empty() {
       <p class="muted">"There are no wires to check yet."</p>
-    } else if workspace.report.mismatch_count == 0 {
+    } else if workspace.report.is_all_clean {
       <p class="all-clear">"Every wire carries a format that its socket accepts."</p>
     }
     for finding in workspace.report.findings { <Mismatch finding={finding}/> }

@@ -27,5 +27,12 @@ pub fn verdict_at(diagram: Diagram, findings: [Finding], id: Int, errors: Errors
   }
 
   if errors.worst > tolerance { return :differs }
+  upstream = diagram.leading_to([id])
+  for finding in findings {
+    if not finding.is_clean() and upstream.has(finding.socket.stage) {
+      return :hides_fault(finding.socket)
+    }
+  }
+
   :matches
 }

@@ -241,6 +241,9 @@ pub fn check_wire(diagram: Diagram, socket: Socket) -> Finding? {
   Finding { socket, wire, job, ends, fault, spoiler, proposal, clean_chain, passed_over }
 }
 
+// The wire is listed only because it could be cheaper.
+pub fn Finding.is_clean(self) -> Bool { @fault is none and @spoiler is none }
+
 // The wire's chain or its proposal spoils, and there's no clean one to offer instead.
 pub fn Finding.lacks_clean_chain(self) -> Bool {
   @clean_chain is none and (@spoiler is not none or @proposal is not none)

@@ -111,7 +111,7 @@ pub fn insert_all_chains(edit diagram: Diagram) {
 
 // Returns the chain that Insert all clean chains gives the finding's wire, or none if it's left.
 fn cleaning(finding: Finding) -> List<Converter>? {
-  if finding.fault is none and finding.spoiler is none { none } else { finding.clean_chain }
+  if finding.is_clean() { none } else { finding.clean_chain }
 }
 
 // Insert all clean chains would do something, and not just what Insert all chains would.

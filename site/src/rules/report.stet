@@ -30,7 +30,7 @@ pub fn Report.new(diagram: Diagram) -> Report {
 
   findings = check_wires(diagram)
   mismatch_count = findings.count(it => it.fault is not none)
-  is_all_clean = findings.all(it => it.fault is none and it.spoiler is none)
+  is_all_clean = findings.all(it => it.is_clean())
   clean_cost = if is_cleaning_worth_offering(findings) {
     some(with_clean_chains(diagram, findings).inserted_cost())
   } else {

@@ -44,8 +44,9 @@ pub view Bench() {
 view Verdict(id: Int, errors: Errors) {
   <p id="verdict" role="status">
     match verdict_at(workspace.diagram, workspace.report.findings, id, errors) {
-      :matches =>
-        <span class="good">"Matches the reference to within {tolerance} level in 255"</span>
+      :matches => <span class="good">
+        "Matches the reference to within {tolerance} level in 255"
+      </span>
       :hides_fault(socket) => <span class="hidden-fault">
         "The pixels match, but this picture doesn't show the fault on "
         {wire_name(workspace.diagram, socket)}

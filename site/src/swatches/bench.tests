@@ -3,6 +3,7 @@ import ../helpers { open_diagram, open_example }
 import ../rules/diagram { Socket }
 import ../rules/format { Format }
 import ../rules/helpers as diagrams { in_a_row, photo_to_monitor, screen }
+import ../rules/stage { Stage }
 import ../rules/stock { stock_chain }
 
 with test_tabs
@@ -121,4 +122,13 @@ test "a fault that doesn't show is named at each stage after it, and at no other
 
   tab.type("Stage to test", "Desktop")
   expect is_green(tab)
+}
+
+test "a verdict that names a wire fits a phone, however long the names are" {
+  var diagram = photo_to_monitor(Format(:srgb, :half, :opaque), screen)
+  diagram.replace_stage(1, Stage { ..diagram.stage(1), name: "W".repeat(80) })
+  tab = open_diagram(diagram)
+  tab.resize(390, 800)
+  expect hides_fault_on(tab, "{"W".repeat(80)} → Monitor")
+  expect not tab.overflows_horizontally(css("html"))
 }
