@@ -4,6 +4,7 @@ import ./findings { check_wire }
 import ./format { Format }
 import ./helpers { Sketch, all_patterns, could_hide_fringes, in_a_row, linear }
 import ./mending { insert_all_chains }
+import ./wording { wire_name }
 
 test "a pipeline that mixes premultiplied linear light has no cautions" {
   expect cautions(Example.fringes.diagram()) == []
@@ -82,4 +83,47 @@ test "every converter that could hide fringes is named once, and no other" {
         == List.filled(if could_hide_fringes(converter) { 1 } else { 0 }, true)
     }
   }
+}
+
+// A slow model. It follows HDR pixels out of a stage along every path, to where they clip.
+fn clips_after(diagram: Diagram, id: Int) -> List<Socket> {
+  var found = List<Socket>()
+  for socket, wire in diagram.wires {
+    if wire.from != id { continue }
+    var format = diagram.stage(id).format
+    var given: List<Format> = [diagram.stage(socket.stage).format]
+    for converter in wire.chain {
+      format = converter.output(format)
+      given.push(format)
+    }
+
+    is_kept = given.all(it => it.curve == :pq or it.depth == :half)
+    found += if is_kept { clips_after(diagram, socket.stage) } else { [socket] }
+  }
+
+  found
+}
+
+test "each wire on which HDR pixels clip is named once, and no other" (sketch: Sketch, picks: u8) {
+  var diagram = sketch.diagram()
+
+  // Few drawn diagrams would carry HDR far, so most stages are given PQ and a shorter chain.
+  for id, stage in copy diagram.stages {
+    if (picks >> id) % 2 == 1 { continue }
+    diagram.replace_stage(id, Stage { ..stage, format: Format { ..stage.format, curve: :pq } })
+    for socket, wire in copy diagram.wires {
+      if socket.stage == id { diagram.set_chain(socket, wire.chain[..wire.chain.size / 4]) }
+    }
+  }
+
+  var clipping = List<Socket>()
+  for id, stage in diagram.stages {
+    if stage.kind is :buffer(_) and stage.format.curve == :pq {
+      clipping += clips_after(diagram, id)
+    }
+  }
+
+  names = diagram.wires.keys().filter(it => clipping.has(it)).map(it => wire_name(diagram, it))
+  said = cautions(diagram).filter_map(it => it.strip_prefix("HDR highlights clip on "))
+  expect said.map(it => copy it.cut_text(", where").0) == names
 }
