@@ -139,7 +139,10 @@ test "a wire that works but spoils is listed, and is no mismatch" {
   ]
   expect offers(tab)
     == ["Widen to 16F, Decode PQ, Encode sRGB, Pack to 8-bit; Cheapest clean chain: 13"]
-  expect tab.count(css(".cautions, .note, .no-clean-chain, .fault, .faulty")) == 0
+  expect tab.count(css(".note, .no-clean-chain, .fault, .faulty")) == 0
+  expect tab.texts(css(".cautions p")) == [
+    "HDR highlights clip on Photo → Monitor, where they get a format that's neither PQ nor 16F.",
+  ]
   tab.click("Use clean chain on Photo → Monitor")
   expect tab.is_visible("Inserted converters cost 13") and tab.count(css(".finding")) == 0
 }

@@ -14,9 +14,10 @@ pub fn verdict_at(diagram: Diagram, findings: [Finding], id: Int, errors: Errors
 
   // The harm: the all-clear is never given downstream of a fault. Nor is it kept back otherwise.
   claim if findings == check_wires(diagram) {
-    (result == :matches) == (errors.worst <= tolerance and every socket, _ in diagram.wires {
-      if flows(diagram.wires, socket.stage, id) { is_clean(diagram, socket) }
-    })
+    (result == :matches)
+      == (errors.worst <= tolerance and every socket, _ in diagram.wires {
+        if flows(diagram.wires, socket.stage, id) { is_clean(diagram, socket) }
+      })
   }
 
   claim if findings == check_wires(diagram) and errors.worst <= tolerance and result != :matches {

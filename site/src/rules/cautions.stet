@@ -1,7 +1,8 @@
 // How the picture can come to harm even though every wire matches. No chain is proposed for these.
 import ./diagram { Diagram, Socket }
+import ./highlights { clipping_wires }
 import ./stage { Stage }
-import ./wording { curve_advice }
+import ./wording { curve_advice, wire_name }
 
 pub fn cautions(diagram: Diagram) -> List<Text> {
   var found = List<Text>()
@@ -16,6 +17,11 @@ pub fn cautions(diagram: Diagram) -> List<Text> {
     if has_solid_border(stage) and diagram.needs_transparency(id) {
       found.push("{stage.title()} is opaque, so it leaves black round what it shrinks.")
     }
+  }
+
+  for socket in clipping_wires(diagram) {
+    name = wire_name(diagram, socket)
+    found.push("HDR highlights clip on {name}, where they get a format that's neither PQ nor 16F.")
   }
 
   for converter in diagram.converters {

@@ -2,8 +2,12 @@ import ./converter { Converter }
 import ./examples { Example }
 import ./findings { check_wire }
 import ./format { Format }
-import ./helpers { Sketch, all_patterns, could_hide_fringes, in_a_row, linear }
+import ./helpers {
+  Sketch, all_patterns, could_hide_fringes, hdr, in_a_row, linear, screen, window_on_hdr_desktop,
+}
 import ./mending { insert_all_chains }
+import ./stage { Inlet }
+import ./stock { stock_chain }
 import ./wording { wire_name }
 
 test "a pipeline that mixes premultiplied linear light has no cautions" {
@@ -31,9 +35,11 @@ test "an empty socket is named" {
 
 test "an opaque stage that shrinks a layer is named" {
   var diagram = Example.video.diagram()
-  expect cautions(diagram) == []
+  clipped = "HDR highlights clip on Desktop → Laptop panel, where they get a format that's neither PQ nor 16F."
+  expect cautions(diagram) == [clipped]
   diagram.replace_stage(3, Stage { ..diagram.stage(3), format: Format(:linear, :half, :opaque) })
-  expect cautions(diagram) == ["Shrink is opaque, so it leaves black round what it shrinks."]
+  expect cautions(diagram)
+    == ["Shrink is opaque, so it leaves black round what it shrinks.", clipped]
 }
 
 test "an opaque stage that shrinks a picture is named before an output with alpha, and no other" {
@@ -126,4 +132,24 @@ test "each wire on which HDR pixels clip is named once, and no other" (sketch: S
   names = diagram.wires.keys().filter(it => clipping.has(it)).map(it => wire_name(diagram, it))
   said = cautions(diagram).filter_map(it => it.strip_prefix("HDR highlights clip on "))
   expect said.map(it => copy it.cut_text(", where").0) == names
+}
+
+test "a blend is HDR by either layer, even if the other has clipped" {
+  inlet = each(Inlet.top, Inlet.bottom)
+  var diagram = window_on_hdr_desktop()
+  for id in [1, 2] {
+    diagram.replace_stage(id, Stage { ..diagram.stage(id), format: hdr })
+  }
+
+  diagram.replace_stage(4, Stage { ..diagram.stage(4), format: screen })
+  diagram.set_chain(Socket(3, inlet), stock_chain(["Decode PQ", "Widen to 16F"]))
+  expect clipping_wires(diagram) == [Socket(3, inlet), Socket(4, :main)]
+}
+
+test "only a PQ buffer starts HDR, and not one in 16F, or a later PQ stage" {
+  expect clipping_wires(in_a_row([
+    (:buffer(:video), linear),
+    (:scale(100), hdr),
+    (:output, screen),
+  ])) == []
 }

@@ -4,7 +4,7 @@ import ./diagram { Socket, Wire }
 type Wires = Map<Socket, Wire>
 
 // A proof's own number, which has no limit.
-spec data Hops { count: Int }
+pub spec data Hops { count: Int }
 
 spec fn flows_within(wires: Wires, from: Int, to: Int, hops: Int) -> Bool {
   if from == to { return true }

@@ -38,6 +38,9 @@ pub fn Format.has_transparency(self) -> Bool { @alpha != :opaque }
 // Whole numbers have too few steps for the shadows of linear light.
 pub fn Format.will_band(self) -> Bool { @curve == :linear and @depth != :half }
 
+// Only PQ and floats have numbers for anything brighter than white.
+pub fn Format.has_headroom(self) -> Bool { @curve == :pq or @depth == :half }
+
 pub fn Format.label(self) -> Text { "{@curve.label} {@depth.label} {@alpha.label}" }
 
 // A format in which any part may be left open.

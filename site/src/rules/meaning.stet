@@ -57,6 +57,15 @@ spec fn is_whole_linear(format: Format) -> Bool {
   format.curve == :linear and format.depth is :six | :eight | :ten
 }
 
+pub spec fn is_hdr_source(stage: Stage) -> Bool {
+  stage.kind is :buffer(_) and stage.format.curve == :pq
+}
+
+// HDR pixels stay so in this format.
+pub spec fn holds_hdr(format: Format) -> Bool {
+  not (format.curve is :linear | :srgb | :gamma22 and format.depth is :six | :eight | :ten)
+}
+
 // The stage goes wrong if see-through pixels are made solid on their way to it.
 pub spec fn reads_alpha(stage: Stage) -> Bool {
   match stage.kind {

@@ -5,8 +5,7 @@ import ./findings { Finding }
 import ./format { Alpha, Curve, Format, Pattern }
 import ./spoiling { Reason, Spoiler }
 
-pub const curve_advice =
-  "A plain curve needs straight pixels, and choosing premultiplied says that your converter undoes the multiplying itself."
+pub const curve_advice = "A plain curve needs straight pixels, and choosing premultiplied says that your converter undoes the multiplying itself."
 
 pub fn wire_name(diagram: Diagram, socket: Socket) -> Text {
   wire = diagram.wires.get(socket) else return "No wire"
