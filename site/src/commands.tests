@@ -1,4 +1,8 @@
-import test_tabs { BrowserTab, css, open_tab }
+import test_tabs { BrowserTab, css, open_blank_tab, open_tab }
+import ./helpers { open_diagram }
+import ./rules/diagram { Socket }
+import ./rules/helpers as diagrams { hdr, photo_to_monitor, screen }
+import ./rules/stock { stock_chain }
 
 with test_tabs
 
@@ -53,4 +57,58 @@ test "the keys leave a stage alone from the list or a swatch, and delete a wire 
   expect tab.count(css(".wire")) == 5 and tab.is_visible("Inserted converters cost 13")
   tab.press_in("Converters", "ctrl+z")
   expect tab.is_visible("Inserted converters cost 19")
+}
+
+fn count_parts(tab: BrowserTab) -> Int { tab.count(css(".stage, .wire")) }
+
+test "wherever Tab takes the focus off the board, neither key deletes the selection" {
+  set_time_limit(5m)
+  (part, topic) = each(
+    ("#stage-2", "Mismatches 1"),
+    ("#socket-2-main", "Depth losses 1"),
+    ("#socket-2-main", "Converters"),
+  )
+
+  var diagram = photo_to_monitor(hdr, screen)
+  diagram.set_chain(Socket(2, :main), stock_chain(["Pack to 8-bit"]))
+  tab = open_diagram(diagram)
+  tab.click(css(part))
+  tab.click(topic)
+  tab.focus("Examples")
+  var stops = 0
+  while stops == 0 or not tab.is_focused("Examples") {
+    if tab.count(css("#board:focus-within")) == 0 {
+      for key in ["delete", "backspace"] { tab.press(key) }
+      expect count_parts(tab) == 3 and tab.is_visible(css("#inspector"))
+    }
+
+    tab.press("tab")
+    stops += 1
+  }
+
+  expect stops > 20
+}
+
+test "after any click or tap on a stage or a wire, either key deletes it, wherever the focus was" {
+  set_time_limit(5m)
+  (is_phone, key) = each((false, "delete"), (true, "backspace"))
+  tab = open_blank_tab()
+  if is_phone { tab.add_touch_screen() }
+  tab.visit("/")
+  if is_phone { tab.resize(390, 700) }
+  for (part, left) in [
+    (css("#stage-7"), 11),
+    (css("#socket-4-main"), 12),
+    (copy icon_wire, 12),
+    (css(".wire:nth-child(4) .grip"), 12),
+  ] {
+    for (selected, control) in [("#stage-1", "Name"), ("#socket-7-main", "Take out Drop alpha")] {
+      tab.click(css(selected))
+      tab.focus(control)
+      if is_phone { tab.tap(part) } else { tab.click(part) }
+      tab.press(key)
+      expect (part, control, count_parts(tab)) == (part, control, left)
+      tab.click("Undo")
+    }
+  }
 }
