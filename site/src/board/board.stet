@@ -2,6 +2,7 @@
 import browser
 import icons
 import extra/gestures
+import ../commands
 import ../icon_button { IconButton }
 import ../rules/spoiling { ends_of }
 import ../workspace
@@ -29,6 +30,11 @@ fn watch_size(board: HTMLElement) {
     .observe(board)
 }
 
+fn press(event: KeyEvent) {
+  viewport.press(event)
+  commands.press_on_board(event)
+}
+
 fn move(event: PointerEvent) {
   dragging.follow(event)
   if @pointers.move(event) is some(motion) { viewport.follow(motion) }
@@ -53,7 +59,7 @@ pub view Board() {
       aria-label="Board"
       tabindex="0"
       on.mount={watch_size(element)}
-      on.keydown={viewport.press(event)}
+      on.keydown={press(event)}
       on.pointerdown={if event.target_is_self { @pointers.press(event) }}
       on.pointermove={move(event)}
       on.pointerup={lift(event)}
