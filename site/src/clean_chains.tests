@@ -1,21 +1,18 @@
 // Follows chains that spoil the picture, and the clean ones that are offered, as the page shows
 // them.
 import test_tabs { BrowserTab, css, open_tab }
-import ./helpers { open_diagram, open_example }
+import ./helpers { matches, open_diagram, open_example, select_wire }
 import ./rules/diagram { Socket }
 import ./rules/format { Format }
 import ./rules/helpers as diagrams {
-  hdr, photo_to_monitor, photo_to_scaler, screen, window_on_hdr_desktop,
+  deep, first_wire, hdr, old_photo, photo_to_monitor, photo_to_scaler, read_any_depth, screen,
+  window_on_hdr_desktop,
 }
 import ./rules/stage { Stage }
 import ./rules/stock { stock_chain }
 
 with test_tabs
 
-const only_wire = Socket(2, :main)
-const deep = Format(:srgb, :ten, :opaque)
-const old_photo = Format(:gamma22, :eight, :opaque)
-const matches = "Matches the reference to within 1 level in 255"
 const clean_all = "Insert all clean chains"
 const no_clean_chain = "Your list allows no clean chain."
 
@@ -40,7 +37,7 @@ test "a converter that spoils is marked, whether it's proposed or inserted, and 
   expect tab.texts(css(".finding li:has(.spoil-mark) .name")) == ["Decode PQ"]
   expect tab.texts(css(".finding .spoils")) == ["Spoils: linear light in 10 bits"]
   tab.click("Insert the missing converters on Photo → Monitor")
-  tab.click("Converters on Photo → Monitor")
+  select_wire(tab, "Photo → Monitor")
   expect tab.texts(css(".fitting:has(.spoil-mark)")) == ["Decode PQ"]
   expect tab.texts(css(".fitting.lossy")) == ["Pack to 8-bit"]
   expect tab.texts(css("#inspector li:has(.spoil-mark) .name")) == ["Decode PQ"]
@@ -49,9 +46,9 @@ test "a converter that spoils is marked, whether it's proposed or inserted, and 
 
 test "each converter that spoils is marked with its own reason, even in a mismatch" {
   var diagram = photo_to_scaler(deep)
-  diagram.set_chain(only_wire, stock_chain(["Pack to 8-bit", "Decode sRGB", "Pack to 10-bit"]))
+  diagram.set_chain(first_wire, stock_chain(["Pack to 8-bit", "Decode sRGB", "Pack to 10-bit"]))
   tab = open_diagram(diagram)
-  tab.click("Converters on Photo → Scaler")
+  select_wire(tab, "Photo → Scaler")
   expect tab.is_visible("Mismatches 1") and tab.count(css(".fitting .spoil-mark")) == 3
   expect tab.texts(css("#inspector .spoils")) == [
     "Spoils: 8 bits, fewer than both ends",
@@ -115,7 +112,7 @@ test "a new converter that makes a clean chain as cheap as the proposal takes it
 
 test "a stage that reads other depths is an end in the format that it declares" {
   var diagram = photo_to_scaler(old_photo)
-  diagram.replace_stage(2, Stage { ..diagram.stage(2), reads_any_depth: true })
+  read_any_depth(edit diagram, 2)
   tab = open_diagram(diagram)
   expect offers(tab)
     == ["Decode 2.2; Cheapest chain: 3", "Widen to 16F, Decode 2.2; Cheapest clean chain: 4"]
@@ -175,7 +172,7 @@ test "chains that suit a narrow stage spoil once it's declared deeper" {
 
 fn open_by_hand(photo: Format, chain: [Str]) -> BrowserTab {
   var diagram = photo_to_scaler(photo)
-  diagram.set_chain(only_wire, stock_chain(chain))
+  diagram.set_chain(first_wire, stock_chain(chain))
   open_diagram(diagram)
 }
 
@@ -253,7 +250,7 @@ test "both prices fit a phone, and either clean button works from the keyboard" 
 test "a wire that spoils and can't be made clean says just that, and is offered nothing" {
   var diagram = photo_to_monitor(old_photo, screen)
   diagram.remove_converter("Widen to 16F")
-  diagram.set_chain(only_wire, stock_chain(["Decode 2.2", "Encode sRGB"]))
+  diagram.set_chain(first_wire, stock_chain(["Decode 2.2", "Encode sRGB"]))
   tab = open_diagram(diagram)
   expect tab.is_visible("Mismatches 0") and tab.texts(css(".finding h3")) == ["Photo → Monitor"]
   expect tab.texts(css(".finding small")) == [no_clean_chain]

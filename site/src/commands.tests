@@ -1,7 +1,6 @@
 import test_tabs { BrowserTab, css, open_blank_tab, open_tab }
-import ./helpers { open_diagram }
-import ./rules/diagram { Socket }
-import ./rules/helpers as diagrams { hdr, photo_to_monitor, screen }
+import ./helpers { open_diagram, open_mended }
+import ./rules/helpers as diagrams { first_wire, hdr, photo_to_monitor, screen }
 import ./rules/stock { stock_chain }
 
 with test_tabs
@@ -23,12 +22,6 @@ test "the keys delete, undo and redo, but leave a field its own Delete" {
 }
 
 const icon_wire = "Converters on Weather icon → Icon zoom"
-
-fn open_mended() -> BrowserTab {
-  tab = open_tab("/")
-  tab.click("Insert all chains")
-  tab
-}
 
 test "Backspace in a menu, or Delete on a converter, leaves the selected wire" {
   set_time_limit(120s)
@@ -70,7 +63,7 @@ test "wherever Tab takes the focus off the board, neither key deletes the select
   )
 
   var diagram = photo_to_monitor(hdr, screen)
-  diagram.set_chain(Socket(2, :main), stock_chain(["Pack to 8-bit"]))
+  diagram.set_chain(first_wire, stock_chain(["Pack to 8-bit"]))
   tab = open_diagram(diagram)
   tab.click(css(part))
   tab.click(topic)

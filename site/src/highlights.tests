@@ -1,8 +1,8 @@
 // Follows HDR pixels through a diagram, and reads where the page says that they clip.
 import test_tabs { BrowserTab, css, open_tab }
-import ./helpers { open_diagram, open_example }
+import ./helpers { open_diagram, open_example, select_wire }
 import ./rules/format { Format }
-import ./rules/helpers as diagrams { hdr, in_a_row }
+import ./rules/helpers as diagrams { deep, hdr, in_a_row }
 import ./rules/stage { Point, Stage }
 
 with test_tabs
@@ -24,7 +24,7 @@ fn open_video_through(shrink: Format) -> BrowserTab {
 }
 
 test "an sRGB scaler clips PQ video, though every wire is clean and green" {
-  tab = open_video_through(Format(:srgb, :ten, :opaque))
+  tab = open_video_through(deep)
   expect said_to_clip(tab) == clip_on("Video → Shrink")
   tab.click("Insert all clean chains")
   expect said_to_clip(tab) == clip_on("Video → Shrink")
@@ -39,7 +39,7 @@ test "a scaler in 16F clips nothing, unless a converter does on the way" {
   tab.click("Insert all chains")
   expect tab.is_visible("Inserted converters cost 16") and tab.count(css(".finding")) == 0
   expect said_to_clip(tab) == []
-  tab.click("Converters on Video → Shrink")
+  select_wire(tab, "Video → Shrink")
   tab.click("Take out Widen to 16F")
   tab.click("Add a converter by hand")
   tab.click(css("[role=menuitem]", text: "Widen to 16F"))

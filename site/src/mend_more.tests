@@ -1,15 +1,17 @@
 // Builds a chain once, and gives it to the mismatches that are like its wire.
 import test_tabs { BrowserTab, css, open_tab, role }
-import ./helpers { open_diagram }
+import ./helpers { chain_on, open_diagram, select_wire }
 import ./rules/diagram { Diagram, Socket }
 import ./rules/format { Format }
-import ./rules/helpers as diagrams { fanned_out, hdr, linear, screen, three_windows }
+import ./rules/helpers as diagrams {
+  fanned_out, first_wire, hdr, linear, screen, straight, three_windows,
+}
 import ./rules/stock { stock_chain }
 
 with test_tabs
 
-const by_hand: List<Str> = ["Widen to 16F", "Unpremultiply", "Decode sRGB", "Premultiply"]
-const sampled: List<Str> = ["Unpremultiply", "sRGB sampler", "Premultiply"]
+const by_hand: List<Text> = ["Widen to 16F", "Unpremultiply", "Decode sRGB", "Premultiply"]
+const sampled: List<Text> = ["Unpremultiply", "sRGB sampler", "Premultiply"]
 const mail = "Mail → Lower, top layer"
 const chat = "Chat → Lower, bottom layer"
 const notes = "Notes → Upper, top layer"
@@ -19,12 +21,6 @@ fn mend_button(tab: BrowserTab) -> List<Text> {
 }
 
 fn green_tabs(tab: BrowserTab) -> List<Text> { tab.texts(css("[role=tab]:has(.success)")) }
-
-fn select_wire(tab: BrowserTab, name: Str) { tab.click("Converters on {name}") }
-
-fn chain_on(tab: BrowserTab, name: Str) -> Text {
-  tab.texts(css("[aria-label='Converters on {name}'] .fitting")).join(", ")
-}
 
 fn with_mail_built() -> Diagram {
   var diagram = three_windows()
@@ -40,7 +36,7 @@ test "a mismatch that's alike gets the chain in place of its own, and one that i
   expect tab.is_visible("Inserted converters cost 15")
   expect mend_button(tab) == ["Mend 1 more like this"]
   tab.click("Mend 1 more like this")
-  expect chain_on(tab, "Weather icon → Icon zoom") == "Unpremultiply, sRGB sampler, Premultiply"
+  expect chain_on(tab, "Weather icon → Icon zoom") == sampled
   expect tab.is_visible("Inserted converters cost 18") and tab.is_visible("Mismatches 1")
   expect tab.texts(css(".fault h3")) == ["Wallpaper → Desktop, bottom layer"]
   expect tab.texts(css("#inspector h2")) == ["Notes window → Desktop, top layer"]
@@ -70,8 +66,8 @@ test "a chain that's built by hand is copied in one step, and each copy is its w
   tab.click("Redo")
   select_wire(tab, chat)
   tab.click("Take out Premultiply")
-  expect chain_on(tab, chat) == "Widen to 16F, Unpremultiply, Decode sRGB"
-  expect chain_on(tab, mail) == by_hand.join(", ") and chain_on(tab, notes) == by_hand.join(", ")
+  expect chain_on(tab, chat) == ["Widen to 16F", "Unpremultiply", "Decode sRGB"]
+  expect chain_on(tab, mail) == by_hand and chain_on(tab, notes) == by_hand
 }
 
 test "a wire that works is left alone, and one from another format isn't alike" {
@@ -81,7 +77,7 @@ test "a wire that works is left alone, and one from another format isn't alike" 
   tab = open_diagram(diagram)
   select_wire(tab, mail)
   tab.click("Mend 1 more like this")
-  expect chain_on(tab, chat) == sampled.join(", ") and chain_on(tab, notes) == by_hand.join(", ")
+  expect chain_on(tab, chat) == sampled and chain_on(tab, notes) == by_hand
   expect tab.is_visible("Inserted converters cost 26")
   tab.click("Undo")
   tab.click(css("#stage-3"))
@@ -100,7 +96,7 @@ test "a socket that takes another format, or other depths too, isn't alike" {
     ("Right", :output, screen),
     ("TV", :output, hdr),
   ])
-  diagram.set_chain(Socket(2, :main), stock_chain(["Drop alpha", "Encode sRGB", "Pack to 8-bit"]))
+  diagram.set_chain(first_wire, stock_chain(["Drop alpha", "Encode sRGB", "Pack to 8-bit"]))
   tab = open_diagram(diagram)
   select_wire(tab, "Game → Left")
   tab.click("Mend 1 more like this")
@@ -119,7 +115,7 @@ test "a socket that takes another format, or other depths too, isn't alike" {
 test "a chain that spoils is copied too, and the tab's 0 isn't green until both wires are clean" {
   set_time_limit(120s)
   var diagram = fanned_out("Photo", hdr, [("Left", :output, screen), ("Right", :output, screen)])
-  diagram.set_chain(Socket(2, :main), stock_chain(["Decode PQ", "Encode sRGB", "Pack to 8-bit"]))
+  diagram.set_chain(first_wire, stock_chain(["Decode PQ", "Encode sRGB", "Pack to 8-bit"]))
   tab = open_diagram(diagram)
   select_wire(tab, "Photo → Left")
   tab.click("Mend 1 more like this")
@@ -137,13 +133,13 @@ test "a chain that spoils is copied too, and the tab's 0 isn't green until both 
 
 test "a chain that drops alpha is neither offered nor given to a blend's wire" {
   set_time_limit(120s)
-  var diagram = fanned_out("Window", Format(:srgb, :eight, :straight), [
+  var diagram = fanned_out("Window", straight, [
     ("Left", :output, screen),
     ("Right", :output, screen),
     ("Desktop", :blend(100), screen),
   ])
   diagram.connect(1, Socket(4, :bottom))
-  diagram.set_chain(Socket(2, :main), stock_chain(["Drop alpha"]))
+  diagram.set_chain(first_wire, stock_chain(["Drop alpha"]))
   tab = open_diagram(diagram)
   select_wire(tab, "Window → Left")
   tab.click("Mend 1 more like this")

@@ -1,17 +1,17 @@
 // Follows a see-through window to the stages that need its transparency, as the page shows it.
 import test_tabs { BrowserTab, css, open_tab }
-import ./helpers { open_diagram }
+import ./helpers { matches, open_diagram }
 import ./pixels/picture { height, width }
 import ./rules/diagram { Socket }
 import ./rules/diagram_file { write_diagram }
 import ./rules/format { Format }
-import ./rules/helpers as diagrams { client, straight, window_on_desktop, window_to_screenshot }
+import ./rules/helpers as diagrams {
+  client, first_wire, straight, window_on_desktop, window_to_screenshot,
+}
 import ./rules/stage { Stage }
 import ./rules/stock { stock_chain }
 
 with test_tabs
-
-const matches = "Matches the reference to within 1 level in 255"
 
 // Returns the result, the reference and their difference at one pixel of the swatch.
 fn readings_at(tab: BrowserTab, x: Int, y: Int) -> List<Text> {
@@ -46,7 +46,7 @@ test "the chains that lead to an output with alpha keep it, and the checkerboard
 
 test "a file's chains that drop an output's alpha are kept, and are mismatches until it's opaque" {
   var diagram = window_to_screenshot()
-  diagram.set_chain(Socket(2, :main), stock_chain(["Drop alpha", "sRGB sampler"]))
+  diagram.set_chain(first_wire, stock_chain(["Drop alpha", "sRGB sampler"]))
   diagram.set_chain(Socket(3, :main), stock_chain(["Drop alpha", "Encode sRGB", "Pack to 8-bit"]))
   tab = open_tab("/")
   tab.add_file("solid.json", "application/json", write_diagram(diagram))

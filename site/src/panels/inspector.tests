@@ -1,5 +1,5 @@
 import test_tabs { css, open_tab }
-import ../helpers { open_diagram, open_example }
+import ../helpers { matches, open_diagram, open_example }
 import ../rules/helpers as diagrams { window_on_desktop }
 
 with test_tabs
@@ -20,7 +20,7 @@ test "a pipeline is built from nothing, without dragging" {
     == ["Decode PQ", "Encode sRGB", "Pack to 8-bit loses depth"]
   expect tab.is_visible("Cheapest chain: 12")
   tab.click("Insert all chains")
-  expect tab.is_visible("Matches the reference to within 1 level in 255")
+  expect tab.is_visible(matches)
   expect tab.texts(css(".reading"))[0] == "R 176 G 64 B 160"
   tab.type("Input", "Not wired")
   expect tab.count(css(".wire")) == 0

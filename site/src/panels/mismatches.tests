@@ -2,7 +2,7 @@ import test_tabs { css, open_tab }
 import ../helpers { open_diagram, open_example }
 import ../rules/diagram { Socket }
 import ../rules/format { Format }
-import ../rules/helpers as diagrams { in_a_row, photo_to_monitor }
+import ../rules/helpers as diagrams { deep, first_wire, in_a_row, photo_to_monitor }
 import ../rules/stock { stock_chain }
 
 with test_tabs
@@ -61,9 +61,13 @@ test "Insert all chains leaves a costly chain that works" {
 }
 
 test "a long chain is shown and inserted on the way into every kind of socket" {
-  (hdr, coarse) = (Format(:pq, :ten, :premultiplied), Format(:gamma22, :six, :premultiplied))
-  var diagram =
-    in_a_row([(:buffer(:icon), hdr), (:scale(200), coarse), (:blend(100), hdr), (:output, coarse)])
+  (bright, coarse) = (Format(:pq, :ten, :premultiplied), Format(:gamma22, :six, :premultiplied))
+  var diagram = in_a_row([
+    (:buffer(:icon), bright),
+    (:scale(200), coarse),
+    (:blend(100), bright),
+    (:output, coarse),
+  ])
   diagram.connect(2, Socket(3, :bottom))
   down = "Unpremultiply, Decode PQ, Encode 2.2, Premultiply, Pack to 8-bit, Pack to 6-bit"
   up = "Pack to 10-bit, Unpremultiply, Decode 2.2, Encode PQ, Premultiply"
@@ -96,9 +100,8 @@ test "every green mark shows over a clean wire, however costly, and none over an
     ("Pack to 8-bit", false),
   )
 
-  deep = Format(:srgb, :ten, :opaque)
   var diagram = photo_to_monitor(deep, deep)
-  diagram.set_chain(Socket(2, :main), stock_chain(chain.split_text(", ").list()))
+  diagram.set_chain(first_wire, stock_chain(chain.split_text(", ").list()))
   tab = open_diagram(diagram)
   marks = [".all-clear", "#verdict .good", "[role=tab]:first-child .success"]
   expect marks.map(it => tab.is_visible(css(it))) == List.filled(3, is_clean)

@@ -1,10 +1,11 @@
 import test_tabs { css, open_tab, role }
+import ../helpers { select_wire }
 
 with test_tabs
 
 test "a converter that's taken out by hand is missed, and can be put back" {
   tab = open_tab("/")
-  tab.click("Converters on Overlay → Monitor")
+  select_wire(tab, "Overlay → Monitor")
   expect tab.texts(css(".end-format span"))
     == ["Overlay gives", "Linear 16F premul", "Monitor takes", "sRGB 8-bit opaque"]
   tab.click("Take out Encode sRGB")

@@ -1,22 +1,22 @@
-const straight = Format(:srgb, :eight, :straight)
-const premultiplied = Format(:srgb, :eight, :premultiplied)
+import ../rules/helpers { client, screen, straight }
+
 const faint_gray = Pixel(0.5, 0.5, 0.5, 0.25)
 
 test "premultiplying works on the encoded color" {
-  expect faint_gray.recoded(straight, premultiplied) == Pixel(0.125, 0.125, 0.125, 0.25)
+  expect faint_gray.recoded(straight, client) == Pixel(0.125, 0.125, 0.125, 0.25)
 }
 
 test "opacity is divided out before the curve is changed" {
-  recoded = Pixel(0.125, 0.125, 0.125, 0.25).recoded(premultiplied, light)
+  recoded = Pixel(0.125, 0.125, 0.125, 0.25).recoded(client, light)
   expect recoded.red.is_near(0.21404 * 0.25, 0.00001) and recoded.alpha == 0.25
 }
 
 test "a clear pixel unpremultiplies to black" {
-  expect Pixel(0.3, 0.0, 0.0, 0.0).recoded(premultiplied, straight) == Pixel {}
+  expect Pixel(0.3, 0.0, 0.0, 0.0).recoded(client, straight) == Pixel {}
 }
 
 test "half-clear white is flattened to half the light" {
-  flat = Pixel(1.0, 1.0, 1.0, 0.5).recoded(straight, Format(:srgb, :eight, :opaque))
+  flat = Pixel(1.0, 1.0, 1.0, 0.5).recoded(straight, screen)
   expect flat.rounded(:eight) == Pixel(188.0 / 255.0, 188.0 / 255.0, 188.0 / 255.0, 1.0)
 }
 

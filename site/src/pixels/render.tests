@@ -1,7 +1,7 @@
 import ../rules/converter { Converter }
 import ../rules/findings { check_wires }
 import ../rules/format { Pattern }
-import ../rules/helpers { Sketch, client, in_a_row, linear, screen }
+import ../rules/helpers { Sketch, client, first_wire, in_a_row, linear, screen, set_format }
 import ../rules/mending { insert_proposal }
 import ../rules/stage { Kind }
 import ../rules/stock { stock_chain }
@@ -43,7 +43,7 @@ test "premultiplied pixels that are read as straight are multiplied twice" {
 
 test "what a narrow converter rounds away doesn't come back" {
   var diagram = in_a_row([(:buffer(:video), screen), (:output, screen)])
-  diagram.set_chain(Socket(2, :main), stock_chain(["Pack to 6-bit", "Pack to 8-bit"]))
+  diagram.set_chain(first_wire, stock_chain(["Pack to 6-bit", "Pack to 8-bit"]))
 
   // 208 / 255 rounds to 51 / 63, which is 206.4 / 255.
   expect at_glass(last_frame(diagram).stored).red == 206.0 / 255.0
@@ -91,7 +91,7 @@ test "whatever is on top, an opaque blend gives a premultiplied blend's colors, 
   if not has_bottom { diagram.disconnect(Socket(2, :bottom)) }
   solid = last_frame(diagram).stored
   with_alpha = Format { ..blend, alpha: :premultiplied }
-  diagram.replace_stage(2, Stage { ..diagram.stage(2), format: with_alpha })
+  set_format(edit diagram, 2, with_alpha)
   expect solid == last_frame(diagram).stored.map(pixel => Pixel { ..pixel, alpha: 1.0 })
 }
 
@@ -117,7 +117,7 @@ test "in linear 16F, any scene differs from its reference by under 1 in 255" (sk
 
 test "a socket with no wire gets clear pixels" {
   var diagram = in_a_row([(:buffer(:video), screen), (:scale(200), client)])
-  diagram.disconnect(Socket(2, :main))
+  diagram.disconnect(first_wire)
   expect last_frame(diagram).stored == Picture.filled(Pixel {})
 }
 

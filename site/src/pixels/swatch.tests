@@ -1,8 +1,7 @@
 import ../rules/diagram { Socket }
 import ../rules/examples { Example }
-import ../rules/helpers { client, in_a_row, screen, window_on_desktop }
+import ../rules/helpers { client, in_a_row, screen, set_format, window_on_desktop }
 import ../rules/mending { insert_proposal }
-import ../rules/stage { Stage }
 import ../rules/stock { stock_chain }
 
 const gray = Color(100, 100, 100)
@@ -40,7 +39,7 @@ test "clear pixels are shown over checkers up to the last stage that needs them,
 
 test "an opaque blend shows what a premultiplied one does with Drop alpha after it" {
   var roundabout = window_on_desktop()
-  roundabout.replace_stage(3, Stage { ..roundabout.stage(3), format: client })
+  set_format(edit roundabout, 3, client)
   roundabout.set_chain(Socket(4, :main), stock_chain(["Drop alpha"]))
   both = Swatch {
     result: make_swatches(window_on_desktop()).get(4)?.result else panic("the monitor"),

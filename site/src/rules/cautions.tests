@@ -3,7 +3,8 @@ import ./examples { Example }
 import ./findings { check_wire }
 import ./format { Format }
 import ./helpers {
-  Sketch, all_patterns, could_hide_fringes, hdr, in_a_row, linear, screen, window_on_hdr_desktop,
+  Sketch, all_patterns, could_hide_fringes, first_wire, hdr, in_a_row, linear, old_photo,
+  read_any_depth, screen, set_format, window_on_hdr_desktop,
 }
 import ./mending { insert_all_chains }
 import ./stage { Inlet }
@@ -37,7 +38,7 @@ test "an opaque stage that shrinks a layer is named" {
   var diagram = Example.video.diagram()
   clipped = "HDR highlights clip on Desktop → Laptop panel, where they get a format that's neither PQ nor 16F."
   expect cautions(diagram) == [clipped]
-  diagram.replace_stage(3, Stage { ..diagram.stage(3), format: Format(:linear, :half, :opaque) })
+  set_format(edit diagram, 3, Format(:linear, :half, :opaque))
   expect cautions(diagram)
     == ["Shrink is opaque, so it leaves black round what it shrinks.", clipped]
 }
@@ -51,12 +52,11 @@ test "an opaque stage that shrinks a picture is named before an output with alph
 }
 
 test "a chain that ends in narrow linear light spoils, if its stage reads any depth" {
-  photo = Format(:gamma22, :eight, :opaque)
-  var diagram = in_a_row([(:buffer(:night), photo), (:scale(200), linear)])
-  diagram.replace_stage(2, Stage { ..diagram.stage(2), reads_any_depth: true })
+  var diagram = in_a_row([(:buffer(:night), old_photo), (:scale(200), linear)])
+  read_any_depth(edit diagram, 2)
   insert_all_chains(edit diagram)
   expect cautions(diagram) == []
-  expect check_wire(diagram, Socket(2, :main))?.spoiler?.reason == :linear_light
+  expect check_wire(diagram, first_wire)?.spoiler?.reason == :linear_light
 }
 
 test "a chain's narrowest linear light spoils, unless one of its ends is cautioned for as narrow" (
@@ -137,11 +137,8 @@ test "each wire on which HDR pixels clip is named once, and no other" (sketch: S
 test "a blend is HDR by either layer, even if the other has clipped" {
   inlet = each(Inlet.top, Inlet.bottom)
   var diagram = window_on_hdr_desktop()
-  for id in [1, 2] {
-    diagram.replace_stage(id, Stage { ..diagram.stage(id), format: hdr })
-  }
-
-  diagram.replace_stage(4, Stage { ..diagram.stage(4), format: screen })
+  for id in [1, 2] { set_format(edit diagram, id, hdr) }
+  set_format(edit diagram, 4, screen)
   diagram.set_chain(Socket(3, inlet), stock_chain(["Decode PQ", "Widen to 16F"]))
   expect clipping_wires(diagram) == [Socket(3, inlet), Socket(4, :main)]
 }

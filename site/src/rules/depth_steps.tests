@@ -1,9 +1,6 @@
-import ./format { Format }
-import ./helpers { client, in_a_row, linear, screen }
+import ./helpers { client, deep, first_wire, in_a_row, linear, screen }
 import ./stock { stock_chain }
 import ./stage { Stage }
-
-const deep = Format(:srgb, :ten, :opaque)
 
 fn described(diagram: Diagram) -> List<Text> {
   depth_losses(diagram).map(loss => {
@@ -29,7 +26,7 @@ test "a narrow stage is listed though the pipeline ends deeper than it began" {
 test "each narrow converter is listed though its own wire widens again" {
   var diagram = in_a_row([(:buffer(:night), deep), (:output, deep)])
   chain = stock_chain(["Widen to 16F", "Pack to 8-bit", "Pack to 6-bit", "Pack to 10-bit"])
-  diagram.set_chain(Socket(2, :main), chain)
+  diagram.set_chain(first_wire, chain)
   expect described(diagram) == [
     "Pack to 8-bit 16 to 8, widened by Pack to 10-bit",
     "Pack to 6-bit 8 to 6, widened by Pack to 10-bit",

@@ -1,6 +1,6 @@
 import ./examples { Example }
 import ./format { Format }
-import ./helpers { client, in_a_row, screen }
+import ./helpers { client, first_wire, in_a_row, screen }
 import ./stock { stock_chain }
 import ./stage { Kind }
 
@@ -15,8 +15,8 @@ fn pipeline() -> Diagram {
 
 test "a wire can't close a loop, however long" {
   var diagram = pipeline()
-  expect diagram.connect(2, Socket(2, :main)) fails Refusal.would_loop
-  expect diagram.connect(3, Socket(2, :main)) fails Refusal.would_loop
+  expect diagram.connect(2, first_wire) fails Refusal.would_loop
+  expect diagram.connect(3, first_wire) fails Refusal.would_loop
   expect diagram == pipeline()
 }
 
@@ -24,7 +24,7 @@ test "a wire needs an outlet and a socket" {
   diagram = pipeline()
   expect diagram.refusal(4, Socket(3, :bottom)) == :no_such_end
   expect diagram.refusal(1, Socket(2, :top)) == :no_such_end
-  expect diagram.refusal(9, Socket(2, :main)) == :no_such_end
+  expect diagram.refusal(9, first_wire) == :no_such_end
   expect diagram.refusal(1, Socket(3, :bottom)) is none
 }
 

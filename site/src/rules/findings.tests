@@ -1,10 +1,8 @@
 import ./format { Format }
-import ./helpers { client, in_a_row, linear, screen }
+import ./helpers { client, deep, first_wire, in_a_row, linear, read_any_depth, screen, set_format }
 import ./mending { insert_proposal }
 import ./stock { stock_chain }
 import ./stage { Stage }
-
-const second = Socket(2, :main)
 
 test "wires that match have no findings" {
   expect check_wires(in_a_row([(:buffer(:icon), client), (:scale(200), client)])) == []
@@ -14,11 +12,11 @@ test "wires that match have no findings" {
 test "a stage that reads any depth still minds the curve" {
   var diagram =
     in_a_row([(:buffer(:icon), Format { ..client, depth: :ten }), (:scale(200), client)])
-  expect check_wire(diagram, second)?.proposal == stock_chain(["Pack to 8-bit"])
-  diagram.replace_stage(2, Stage { ..diagram.stage(2), reads_any_depth: true })
-  expect check_wire(diagram, second) is none
-  diagram.replace_stage(2, Stage { ..diagram.stage(2), format: linear })
-  expect check_wire(diagram, second)?.fault == :socket_misreads
+  expect check_wire(diagram, first_wire)?.proposal == stock_chain(["Pack to 8-bit"])
+  read_any_depth(edit diagram, 2)
+  expect check_wire(diagram, first_wire) is none
+  set_format(edit diagram, 2, linear)
+  expect check_wire(diagram, first_wire)?.fault == :socket_misreads
 }
 
 test "an opaque blend's top layer keeps its transparency, in the blend's curve and depth" {
@@ -26,11 +24,11 @@ test "an opaque blend's top layer keeps its transparency, in the blend's curve a
   var diagram =
     in_a_row([(:buffer(:icon), Format { ..client, depth: :ten }), (:blend(100), screen)])
   expect check_wire(diagram, top)?.proposal == stock_chain(["Pack to 8-bit"])
-  diagram.replace_stage(2, Stage { ..diagram.stage(2), reads_any_depth: true })
+  read_any_depth(edit diagram, 2)
   expect check_wire(diagram, top) is none
   diagram.set_chain(top, stock_chain(["Drop alpha"]))
   expect check_wire(diagram, top)?.fault == :drops_transparency(0)
-  diagram.replace_stage(2, Stage { ..diagram.stage(2), format: Format(:linear, :half, :opaque) })
+  set_format(edit diagram, 2, Format(:linear, :half, :opaque))
   expect check_wire(diagram, top)?.proposal
     == stock_chain(["Unpremultiply", "Pack to 8-bit", "sRGB sampler", "Premultiply"])
 }
@@ -42,40 +40,40 @@ test "a blend three stages on rules out the cheaper chain" {
     (:scale(50), linear),
     (:blend(100), linear),
   ])
-  finding = check_wire(diagram, second) else panic("a mismatch")
+  finding = check_wire(diagram, first_wire) else panic("a mismatch")
   expect finding.proposal == stock_chain(["Unpremultiply", "sRGB sampler", "Premultiply"])
   expect finding.passed_over == stock_chain(["Drop alpha", "sRGB sampler"])
 }
 
 test "an opaque stage before a blend gets no chain" {
   var diagram = in_a_row([(:buffer(:icon), client), (:scale(200), screen), (:blend(100), client)])
-  expect check_wire(diagram, second)?.passed_over == stock_chain(["Drop alpha"])
-  insert_proposal(edit diagram, second)
-  expect diagram.wires.get(second) == Wire { from: 1 }
+  expect check_wire(diagram, first_wire)?.passed_over == stock_chain(["Drop alpha"])
+  insert_proposal(edit diagram, first_wire)
+  expect diagram.wires.get(first_wire) == Wire { from: 1 }
 }
 
 test "a chain that dropped alpha becomes a fault once a blend is wired after it" {
   var diagram = in_a_row([(:buffer(:icon), client), (:scale(200), linear)])
-  insert_proposal(edit diagram, second)
+  insert_proposal(edit diagram, first_wire)
   expect check_wires(diagram) == []
   blend = diagram.add_stage(Stage { name: "", kind: :blend(100), format: linear })
   diagram.connect(2, Socket(blend, :bottom))
-  expect check_wire(diagram, second)?.fault == :drops_transparency(0)
-  insert_proposal(edit diagram, second)
+  expect check_wire(diagram, first_wire)?.fault == :drops_transparency(0)
+  insert_proposal(edit diagram, first_wire)
   expect check_wires(diagram) == []
 }
 
 test "a converter misreads once the buffer before it changes" {
   var diagram = in_a_row([(:buffer(:icon), client), (:scale(200), linear)])
-  insert_proposal(edit diagram, second)
-  diagram.replace_stage(1, Stage { ..diagram.stage(1), format: Format { ..client, curve: :pq } })
-  expect check_wire(diagram, second)?.fault == :converter_misreads(1)
+  insert_proposal(edit diagram, first_wire)
+  set_format(edit diagram, 1, Format { ..client, curve: :pq })
+  expect check_wire(diagram, first_wire)?.fault == :converter_misreads(1)
 }
 
 test "a chain that works but costs more gets a proposal and no fault" {
   var diagram = in_a_row([(:buffer(:wallpaper), screen), (:scale(200), linear)])
-  diagram.set_chain(second, stock_chain(["Widen to 16F", "Decode sRGB"]))
-  finding = check_wire(diagram, second) else panic("a saving")
+  diagram.set_chain(first_wire, stock_chain(["Widen to 16F", "Decode sRGB"]))
+  finding = check_wire(diagram, first_wire) else panic("a saving")
   expect finding.fault is none and finding.proposal == stock_chain(["sRGB sampler"])
 }
 
@@ -92,11 +90,9 @@ test "a chain is proposed however long it has to be" {
 fn finding_with(source: Format, chain: [Str], without: [Str] = []) -> Finding {
   var diagram = in_a_row([(:buffer(:night), source), (:scale(200), linear)])
   for name in without { diagram.remove_converter(name) }
-  diagram.set_chain(second, stock_chain(chain))
-  check_wire(diagram, second) else panic("the wire is listed")
+  diagram.set_chain(first_wire, stock_chain(chain))
+  check_wire(diagram, first_wire) else panic("the wire is listed")
 }
-
-const deep = Format(:srgb, :ten, :opaque)
 
 test "a wire that spoils is offered the clean chain at any price, and the cheapest for a saving" {
   (cheap, clean) = (["Pack to 8-bit", "sRGB sampler"], stock_chain(["Widen to 16F", "Decode sRGB"]))

@@ -1,3 +1,4 @@
+// The formats and diagrams that tests share. Those that drive the page are in ../helpers.tests.
 import ./converter { Converter }
 import ./diagram { Diagram, Socket }
 import ./format { Alpha, Curve, Depth, Format, Pattern }
@@ -8,6 +9,12 @@ pub const client = Format(:srgb, :eight, :premultiplied)
 pub const straight = Format(:srgb, :eight, :straight)
 pub const linear = Format(:linear, :half, :premultiplied)
 pub const screen = Format(:srgb, :eight, :opaque)
+pub const deep = Format(:srgb, :ten, :opaque)
+pub const hdr = Format(:pq, :ten, :opaque)
+pub const old_photo = Format(:gamma22, :eight, :opaque)
+
+// The wire into the second stage of a row or a fan, unless that stage is a blend.
+pub const first_wire = Socket(2, :main)
 
 // Wires the stages one after another, each into its first socket. Their ids count from 1.
 pub fn in_a_row(stages: [(Kind, Format)]) -> Diagram {
@@ -36,9 +43,6 @@ pub fn window_to_screenshot(scaler_format: Format = linear) -> Diagram {
   diagram
 }
 
-pub const hdr = Format(:pq, :ten, :opaque)
-
-// The wire's socket is `Socket(2, :main)`.
 pub fn photo_to_monitor(photo: Format, monitor: Format) -> Diagram {
   photo_into(photo, "Monitor", :output, monitor)
 }
@@ -70,8 +74,8 @@ pub fn window_on_desktop(window_format: Format = client) -> Diagram {
 // The same wiring, with a 10-bit window, a blend in linear light and an HDR monitor.
 pub fn window_on_hdr_desktop() -> Diagram {
   var diagram = window_on_desktop(window_format: Format(:srgb, :ten, :premultiplied))
-  diagram.replace_stage(3, Stage { ..diagram.stage(3), format: linear })
-  diagram.replace_stage(4, Stage { ..diagram.stage(4), format: hdr })
+  set_format(edit diagram, 3, linear)
+  set_format(edit diagram, 4, hdr)
   diagram
 }
 
@@ -117,6 +121,19 @@ pub fn fanned_out(name: Str, format: Format, stages: [(Str, Kind, Format)]) -> D
   diagram
 }
 
+pub fn set_format(edit diagram: Diagram, id: Int, format: Format) {
+  diagram.replace_stage(id, Stage { ..diagram.stage(id), format })
+}
+
+pub fn read_any_depth(edit diagram: Diagram, id: Int) {
+  diagram.replace_stage(id, Stage { ..diagram.stage(id), reads_any_depth: true })
+}
+
+// Returns each wire's converters, as in "Drop alpha, sRGB sampler".
+pub fn chains(diagram: Diagram) -> List<Text> {
+  diagram.wires.map((_, wire) => wire.chain.map(it => it.name).join(", "))
+}
+
 // Generated numbers pick among the earlier stages and the stock converters, so that every sketch is
 // of a diagram, and most are well wired.
 pub type Picks = List<u8> where it.size <= 5
@@ -147,11 +164,16 @@ fn add_sketched(edit diagram: Diagram, sketch: StageSketch) {
 
     // An output has no outlet, so picking one leaves the socket empty.
     diagram.connect(earlier - wire.from % earlier, socket) catch _ { continue }
-    diagram.set_chain(
-      socket,
-      wire.chain.map(pick => stock_converters[pick % stock_converters.size]),
-    )
+    diagram.set_chain(socket, picked(wire.chain))
   }
+}
+
+fn picked(picks: Picks) -> List<Converter> {
+  picks.map(pick => stock_converters[pick % stock_converters.size])
+}
+
+pub fn remove_picked(edit diagram: Diagram, picks: Picks) {
+  for converter in picked(picks) { diagram.remove_converter(converter.name) }
 }
 
 // Every pattern that the converter form can describe.

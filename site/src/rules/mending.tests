@@ -1,8 +1,10 @@
 import ./findings { check_wires }
 import ./format { Format }
-import ./helpers { Picks, Sketch, client, fanned_out, in_a_row, linear, screen }
+import ./helpers {
+  Picks, Sketch, chains, client, deep, fanned_out, first_wire, hdr, in_a_row, linear,
+  read_any_depth, remove_picked, screen,
+}
 import ./report { Report }
-import ./stage { Stage }
 import ./stock { stock_chain, stock_converters }
 
 test "inserting all chains goes on past a wire that has none, and leaves a costly one that works" {
@@ -14,15 +16,14 @@ test "inserting all chains goes on past a wire that has none, and leaves a costl
   ])
   diagram.set_chain(Socket(3, :top), stock_chain(["Widen to 16F", "Decode sRGB"]))
   insert_all_chains(edit diagram)
-  expect diagram.wires.map((_, wire) => wire.chain.map(it => it.name).join(", "))
+  expect chains(diagram)
     == ["", "Widen to 16F, Decode sRGB", "Drop alpha, Encode sRGB, Pack to 8-bit"]
   expect check_wires(diagram).map(it => it.fault) == [some(:socket_misreads), none]
 }
 
 test "inserting all clean chains leaves a wire that can't be clean, and a costly one that is" {
-  deep = Format(:srgb, :ten, :opaque)
   var diagram = in_a_row([
-    (:buffer(:night), Format(:pq, :ten, :opaque)),
+    (:buffer(:night), hdr),
     (:scale(200), screen),
     (:scale(200), deep),
     (:scale(200), deep),
@@ -33,8 +34,7 @@ test "inserting all clean chains leaves a wire that can't be clean, and a costly
   diagram.set_chain(Socket(4, :main), stock_chain(["Pack to 8-bit", "Pack to 10-bit"]))
   expect Report(diagram).clean_cost == 3
   insert_all_clean_chains(edit diagram)
-  expect diagram.wires.map((_, wire) => wire.chain.map(it => it.name).join(", "))
-    == ["", "Pack to 8-bit, Pack to 10-bit", "", "Pack to 8-bit"]
+  expect chains(diagram) == ["", "Pack to 8-bit, Pack to 10-bit", "", "Pack to 8-bit"]
 }
 
 test "Insert all clean chains is priced, unless it would do nothing or the same as the other" (
@@ -43,10 +43,7 @@ test "Insert all clean chains is priced, unless it would do nothing or the same 
   is_mended_first: Bool,
 ) {
   var diagram = sketch.diagram()
-  for pick in missing {
-    diagram.remove_converter(stock_converters[pick % stock_converters.size].name)
-  }
-
+  remove_picked(edit diagram, missing)
   if is_mended_first { insert_all_chains(edit diagram) }
   var mended = copy diagram, cleaned = copy diagram
   insert_all_chains(edit mended)
@@ -59,12 +56,7 @@ test "Insert all clean chains is priced, unless it would do nothing or the same 
   }
 }
 
-const first_wire = Socket(2, :main)
 const decoding = stock_chain(["Unpremultiply", "sRGB sampler", "Premultiply"])
-
-fn chains(diagram: Diagram) -> List<Text> {
-  diagram.wires.map((_, wire) => wire.chain.map(it => it.name).join(", "))
-}
 
 test "a chain that drops alpha isn't given to a wire that needs it, however much later" {
   var diagram = fanned_out("Window", client, [
@@ -107,10 +99,7 @@ test "stages that read other depths are alike whatever depths they declare, and 
     ("Narrow", :scale(100), Format(:linear, :ten, :premultiplied)),
     ("Strict", :scale(100), linear),
   ])
-  for id in [2, 3] {
-    diagram.replace_stage(id, Stage { ..diagram.stage(id), reads_any_depth: true })
-  }
-
+  for id in [2, 3] { read_any_depth(edit diagram, id) }
   diagram.set_chain(first_wire, decoding)
   expect mismatches_like(diagram, first_wire) == [Socket(3, :main)]
 }

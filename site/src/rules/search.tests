@@ -1,6 +1,6 @@
 import ./converter { total_cost }
 import ./format { Pattern }
-import ./helpers { client, hdr, screen }
+import ./helpers { client, deep, hdr, old_photo, screen }
 import ./stock { stock_chain, stock_converters }
 
 const linear_blend = Pattern { curve: :linear, depth: :half, alpha: :premultiplied }
@@ -19,7 +19,7 @@ test "premultiplied color is divided out before its curve is changed" {
 }
 
 test "among chains of equal cost, the work is done at the greater depth" {
-  expect names_for(Format(:pq, :ten, :opaque), linear_blend) == "Widen to 16F, Decode PQ"
+  expect names_for(hdr, linear_blend) == "Widen to 16F, Decode PQ"
   monitor = Pattern { curve: :srgb, depth: :eight, alpha: :opaque }
   expect names_for(Format(:linear, :half, :opaque), monitor) == "Encode sRGB, Pack to 8-bit"
 }
@@ -103,8 +103,6 @@ fn choice_for(source: Format, stage: Format, converters: [Converter]) -> Choice 
   choose_chains(job, Ends { source, stage }, converters) else panic("some chain would do")
 }
 
-const old_photo = Format(:gamma22, :eight, :opaque)
-
 test "a clean chain is found beside a cheaper one that spoils, if the list allows one" {
   spoiling = stock_chain(["Decode PQ", "Encode sRGB", "Pack to 8-bit"])
   expect choice_for(hdr, screen, stock_converters)
@@ -113,7 +111,6 @@ test "a clean chain is found beside a cheaper one that spoils, if the list allow
 }
 
 test "a clean chain wins a tie, even with one that spends fewer steps at a low depth" {
-  deep = Format(:srgb, :ten, :opaque)
   table =
     Converter("Table", 7, Pattern { curve: :gamma22, depth: :eight }, Pattern { curve: :srgb })
   expect choice_for(old_photo, deep, stock_converters).cheapest

@@ -1,5 +1,7 @@
 import ./findings { check_wire, check_wires }
-import ./helpers { Picks, Sketch, client, in_a_row, linear, screen }
+import ./helpers {
+  Picks, Sketch, client, first_wire, in_a_row, linear, remove_picked, screen, set_format,
+}
 import ./mending { insert_all_chains, insert_proposal }
 import ./stage { Kind, Stage }
 import ./stock { stock_chain, stock_converters }
@@ -11,7 +13,7 @@ test "a difference in depth alone has no symptom" {
 
 test "a wire that drops needed transparency says so, and why nothing is proposed" {
   var diagram = in_a_row([(:buffer(:icon), client), (:scale(200), screen), (:blend(100), client)])
-  diagram.set_chain(Socket(2, :main), stock_chain(["Drop alpha"]))
+  diagram.set_chain(first_wire, stock_chain(["Drop alpha"]))
   finding = check_wires(diagram)[0]
   expect problem_text(diagram, finding) == "Drop alpha drops transparency that a later blend needs."
   advice = "Scale is opaque, so no chain can keep the transparency that a blend needs. Declare Scale with alpha."
@@ -45,7 +47,7 @@ test "whatever needs the transparency is named, and an opaque output doesn't" {
 
 test "a socket is said to get what comes out of the wire's last converter" {
   var diagram = in_a_row([(:buffer(:icon), linear), (:output, screen)])
-  diagram.set_chain(Socket(2, :main), stock_chain(["Drop alpha"]))
+  diagram.set_chain(first_wire, stock_chain(["Drop alpha"]))
   expect problem_text(diagram, check_wires(diagram)[0])
     == "Output takes sRGB 8-bit opaque, but gets Linear 16F opaque. Expect murky midtones."
 }
@@ -64,10 +66,7 @@ test "where there's no chain, the advice is to add a converter just if one could
   missing: Picks,
 ) {
   var diagram = sketch.diagram()
-  for pick in missing {
-    diagram.remove_converter(stock_converters[pick % stock_converters.size].name)
-  }
-
+  remove_picked(edit diagram, missing)
   for finding in check_wires(diagram).filter(it => it.fault is not none and it.proposal is none) {
     (socket, note) = (finding.socket, proposal_note(diagram, finding) else "")
     expect note.contains("add a converter") == can_a_converter_help(diagram, socket)
@@ -78,11 +77,7 @@ test "where there's no chain, the advice is to add a converter just if one could
     expect stage.format.alpha == :opaque and note.ends_with("Declare {stage.title()} with alpha.")
     for alpha in [Alpha.straight, :premultiplied] {
       var declared = copy diagram
-      declared.replace_stage(socket.stage, Stage {
-        ..stage,
-        format: Format { ..stage.format, alpha },
-      })
-
+      set_format(edit declared, socket.stage, Format { ..stage.format, alpha })
       expect can_a_converter_help(declared, socket)
     }
   }
@@ -91,27 +86,24 @@ test "where there's no chain, the advice is to add a converter just if one could
 test "a wire that works is never told that no chain fits" (sketch: Sketch, missing: Picks) {
   var diagram = sketch.diagram()
   insert_all_chains(edit diagram)
-  chains = copy diagram.wires
-  for pick in missing {
-    diagram.remove_converter(stock_converters[pick % stock_converters.size].name)
-  }
+  wires = copy diagram.wires
+  remove_picked(edit diagram, missing)
 
   // As in an example, the wires hold stock converters that the list may lack.
-  for socket, wire in chains { diagram.set_chain(socket, wire.chain) }
+  for socket, wire in wires { diagram.set_chain(socket, wire.chain) }
   for finding in check_wires(diagram).filter(it => it.fault is none) {
     expect (proposal_note(diagram, finding) is none) == (finding.passed_over is none)
   }
 }
 
 test "a wire that works is told of a chain that drops transparency only beside the cheapest" {
-  deep = Format(:srgb, :ten, :premultiplied)
-  var diagram = in_a_row([(:buffer(:icon), deep), (:output, linear)])
-  socket = Socket(2, :main)
-  diagram.set_chain(socket, stock_chain([
+  deep_client = Format(:srgb, :ten, :premultiplied)
+  var diagram = in_a_row([(:buffer(:icon), deep_client), (:output, linear)])
+  diagram.set_chain(first_wire, stock_chain([
     "Unpremultiply", "Decode sRGB", "Premultiply", "Widen to 16F",
   ]))
   expect proposal_note(diagram, check_wires(diagram)[0])
     == "Drop alpha + Pack to 8-bit + sRGB sampler would cost 3, but drops transparency that an output needs."
-  insert_proposal(edit diagram, socket)
+  insert_proposal(edit diagram, first_wire)
   expect proposal_note(diagram, check_wires(diagram)[0]) is none
 }

@@ -1,8 +1,7 @@
 import test_tabs { BrowserTab, TestColor, css, open_tab }
-import ../helpers { open_diagram, open_example }
-import ../rules/diagram { Socket }
+import ../helpers { matches, open_diagram, open_example, select_wire }
 import ../rules/format { Format }
-import ../rules/helpers as diagrams { in_a_row, photo_to_monitor, screen }
+import ../rules/helpers as diagrams { deep, first_wire, in_a_row, photo_to_monitor, screen }
 import ../rules/stage { Stage }
 import ../rules/stock { stock_chain }
 
@@ -37,7 +36,7 @@ test "the result matches the reference once the chains are in" {
   tab.click("Insert all chains")
   probe_hill(tab)
   expect tab.texts(css(".reading")) == ["R 53 G 64 B 127", "R 53 G 64 B 127", "0"]
-  expect tab.texts(css("#verdict span")) == ["Matches the reference to within 1 level in 255"]
+  expect tab.texts(css("#verdict span")) == [matches]
 }
 
 test "an output's format changes the result, and leaves the reference alone" {
@@ -79,9 +78,7 @@ test "the verdict gives the share of wrong pixels and the worst error" {
     == ["25.0% too dark", "0.0% too bright", "off by up to 60 levels in 255"]
 }
 
-fn is_green(tab: BrowserTab) -> Bool {
-  tab.texts(css("#verdict .good")) == ["Matches the reference to within 1 level in 255"]
-}
+fn is_green(tab: BrowserTab) -> Bool { tab.texts(css("#verdict .good")) == [matches] }
 
 fn hides_fault_on(tab: BrowserTab, wire: Str) -> Bool {
   tab.count(css("#verdict .good")) == 0
@@ -98,9 +95,8 @@ test "the verdict isn't green over a misread depth, which the picture doesn't sh
 }
 
 test "neither the verdict nor the banner is green over a wire that's packed to 8 bits and back" {
-  deep = Format(:srgb, :ten, :opaque)
   var diagram = photo_to_monitor(deep, deep)
-  diagram.set_chain(Socket(2, :main), stock_chain(["Pack to 8-bit", "Pack to 10-bit"]))
+  diagram.set_chain(first_wire, stock_chain(["Pack to 8-bit", "Pack to 10-bit"]))
   tab = open_diagram(diagram)
   expect tab.count(css(".all-clear")) == 0 and hides_fault_on(tab, "Photo → Monitor")
   tab.click("Insert all clean chains")
@@ -113,7 +109,7 @@ test "a fault that doesn't show is named at each stage after it, and at no other
   expect tab.texts(css("#verdict span"))
     == ["4.0% too dark", "87.6% too bright", "off by up to 73 levels in 255"]
   tab.click("Insert all chains")
-  tab.click("Converters on Weather icon → Icon zoom")
+  select_wire(tab, "Weather icon → Icon zoom")
   for name in ["Unpremultiply", "sRGB sampler", "Premultiply"] { tab.click("Take out {name}") }
   for stage in ["Icon zoom", "Monitor"] {
     tab.type("Stage to test", stage)
