@@ -2,7 +2,7 @@
 import test_tabs { BrowserTab, css, open_tab }
 import ./helpers { open_diagram, open_example, select_wire }
 import ./rules/format { Format }
-import ./rules/helpers as diagrams { deep, hdr, in_a_row }
+import ./rules/helpers as diagrams { deep, hdr, in_a_row, video_through_shrink }
 import ./rules/stage { Point, Stage }
 
 with test_tabs
@@ -13,18 +13,8 @@ fn clip_on(wire: Str) -> List<Text> {
 
 fn said_to_clip(tab: BrowserTab) -> List<Text> { tab.texts(css(".cautions p", showing: "clip")) }
 
-fn open_video_through(shrink: Format) -> BrowserTab {
-  var diagram = in_a_row([(:buffer(:video), hdr), (:scale(100), shrink), (:output, hdr)])
-  for column, name in ["Video", "Shrink", "Monitor"] {
-    place = Point { x: F64(column * 304) }
-    diagram.replace_stage(column + 1, Stage { ..diagram.stage(column + 1), name, place })
-  }
-
-  open_diagram(diagram)
-}
-
 test "an sRGB scaler clips PQ video, though every wire is clean and green" {
-  tab = open_video_through(deep)
+  tab = open_diagram(video_through_shrink(hdr, deep, hdr))
   expect said_to_clip(tab) == clip_on("Video → Shrink")
   tab.click("Insert all clean chains")
   expect said_to_clip(tab) == clip_on("Video → Shrink")
@@ -35,7 +25,7 @@ test "an sRGB scaler clips PQ video, though every wire is clean and green" {
 
 test "a scaler in 16F clips nothing, unless a converter does on the way" {
   set_time_limit(120s)
-  tab = open_video_through(Format(:linear, :half, :opaque))
+  tab = open_diagram(video_through_shrink(hdr, Format(:linear, :half, :opaque), hdr))
   tab.click("Insert all chains")
   expect tab.is_visible("Inserted converters cost 16") and tab.count(css(".finding")) == 0
   expect said_to_clip(tab) == []

@@ -1,7 +1,9 @@
 import ../rules/converter { Converter }
 import ../rules/findings { check_wires }
 import ../rules/format { Pattern }
-import ../rules/helpers { Sketch, client, first_wire, in_a_row, linear, screen, set_format }
+import ../rules/helpers {
+  Sketch, add_named, client, first_wire, in_a_row, linear, screen, set_format,
+}
 import ../rules/mending { insert_proposal }
 import ../rules/stage { Kind }
 import ../rules/stock { stock_chain }
@@ -15,7 +17,7 @@ fn last_frame(diagram: Diagram, id: Int = 2) -> Frame {
 
 fn glass_over_bars(window: Format, blend: Format, opacity: stage.Opacity = 100) -> Diagram {
   var diagram = in_a_row([(:buffer(:window), window), (:blend(opacity), blend)])
-  bars = diagram.add_stage(Stage { name: "", kind: :buffer(:video), format: blend })
+  bars = add_named(edit diagram, "", :buffer(:video), blend)
   diagram.connect(bars, Socket(2, :bottom))
   diagram
 }

@@ -1,4 +1,4 @@
-import ./helpers { client, deep, first_wire, in_a_row, linear, screen }
+import ./helpers { add_named, client, deep, first_wire, in_a_row, linear, screen }
 import ./stock { stock_chain }
 import ./stage { Stage }
 
@@ -35,7 +35,7 @@ test "each narrow converter is listed though its own wire widens again" {
 
 test "a blend is listed for each layer that it narrows" {
   var diagram = in_a_row([(:buffer(:icon), linear), (:blend(100), client)])
-  bottom = diagram.add_stage(Stage { name: "", kind: :buffer(:night), format: deep })
+  bottom = add_named(edit diagram, "", :buffer(:night), deep)
   diagram.connect(bottom, Socket(2, :bottom))
   expect described(diagram)
     == ["Blend 16 to 8, widened by nothing", "Blend 10 to 8, widened by nothing"]

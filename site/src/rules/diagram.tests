@@ -1,6 +1,6 @@
 import ./examples { Example }
 import ./format { Format }
-import ./helpers { client, first_wire, in_a_row, screen }
+import ./helpers { add_named, client, first_wire, in_a_row, screen }
 import ./stock { stock_chain }
 import ./stage { Kind }
 
@@ -67,7 +67,7 @@ test "no edits make a loop, and just the stages that reach a blend or an output 
   var diagram = pipeline()
   for change in edits {
     match change {
-      :add(kind, format) => _ = diagram.add_stage(Stage { name: "", kind, format })
+      :add(kind, format) => _ = add_named(edit diagram, "", kind, format)
       :remove(id) => diagram.remove_stage(id)
       :connect(from, to, inlet) => diagram.connect(from, Socket(to, inlet)) catch _ { continue }
       :disconnect(to, inlet) => diagram.disconnect(Socket(to, inlet))

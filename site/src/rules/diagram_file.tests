@@ -1,7 +1,7 @@
 import ./converter { Cost }
 import ./examples { Example }
 import ./format { Depth, Pattern }
-import ./helpers { client }
+import ./helpers { add_named, client }
 import ./mending { insert_all_chains }
 import ./stage { Inlet, Kind }
 import ./stock { stock_converters }
@@ -85,7 +85,7 @@ type Edit =
 fn apply(edit diagram: Diagram, change: Edit) {
   match change {
     :open(example) => diagram = example.diagram(converters: diagram.converters)
-    :add(kind) => _ = diagram.add_stage(Stage { name: "", kind, format: client })
+    :add(kind) => _ = add_named(edit diagram, "", kind, client)
     :remove(id) => diagram.remove_stage(id)
     :connect(from, to, inlet) => diagram.connect(from, Socket(to, inlet)) catch _ { return }
     :append(pick, name) => {

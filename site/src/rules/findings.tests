@@ -1,5 +1,7 @@
 import ./format { Format }
-import ./helpers { client, deep, first_wire, in_a_row, linear, read_any_depth, screen, set_format }
+import ./helpers {
+  add_named, client, deep, first_wire, in_a_row, linear, read_any_depth, screen, set_format,
+}
 import ./mending { insert_proposal }
 import ./stock { stock_chain }
 import ./stage { Stage }
@@ -56,7 +58,7 @@ test "a chain that dropped alpha becomes a fault once a blend is wired after it"
   var diagram = in_a_row([(:buffer(:icon), client), (:scale(200), linear)])
   insert_proposal(edit diagram, first_wire)
   expect check_wires(diagram) == []
-  blend = diagram.add_stage(Stage { name: "", kind: :blend(100), format: linear })
+  blend = add_named(edit diagram, "", :blend(100), linear)
   diagram.connect(2, Socket(blend, :bottom))
   expect check_wire(diagram, first_wire)?.fault == :drops_transparency(0)
   insert_proposal(edit diagram, first_wire)

@@ -2,7 +2,7 @@
 import ./converter { Converter }
 import ./diagram { Diagram, Socket }
 import ./format { Alpha, Curve, Depth, Format, Pattern }
-import ./stage { Kind, Point, Stage }
+import ./stage { Card, Kind, Point, Stage }
 import ./stock { stock_converters }
 
 pub const client = Format(:srgb, :eight, :premultiplied)
@@ -16,46 +16,47 @@ pub const old_photo = Format(:gamma22, :eight, :opaque)
 // The wire into the second stage of a row or a fan, unless that stage is a blend.
 pub const first_wire = Socket(2, :main)
 
-// Wires the stages one after another, each into its first socket. Their ids count from 1.
-pub fn in_a_row(stages: [(Kind, Format)]) -> Diagram {
+// Ids count from 1, and each stage gets a column of its own, so that a page test can click it.
+pub fn add_named(edit diagram: Diagram, name: Str, kind: Kind, format: Format) -> Int {
+  place = Point { x: F64(diagram.stages.size * 304) }
+  diagram.add_stage(Stage { name, kind, format, place })
+}
+
+// Wires the stages one after another, each into its first socket. The page calls a stage that's
+// given no name by its kind.
+pub fn in_a_row(stages: [(Kind, Format)], names: [Str] = []) -> Diagram {
   var diagram = Diagram()
-  for (kind, format) in stages {
-    id = diagram.add_stage(Stage { name: "", kind, format })
+  for i, (kind, format) in stages {
+    id = add_named(edit diagram, names.get(i) else "", kind, format)
     if kind.inlets().first() is some(inlet) { diagram.connect(id - 1, Socket(id, inlet)) }
   }
 
   diagram
 }
 
-// Each stage gets a column of its own, so that a page test can click it.
-fn add_named(edit diagram: Diagram, name: Str, kind: Kind, format: Format) -> Int {
-  place = Point { x: F64(diagram.stages.size * 304) }
-  diagram.add_stage(Stage { name, kind, format, place })
-}
-
 pub fn window_to_screenshot(scaler_format: Format = linear) -> Diagram {
-  var diagram = Diagram()
-  window = add_named(edit diagram, "Window", :buffer(:window), client)
-  scaler = add_named(edit diagram, "Scaler", :scale(125), scaler_format)
-  screenshot = add_named(edit diagram, "Screenshot", :output, straight)
-  diagram.connect(window, Socket(scaler, :main))
-  diagram.connect(scaler, Socket(screenshot, :main))
-  diagram
+  in_a_row([(:buffer(:window), client), (:scale(125), scaler_format), (:output, straight)], names: [
+    "Window", "Scaler", "Screenshot",
+  ])
 }
 
 pub fn photo_to_monitor(photo: Format, monitor: Format) -> Diagram {
-  photo_into(photo, "Monitor", :output, monitor)
+  in_a_row([(:buffer(:night), photo), (:output, monitor)], names: ["Photo", "Monitor"])
 }
 
 pub fn photo_to_scaler(photo: Format) -> Diagram {
-  photo_into(photo, "Scaler", :scale(125), linear)
+  in_a_row([(:buffer(:night), photo), (:scale(125), linear)], names: ["Photo", "Scaler"])
 }
 
-fn photo_into(photo: Format, name: Str, kind: Kind, format: Format) -> Diagram {
-  var diagram = Diagram()
-  source = add_named(edit diagram, "Photo", :buffer(:night), photo)
-  diagram.connect(source, Socket(add_named(edit diagram, name, kind, format), :main))
-  diagram
+pub fn video_through_shrink(
+  video: Format,
+  shrink: Format,
+  monitor: Format,
+  card: Card = :video,
+) -> Diagram {
+  in_a_row([(:buffer(card), video), (:scale(100), shrink), (:output, monitor)], names: [
+    "Video", "Shrink", "Monitor",
+  ])
 }
 
 // Desktop is an opaque blend, and its id is 3.
