@@ -1,7 +1,7 @@
 // Runs the test pictures through a diagram twice: once as it's wired, and once without error.
 import ../rules/diagram { Diagram, Socket }
 import ../rules/format { Format }
-import ../rules/stage { Inlet, Stage }
+import ../rules/stage { Stage }
 import ./cards { draw_card }
 import ./picture { Picture }
 import ./pixel { Pixel, light }

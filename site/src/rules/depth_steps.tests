@@ -1,6 +1,5 @@
 import ./helpers { add_named, client, deep, first_wire, in_a_row, linear, screen }
 import ./stock { stock_chain }
-import ./stage { Stage }
 
 fn described(diagram: Diagram) -> List<Text> {
   depth_losses(diagram).map(loss => {

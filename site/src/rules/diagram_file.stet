@@ -2,7 +2,7 @@
 import json { Json }
 import ./converter { Converter, can_be_listed, is_proper_list }
 import ./diagram { Diagram, Socket, Wire, are_joined, is_known }
-import ./flow { are_among, has_no_loop }
+import ./flow { has_no_loop }
 import ./stage { Stage }
 import ./stock { as_listed }
 

@@ -4,7 +4,6 @@ import ./helpers {
 }
 import ./mending { insert_proposal }
 import ./stock { stock_chain }
-import ./stage { Stage }
 
 test "wires that match have no findings" {
   expect check_wires(in_a_row([(:buffer(:icon), client), (:scale(200), client)])) == []

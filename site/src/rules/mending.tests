@@ -5,7 +5,7 @@ import ./helpers {
   read_any_depth, remove_picked, screen,
 }
 import ./report { Report }
-import ./stock { stock_chain, stock_converters }
+import ./stock { stock_chain }
 
 test "inserting all chains goes on past a wire that has none, and leaves a costly one that works" {
   var diagram = in_a_row([

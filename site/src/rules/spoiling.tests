@@ -1,5 +1,8 @@
+import ./cautions { cautions }
+import ./findings { check_wire }
 import ./format { Curve, Depth }
-import ./helpers { hdr, screen }
+import ./helpers { Sketch, first_wire, hdr, in_a_row, linear, old_photo, read_any_depth, screen }
+import ./mending { insert_all_chains }
 import ./stock { stock_chain }
 
 fn reason(source: (Curve, Depth), gives: (Curve, Depth), stage: (Curve, Depth)) -> Reason? {
@@ -36,4 +39,32 @@ test "the first converter that spoils is found, and a loss of depth may be none"
     == Spoiler { at: 1, gives: Format(:linear, :eight, :opaque), reason: :linear_light }
   clean = stock_chain(["Widen to 16F", "Decode PQ", "Encode sRGB", "Pack to 8-bit"])
   expect ends.first_spoiler(clean) is none and ends.first_spoiler([]) is none
+}
+
+test "a chain that ends in narrow linear light spoils, if its stage reads any depth" {
+  var diagram = in_a_row([(:buffer(:night), old_photo), (:scale(200), linear)])
+  read_any_depth(edit diagram, 2)
+  insert_all_chains(edit diagram)
+  expect cautions(diagram) == []
+  expect check_wire(diagram, first_wire)?.spoiler?.reason == :linear_light
+}
+
+test "a chain's narrowest linear light spoils, unless one of its ends is cautioned for as narrow" (
+  sketch: Sketch,
+) {
+  diagram = sketch.diagram()
+  said = cautions(diagram)
+  for socket, wire in diagram.wires {
+    var format = diagram.stage(wire.from).format, bits = 16
+    for converter in wire.chain {
+      format = converter.output(format)
+      if format.curve == :linear { bits = min(bits, format.depth.bits) }
+    }
+
+    if bits == 16 or check_wire(diagram, socket)?.spoiler is not none { continue }
+    expect [diagram.stage(wire.from), diagram.stage(socket.stage)].any(end => {
+      own = end.format.depth.bits
+      own <= bits and said.has("{end.title()} holds linear light in {own} bits, so shadows band.")
+    })
+  }
 }

@@ -3,8 +3,8 @@ import ./helpers {
   Picks, Sketch, client, first_wire, in_a_row, linear, remove_picked, screen, set_format,
 }
 import ./mending { insert_all_chains, insert_proposal }
-import ./stage { Kind, Stage }
-import ./stock { stock_chain, stock_converters }
+import ./stage { Kind }
+import ./stock { stock_chain }
 
 test "a difference in depth alone has no symptom" {
   expect misreading("Panel", Pattern { depth: :six }, screen)

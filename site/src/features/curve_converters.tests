@@ -1,11 +1,11 @@
 // Follows a converter that changes the curve, which has to say what alpha it takes.
 import json
 import test_tabs { BrowserTab, css, open_tab, role }
-import ./rules/converter { Converter }
-import ./rules/diagram_file { write_diagram }
-import ./rules/examples { Example }
-import ./rules/format { Pattern }
-import ./rules/helpers { all_patterns, could_hide_fringes }
+import ../rules/converter { Converter }
+import ../rules/diagram_file { write_diagram }
+import ../rules/examples { Example }
+import ../rules/format { Pattern }
+import ../rules/helpers { all_patterns, could_hide_fringes }
 
 with test_tabs
 

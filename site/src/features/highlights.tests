@@ -1,9 +1,8 @@
 // Follows HDR pixels through a diagram, and reads where the page says that they clip.
 import test_tabs { BrowserTab, css, open_tab }
-import ./helpers { open_diagram, open_example, select_wire }
-import ./rules/format { Format }
-import ./rules/helpers as diagrams { deep, hdr, in_a_row, video_through_shrink }
-import ./rules/stage { Point, Stage }
+import ../helpers { open_diagram, open_example, select_wire }
+import ../rules/format { Format }
+import ../rules/helpers as diagrams { deep, hdr, video_through_shrink }
 
 with test_tabs
 

@@ -1,6 +1,6 @@
 // Gives Icon zoom, in the first example, another source after its wire has been mended.
-import test_tabs { BrowserTab, css, open_tab }
-import ./helpers { chain_on, open_mended }
+import test_tabs { css }
+import ../helpers { chain_on, open_mended }
 
 with test_tabs
 

@@ -1,12 +1,11 @@
 // Builds a chain once, and gives it to the mismatches that are like its wire.
 import test_tabs { BrowserTab, css, open_tab, role }
-import ./helpers { chain_on, open_diagram, select_wire }
-import ./rules/diagram { Diagram, Socket }
-import ./rules/format { Format }
-import ./rules/helpers as diagrams {
+import ../helpers { chain_on, open_diagram, select_wire }
+import ../rules/diagram { Diagram, Socket }
+import ../rules/helpers as diagrams {
   fanned_out, first_wire, hdr, linear, screen, straight, three_windows,
 }
-import ./rules/stock { stock_chain }
+import ../rules/stock { stock_chain }
 
 with test_tabs
 

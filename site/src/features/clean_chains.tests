@@ -1,15 +1,13 @@
 // Follows chains that spoil the picture, and the clean ones that are offered, as the page shows
 // them.
 import test_tabs { BrowserTab, css, open_tab }
-import ./helpers { matches, open_diagram, open_example, select_wire }
-import ./rules/diagram { Socket }
-import ./rules/format { Format }
-import ./rules/helpers as diagrams {
+import ../helpers { matches, open_diagram, open_example, select_wire }
+import ../rules/format { Format }
+import ../rules/helpers as diagrams {
   deep, first_wire, hdr, old_photo, photo_to_monitor, photo_to_scaler, read_any_depth, screen,
   window_on_hdr_desktop,
 }
-import ./rules/stage { Stage }
-import ./rules/stock { stock_chain }
+import ../rules/stock { stock_chain }
 
 with test_tabs
 

@@ -1,15 +1,15 @@
 // Follows a see-through window to the stages that need its transparency, as the page shows it.
 import test_tabs { BrowserTab, css, open_tab }
-import ./helpers { matches, open_diagram }
-import ./pixels/picture { height, width }
-import ./rules/diagram { Socket }
-import ./rules/diagram_file { write_diagram }
-import ./rules/format { Format }
-import ./rules/helpers as diagrams {
+import ../helpers { matches, open_diagram }
+import ../pixels/picture { height, width }
+import ../rules/diagram { Socket }
+import ../rules/diagram_file { write_diagram }
+import ../rules/format { Format }
+import ../rules/helpers as diagrams {
   client, first_wire, straight, window_on_desktop, window_to_screenshot,
 }
-import ./rules/stage { Stage }
-import ./rules/stock { stock_chain }
+import ../rules/stage { Stage }
+import ../rules/stock { stock_chain }
 
 with test_tabs
 
