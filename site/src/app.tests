@@ -28,6 +28,8 @@ test "the help opens at its top on a phone" {
 }
 
 test "random use doesn't break the page" {
+  // Any of the steps may draw every swatch again.
   set_time_limit(5m)
+
   open_tab("/").run_random_steps(60)
 }

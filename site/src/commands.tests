@@ -24,7 +24,6 @@ test "the keys delete, undo and redo, but leave a field its own Delete" {
 const icon_wire = "Converters on Weather icon → Icon zoom"
 
 test "Backspace in a menu, or Delete on a converter, leaves the selected wire" {
-  set_time_limit(120s)
   tab = open_mended()
   tab.click(icon_wire)
   tab.click("Add a converter by hand")
@@ -37,7 +36,6 @@ test "Backspace in a menu, or Delete on a converter, leaves the selected wire" {
 }
 
 test "the keys leave a stage alone from the list or a swatch, and delete a wire that's clicked" {
-  set_time_limit(120s)
   tab = open_mended()
   tab.click(css("#stage-4"))
   tab.click("Converters")
@@ -55,7 +53,9 @@ test "the keys leave a stage alone from the list or a swatch, and delete a wire 
 fn count_parts(tab: BrowserTab) -> Int { tab.count(css(".stage, .wire")) }
 
 test "wherever Tab takes the focus off the board, neither key deletes the selection" {
+  // Three keys are pressed at each of more than twenty stops.
   set_time_limit(5m)
+
   (part, topic) = each(
     ("#stage-2", "Mismatches 1"),
     ("#socket-2-main", "Depth losses 1"),
@@ -83,7 +83,9 @@ test "wherever Tab takes the focus off the board, neither key deletes the select
 }
 
 test "after any click or tap on a stage or a wire, either key deletes it, wherever the focus was" {
+  // Each of a run's eight deletions, and its Undo, draws every swatch again.
   set_time_limit(5m)
+
   (is_phone, key) = each((false, "delete"), (true, "backspace"))
   tab = open_blank_tab()
   if is_phone { tab.add_touch_screen() }

@@ -67,7 +67,6 @@ test "a saved diagram with a forged converter is set aside" {
 }
 
 test "an example that holds a deleted converter is kept, as is another that takes its name" {
-  set_time_limit(120s)
   tab = open_tab("/")
   tab.click("Converters")
   tab.click("Edit Drop alpha")

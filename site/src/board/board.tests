@@ -59,7 +59,6 @@ fn headings(tab: BrowserTab, act: fn()) -> List<(Int, Int)> {
 }
 
 test "whichever way a drag moves a stage or the board, an arrow key does too" {
-  set_time_limit(120s)
   tab = open_tab("/")
   target = css(each("#stage-5", "#board"))
   by_key =

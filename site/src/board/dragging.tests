@@ -54,7 +54,6 @@ test "a click on a socket keeps its wire, though another stage is beside it" {
 }
 
 test "a wire that's dropped anywhere on a stage goes to it, and not to its neighbor" {
-  set_time_limit(120s)
   tab = open_with_desktop_at(each(146.0, 462.0), 0.0)
   for (id, socket) in [(4, "Icon zoom"), (5, "Desktop, top layer")] {
     target = css("#stage-{id}")

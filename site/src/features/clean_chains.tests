@@ -72,7 +72,6 @@ test "a clean chain is offered beside a proposal that spoils, and draws the refe
 }
 
 test "the page says if the list allows no clean chain, until it does" {
-  set_time_limit(120s)
   tab = open_diagram(photo_to_monitor(old_photo, screen))
   tab.click("Converters")
   tab.click("Edit Widen to 16F")
@@ -90,7 +89,6 @@ test "the page says if the list allows no clean chain, until it does" {
 }
 
 test "a new converter that makes a clean chain as cheap as the proposal takes its place" {
-  set_time_limit(120s)
   tab = open_diagram(photo_to_monitor(old_photo, deep))
   expect offers(tab)[0] == "Pack to 10-bit, Decode 2.2, Encode sRGB; Cheapest chain: 8"
   tab.click("Converters")
@@ -124,7 +122,6 @@ test "a stage that reads other depths is an end in the format that it declares" 
 }
 
 test "a wire that works but spoils is listed, and is no mismatch" {
-  set_time_limit(120s)
   tab = open_diagram(photo_to_monitor(hdr, screen))
   tab.click("Insert all chains")
   expect tab.is_visible("Inserted converters cost 12") and tab.is_visible("Mismatches 0")
@@ -143,7 +140,6 @@ test "a wire that works but spoils is listed, and is no mismatch" {
 }
 
 test "chains that suit a narrow stage spoil once it's declared deeper" {
-  set_time_limit(120s)
   tab = open_tab("/")
   open_example(tab, "Hidden bottleneck")
   expect tab.count(css(".finding")) == 0
@@ -184,7 +180,6 @@ test "a clean wire is offered a cheaper clean chain, and never one that spoils" 
 }
 
 test "a costly wire that spoils is offered both prices, each with its own button" {
-  set_time_limit(120s)
   (button, cost) = each(("Replace chain", 2), ("Use clean chain", 5))
   tab = open_by_hand(deep, ["Decode sRGB", "Widen to 16F", "Widen to 16F"])
   expect offers(tab) == [
@@ -201,7 +196,6 @@ test "a chain that's both the cheapest and clean is offered once" {
 }
 
 test "inserting all clean chains costs what it says, and is one step to undo" {
-  set_time_limit(120s)
   tab = open_diagram(window_on_hdr_desktop())
   expect offers(tab) == [
     "Unpremultiply, Pack to 8-bit, sRGB sampler, Premultiply; Cheapest chain: 7",
@@ -229,7 +223,6 @@ test "Insert all clean chains is hidden where every proposal is clean" {
 }
 
 test "both prices fit a phone, and either clean button works from the keyboard" {
-  set_time_limit(120s)
   tab = open_diagram(photo_to_monitor(hdr, screen))
   tab.resize(390, 800)
   expect not tab.overflows_horizontally(css("html"))

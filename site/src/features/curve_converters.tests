@@ -22,7 +22,6 @@ fn describe(fields: [(Str, Str)]) -> BrowserTab {
 }
 
 test "a new decode is saved only once it says what alpha it takes" {
-  set_time_limit(120s)
   (alpha, cost) = each(("straight", 19), ("premultiplied", 9))
   tab = describe([("Takes curve", "sRGB"), ("Gives curve", "Linear"), ("Gives depth", "16F")])
   expect tab.count(css(".converter")) == 14
@@ -36,7 +35,6 @@ test "a new decode is saved only once it says what alpha it takes" {
 }
 
 test "a converter that leaves the curve alone may take any alpha" {
-  set_time_limit(120s)
   curve = each("", "sRGB")
   curves: List<(Str, Str)> = if curve.is_empty() {
     []
@@ -51,7 +49,6 @@ test "a converter that leaves the curve alone may take any alpha" {
 }
 
 test "a file's decode that takes any alpha works as it did, and is named until it's edited" {
-  set_time_limit(120s)
   var diagram = Example.fringes.diagram()
   gives = Pattern { curve: :linear, depth: :half }
   diagram.put_converter("My decode", Converter("My decode", 1, Pattern { curve: :srgb }, gives))
@@ -78,6 +75,7 @@ test "a file's decode that takes any alpha works as it did, and is named until i
 }
 
 test "the form objects to every converter that could hide fringes, and to no other" {
+  // A hundred forms are filled in, which takes most of the usual 30 seconds.
   set_time_limit(120s)
 
   // Once a save has been refused, the form gives its objection after each change.

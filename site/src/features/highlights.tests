@@ -23,7 +23,6 @@ test "an sRGB scaler clips PQ video, though every wire is clean and green" {
 }
 
 test "a scaler in 16F clips nothing, unless a converter does on the way" {
-  set_time_limit(120s)
   tab = open_diagram(video_through_shrink(hdr, Format(:linear, :half, :opaque), hdr))
   tab.click("Insert all chains")
   expect tab.is_visible("Inserted converters cost 16") and tab.count(css(".finding")) == 0
@@ -37,7 +36,6 @@ test "a scaler in 16F clips nothing, unless a converter does on the way" {
 }
 
 test "Washed-out video clips only on the way to its panel, and Dark fringes has no HDR" {
-  set_time_limit(120s)
   tab = open_tab("/")
   expect said_to_clip(tab) == []
   open_example(tab, "Washed-out video")

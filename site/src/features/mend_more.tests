@@ -28,7 +28,6 @@ fn with_mail_built() -> Diagram {
 }
 
 test "a mismatch that's alike gets the chain in place of its own, and one that isn't is left" {
-  set_time_limit(120s)
   tab = open_tab("/")
   tab.click("Insert chain on Notes window → Desktop, top layer")
   select_wire(tab, "Notes window → Desktop, top layer")
@@ -43,7 +42,6 @@ test "a mismatch that's alike gets the chain in place of its own, and one that i
 }
 
 test "a chain that's built by hand is copied in one step, and each copy is its wire's own" {
-  set_time_limit(120s)
   tab = open_diagram(three_windows())
   tab.click(mail)
   for name in by_hand {
@@ -70,7 +68,6 @@ test "a chain that's built by hand is copied in one step, and each copy is its w
 }
 
 test "a wire that works is left alone, and one from another format isn't alike" {
-  set_time_limit(120s)
   var diagram = with_mail_built()
   diagram.set_chain(Socket(4, :bottom), stock_chain(sampled))
   tab = open_diagram(diagram)
@@ -89,7 +86,6 @@ test "a wire that works is left alone, and one from another format isn't alike" 
 }
 
 test "a socket that takes another format, or other depths too, isn't alike" {
-  set_time_limit(120s)
   var diagram = fanned_out("Game", linear, [
     ("Left", :output, screen),
     ("Right", :output, screen),
@@ -112,7 +108,6 @@ test "a socket that takes another format, or other depths too, isn't alike" {
 }
 
 test "a chain that spoils is copied too, and the tab's 0 isn't green until both wires are clean" {
-  set_time_limit(120s)
   var diagram = fanned_out("Photo", hdr, [("Left", :output, screen), ("Right", :output, screen)])
   diagram.set_chain(first_wire, stock_chain(["Decode PQ", "Encode sRGB", "Pack to 8-bit"]))
   tab = open_diagram(diagram)
@@ -131,7 +126,6 @@ test "a chain that spoils is copied too, and the tab's 0 isn't green until both 
 }
 
 test "a chain that drops alpha is neither offered nor given to a blend's wire" {
-  set_time_limit(120s)
   var diagram = fanned_out("Window", straight, [
     ("Left", :output, screen),
     ("Right", :output, screen),
@@ -148,7 +142,6 @@ test "a chain that drops alpha is neither offered nor given to a blend's wire" {
 }
 
 test "the button fits a phone, works from the keyboard, and leaves the focus in the settings" {
-  set_time_limit(120s)
   tab = open_diagram(with_mail_built())
   tab.resize(390, 800)
   tab.press_in("Converters on {mail}", "enter")

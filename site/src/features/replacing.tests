@@ -44,7 +44,6 @@ fn downloaded(tab: BrowserTab) -> Diagram? {
 }
 
 test "every control that would replace someone's own work asks first, and abides by the answer" {
-  set_time_limit(120s)
   var mine = Example.fringes.diagram()
   insert_all_chains(edit mine)
   restored = copy mine
@@ -67,7 +66,6 @@ test "every control that would replace someone's own work asks first, and abides
 }
 
 test "an example keeps a price that another tab sets while the question is open" {
-  set_time_limit(120s)
   (first, second) = (open_tab("/"), open_tab("/"))
   first.click("Add Blend")
   open_example(first, "Matched but wrong")
@@ -114,7 +112,6 @@ fn offers_own_work(tab: BrowserTab) -> Bool {
 }
 
 test "a replaced diagram can be downloaded after another tab has ended Undo" {
-  set_time_limit(120s)
   first = replace_own_work()
   second = open_tab("/")
   second.press_in(css("#stage-1"), "left")
@@ -123,14 +120,15 @@ test "a replaced diagram can be downloaded after another tab has ended Undo" {
 }
 
 test "a replaced diagram can be downloaded after an example that needed no question" {
-  set_time_limit(120s)
   tab = replace_own_work()
   open_example(tab, "Empty diagram")
   expect tab.count(css(".stage")) == 0 and offers_own_work(tab)
 }
 
 test "a replaced diagram can be downloaded after 1,000 more changes" {
+  // The changes are real key presses, which take about two minutes.
   set_time_limit(10m)
+
   tab = replace_own_work()
   tab.click("Mismatches 0")
 
@@ -168,7 +166,9 @@ fn edit_elsewhere(tab: BrowserTab) {
 }
 
 test "the page offers just what the latest Replace took away, whatever has happened since" {
+  // Each of a run's fifteen events is followed by a download.
   set_time_limit(5m)
+
   (first, seed) = each((Control.example, 1), (Control.file, 2), (Control.restore, 3))
   tab = open_diagram(Diagram())
   var taken: Text? = none
@@ -197,7 +197,6 @@ test "the page offers just what the latest Replace took away, whatever has happe
 }
 
 test "the question promises only the download, which fits a phone and works from the keyboard" {
-  set_time_limit(120s)
   promise = "You can download what this replaces, with its converters, until you leave the page or press Replace again."
   tab = open_tab("/")
   tab.resize(320, 700)

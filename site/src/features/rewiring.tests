@@ -7,7 +7,6 @@ with test_tabs
 const mended_chain: List<Text> = ["Unpremultiply", "sRGB sampler", "Premultiply"]
 
 test "a source that's chosen from the list gets the wire's chain, and each is one step to undo" {
-  set_time_limit(120s)
   tab = open_mended()
   tab.click(css("#stage-4"))
   tab.type("Input", "Notes window")
@@ -34,7 +33,6 @@ test "arrowing down the list of sources and back leaves the chain as it was" {
 }
 
 test "a dragged wire keeps a chain that no longer fits, and Not wired removes it" {
-  set_time_limit(120s)
   tab = open_mended()
   tab.click(css("#stage-4"))
   tab.drag(css("#outlet-5"), css("#stage-4"))

@@ -25,7 +25,6 @@ test "every loss is listed in a pipeline that ends as deep as it began" {
 }
 
 test "a loss says if its converter spoils, and a click anywhere on it selects its wire" {
-  set_time_limit(120s)
   tab = open_tab("/")
   open_example(tab, "Hidden bottleneck")
   tab.click("Depth losses 2")

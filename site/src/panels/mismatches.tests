@@ -91,7 +91,6 @@ test "a long chain is shown and inserted on the way into every kind of socket" {
 
 // None of these chains changes a pixel by more than a level.
 test "every green mark shows over a clean wire, however costly, and none over any other" {
-  set_time_limit(120s)
   (chain, is_clean) = each(
     ("Pack to 10-bit", true),
     ("Widen to 16F, Pack to 10-bit", true),

@@ -104,7 +104,6 @@ test "neither the verdict nor the banner is green over a wire that's packed to 8
 }
 
 test "a fault that doesn't show is named at each stage after it, and at no other" {
-  set_time_limit(120s)
   tab = open_tab("/")
   expect tab.texts(css("#verdict span"))
     == ["4.0% too dark", "87.6% too bright", "off by up to 73 levels in 255"]
