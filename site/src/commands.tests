@@ -21,6 +21,19 @@ test "the keys delete, undo and redo, but leave a field its own Delete" {
   expect tab.count(css(".stage")) == 5
 }
 
+test "F shows everything and Escape deselects, from the side panel too" {
+  tab = open_tab("/")
+  as_opened = tab.bounding_boxes(css(".stage"))
+  tab.click(css("#stage-4"))
+  tab.click("Zoom in")
+  tab.click("Converters")
+  expect tab.bounding_boxes(css(".stage")) != as_opened
+  tab.press("f")
+  expect tab.bounding_boxes(css(".stage")) == as_opened and tab.is_visible(css("#inspector"))
+  tab.press("escape")
+  expect tab.count(css("#inspector")) == 0
+}
+
 const icon_wire = "Converters on Weather icon → Icon zoom"
 
 test "Backspace in a menu, or Delete on a converter, leaves the selected wire" {

@@ -17,6 +17,11 @@ pub fn open_diagram(diagram: Diagram) -> BrowserTab {
   tab
 }
 
+pub fn open_file(tab: BrowserTab, diagram: Diagram) {
+  tab.add_file("diagram.json", "application/json", write_diagram(diagram))
+  tab.type("Open", "diagram.json")
+}
+
 // Opens Dark fringes, and inserts all its chains.
 pub fn open_mended() -> BrowserTab {
   tab = open_tab("/")

@@ -1,11 +1,12 @@
 // Follows a converter that changes the curve, which has to say what alpha it takes.
 import json
 import test_tabs { BrowserTab, css, open_tab, role }
+import ../helpers { open_file }
 import ../rules/converter { Converter }
 import ../rules/diagram_file { write_diagram }
 import ../rules/examples { Example }
 import ../rules/format { Pattern }
-import ../rules/helpers { all_patterns, could_hide_fringes }
+import ../rules/helpers as diagrams { all_patterns, could_hide_fringes }
 
 with test_tabs
 
@@ -54,8 +55,7 @@ test "a file's decode that takes any alpha works as it did, and is named until i
   diagram.put_converter("My decode", Converter("My decode", 1, Pattern { curve: :srgb }, gives))
   caution = "My decode changes the curve, but takes any alpha. {explanation}"
   tab = open_tab("/")
-  tab.add_file("mine.json", "application/json", write_diagram(diagram))
-  tab.type("Open", "mine.json")
+  open_file(tab, diagram)
   tab.click("Download")
   expect tab.downloads()[0].text() == json.pretty(write_diagram(diagram))
   expect tab.texts(css(".cautions p")) == [caution]

@@ -2,7 +2,7 @@
 import json
 import random
 import test_tabs { BrowserTab, css, open_tab, wait }
-import ../helpers { open_diagram, open_example }
+import ../helpers { open_diagram, open_example, open_file }
 import ../rules/converter { Converter }
 import ../rules/diagram { Diagram }
 import ../rules/diagram_file { read_diagram, write_diagram }
@@ -27,10 +27,7 @@ type Control = example | file | restore
 fn use(tab: BrowserTab, control: Control) {
   match control {
     :example => open_example(tab, "Empty diagram")
-    :file => {
-      tab.add_file("theirs.json", "application/json", write_diagram(Example.video.diagram()))
-      tab.type("Open", "theirs.json")
-    }
+    :file => open_file(tab, Example.video.diagram())
     :restore => {
       tab.click("Converters")
       tab.click("Restore the stock converters")
@@ -102,6 +99,7 @@ fn replace_own_work() -> BrowserTab {
   tab.click("Cancel")
   expect offered_file(tab) is none
   open_example(tab, "Hidden bottleneck")
+  expect tab.texts(css("dialog h2")) == ["Replace your diagram?"]
   tab.click("Replace")
   tab
 }
@@ -109,6 +107,19 @@ fn replace_own_work() -> BrowserTab {
 fn offers_own_work(tab: BrowserTab) -> Bool {
   mine = read_diagram(offered_file(tab) else return false) else return false
   mine.stages.size == 8 and mine.converters[0] == Converter { ..stock_converters[0], cost: 9 }
+}
+
+test "a replaced diagram is still offered once Undo has brought it back, but not after a reload" {
+  tab = replace_own_work()
+  tab.click("Undo")
+  expect tab.count(css(".stage")) == 8
+  tab.click("Download")
+  expect offers_own_work(tab)
+  files = tab.downloads()
+  expect files.map(it => it.name) == ["plumbing.json", "plumbing-replaced.json"]
+  expect files[0].body == files[1].body
+  tab.reload()
+  expect offered_file(tab) is none
 }
 
 test "a replaced diagram can be downloaded after another tab has ended Undo" {

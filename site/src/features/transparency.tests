@@ -1,9 +1,8 @@
 // Follows a see-through window to the stages that need its transparency, as the page shows it.
 import test_tabs { BrowserTab, css, open_tab }
-import ../helpers { matches, open_diagram }
+import ../helpers { matches, open_diagram, open_file }
 import ../pixels/picture { height, width }
 import ../rules/diagram { Socket }
-import ../rules/diagram_file { write_diagram }
 import ../rules/format { Format }
 import ../rules/helpers as diagrams {
   client, first_wire, straight, window_on_desktop, window_to_screenshot,
@@ -49,8 +48,7 @@ test "a file's chains that drop an output's alpha are kept, and are mismatches u
   diagram.set_chain(first_wire, stock_chain(["Drop alpha", "sRGB sampler"]))
   diagram.set_chain(Socket(3, :main), stock_chain(["Drop alpha", "Encode sRGB", "Pack to 8-bit"]))
   tab = open_tab("/")
-  tab.add_file("solid.json", "application/json", write_diagram(diagram))
-  tab.type("Open", "solid.json")
+  open_file(tab, diagram)
   expect tab.texts(css(".fitting"))
     == ["Drop alpha", "sRGB sampler", "Drop alpha", "Encode sRGB", "Pack to 8-bit"]
   expect tab.texts(css(".fault p"))

@@ -59,6 +59,15 @@ test "a scaler's zoom and its reading of other depths can be changed" {
     == ["Old scaler takes Linear 8-bit opaque, but gets Linear 16F opaque."]
 }
 
+test "a run of presses on a slider is one step to undo" {
+  tab = open_tab("/")
+  tab.click(css("#stage-4"))
+  for _ in 0..3 { tab.press_in("Zoom", "right") }
+  expect tab.texts(css("#stage-4 small")) == ["Scale to 215%"]
+  tab.click("Undo")
+  expect tab.texts(css("#stage-4 small")) == ["Scale to 200%"] and tab.is_disabled("Undo")
+}
+
 test "a deleted stage's wires go too, and a new stage doesn't inherit its swatches" {
   tab = open_tab("/")
   open_example(tab, "Hidden bottleneck")

@@ -1,7 +1,10 @@
 import test_tabs { css, open_tab }
-import ../helpers { open_diagram, open_example }
+import ../helpers { open_diagram, open_example, select_wire }
 import ../rules/diagram { Socket }
-import ../rules/helpers as diagrams { client, in_a_row, linear }
+import ../rules/format { Format }
+import ../rules/helpers as diagrams {
+  add_named, client, deep, first_wire, hdr, in_a_row, linear, screen, video_to_monitor,
+}
 import ../rules/stock { stock_chain }
 
 with test_tabs
@@ -40,6 +43,45 @@ test "a loss says if its converter spoils, and a click anywhere on it selects it
   expect tab.texts(css("#inspector h2")) == ["Night photo → Old scaler"]
   tab.press_in("Pack to 10-bit: 16F → 10-bit", "enter")
   expect tab.texts(css("#inspector h2")) == ["Old scaler → Monitor"]
+}
+
+test "the board, a wire's settings and Depth losses agree on what each converter does" {
+  chain: List<Text> = ["Decode sRGB", "Pack to 6-bit", "Pack to 10-bit"]
+  var diagram = video_to_monitor(hdr, deep)
+  diagram.set_chain(first_wire, stock_chain(chain))
+  tab = open_diagram(diagram)
+  expect tab.texts(css(".fitting.faulty")) == ["Decode sRGB"]
+  expect tab.texts(css(".fitting.lossy")) == ["Pack to 6-bit"]
+  expect tab.texts(css(".fitting:has(.spoil-mark)")) == chain
+  select_wire(tab, "Video → Monitor")
+  (banded, narrow) = ("Spoils: linear light in 10 bits", "Spoils: 6 bits, fewer than both ends")
+  expect tab.texts(css("#inspector .spoils")) == [banded, narrow, banded]
+  tab.click("Depth losses 1")
+  expect tab.texts(css(".depth-loss h3")) == ["Pack to 6-bit: 10-bit → 6-bit"]
+  expect tab.texts(css(".depth-loss .spoils")) == [narrow]
+  expect tab.texts(css(".depth-loss p")) == [
+    "On Video → Monitor.",
+    "Pack to 10-bit comes later, but its 10 bits can't bring back what's lost here.",
+  ]
+}
+
+test "a loss names the nearest step that widens it, though a further one was wired first" {
+  var diagram = in_a_row(
+    [
+      (:buffer(:video), deep),
+      (:scale(100), screen),
+      (:scale(100), screen),
+      (:output, Format(:srgb, :half, :opaque)),
+    ],
+    names: ["Video", "Shrink", "Zoom", "Monitor"],
+  )
+
+  diagram.connect(2, Socket(add_named(edit diagram, "TV", :output, deep), :main))
+  tab = open_diagram(diagram)
+  tab.click("Depth losses 1")
+  expect tab.texts(css(".depth-loss h3")) == ["Shrink: 10-bit → 8-bit"]
+  expect tab.texts(css(".depth-loss p"))
+    == ["On Video → Shrink.", "TV comes later, but its 10 bits can't bring back what's lost here."]
 }
 
 test "a pipeline of one depth has no losses" {

@@ -1,8 +1,9 @@
 import test_tabs { css, open_tab }
-import ../helpers { open_diagram, open_example }
+import ../helpers { matches, open_diagram, open_example, open_file }
+import ../rules/converter { Converter }
 import ../rules/diagram { Socket }
-import ../rules/format { Format }
-import ../rules/helpers as diagrams { deep, first_wire, in_a_row, photo_to_monitor }
+import ../rules/format { Format, Pattern }
+import ../rules/helpers as diagrams { deep, first_wire, hdr, in_a_row, linear, old_photo, photo_to_monitor, screen, video_through_shrink, video_to_monitor }
 import ../rules/stock { stock_chain }
 
 with test_tabs
@@ -26,6 +27,19 @@ test "each mismatch is explained, with its chain, its formats and its cost" {
   expect tab.texts(css(".finding strong"))[1..] == ["Cheapest chain: 6", "Cheapest chain: 1"]
   expect tab.texts(css(".note"))[0]
     == "Drop alpha + sRGB sampler would cost 2, but drops transparency that a blend needs."
+}
+
+test "an entry says what its misreading will look like" {
+  (video, monitor, symptoms) = each(
+    (screen, old_photo, "crushed shadows"),
+    (old_photo, screen, "lifted shadows"),
+    (screen, Format(:pq, :eight, :opaque), "blown highlights"),
+    (linear, screen, "murky midtones and opacity to be ignored"),
+  )
+
+  tab = open_diagram(video_to_monitor(video, monitor))
+  expect tab.texts(css(".finding p"))
+    == ["Monitor takes {monitor.label()}, but gets {video.label()}. Expect {symptoms}."]
 }
 
 test "chains are inserted one at a time, from the list or from the board" {
@@ -105,4 +119,20 @@ test "every green mark shows over a clean wire, however costly, and none over an
   marks = [".all-clear", "#verdict .good", "[role=tab]:first-child .success"]
   expect marks.map(it => tab.is_visible(css(it))) == List.filled(3, is_clean)
   expect tab.count(css(".too-dark")) == 0
+}
+
+test "the cautions are about stages, then wires, then converters, and change no verdict" {
+  var diagram = video_through_shrink(hdr, Format(:linear, :eight, :opaque), hdr)
+  diagram.disconnect(Socket(3, :main))
+  decode = Converter("My decode", 1, Pattern { curve: :srgb }, Pattern { curve: :linear })
+  diagram.put_converter(decode.name, decode)
+  tab = open_tab("/")
+  open_file(tab, diagram)
+  expect tab.texts(css(".cautions p")).map(it => copy it.cut(',').0) == [
+    "Shrink holds linear light in 8 bits",
+    "Monitor has no wire to its input.",
+    "HDR highlights clip on Video → Shrink",
+    "My decode changes the curve",
+  ]
+  expect tab.value("Stage to test") == "3" and tab.texts(css("#verdict .good")) == [matches]
 }

@@ -48,6 +48,10 @@ pub fn photo_to_scaler(photo: Format) -> Diagram {
   in_a_row([(:buffer(:night), photo), (:scale(125), linear)], names: ["Photo", "Scaler"])
 }
 
+pub fn video_to_monitor(video: Format, monitor: Format) -> Diagram {
+  in_a_row([(:buffer(:video), video), (:output, monitor)], names: ["Video", "Monitor"])
+}
+
 pub fn video_through_shrink(
   video: Format,
   shrink: Format,

@@ -1,7 +1,7 @@
 import test_tabs { BrowserTab, TestColor, css, open_tab }
 import ../helpers { matches, open_diagram, open_example, select_wire }
 import ../rules/format { Format }
-import ../rules/helpers as diagrams { deep, first_wire, in_a_row, photo_to_monitor, screen }
+import ../rules/helpers as diagrams { deep, first_wire, in_a_row, photo_to_monitor, screen, video_through_shrink }
 import ../rules/stage { Stage }
 import ../rules/stock { stock_chain }
 
@@ -119,6 +119,19 @@ test "a fault that doesn't show is named at each stage after it, and at no other
   expect is_green(tab)
 }
 
+test "of two faults that don't show, the verdict names the one that's first in Mismatches" {
+  var diagram = video_through_shrink(Format(:srgb, :half, :opaque), deep, screen, card: :wallpaper)
+
+  // Drawing the earlier wire again puts it last in the list.
+  diagram.disconnect(first_wire)
+  diagram.connect(1, first_wire)
+  tab = open_diagram(diagram)
+  expect tab.texts(css(".fault h3")) == ["Shrink → Monitor", "Video → Shrink"]
+  expect hides_fault_on(tab, "Shrink → Monitor")
+  tab.click("Insert chain on Shrink → Monitor")
+  expect hides_fault_on(tab, "Video → Shrink")
+}
+
 test "a verdict that names a wire fits a phone, however long the names are" {
   var diagram = photo_to_monitor(Format(:srgb, :half, :opaque), screen)
   diagram.replace_stage(1, Stage { ..diagram.stage(1), name: "W".repeat(80) })
@@ -126,4 +139,16 @@ test "a verdict that names a wire fits a phone, however long the names are" {
   tab.resize(390, 800)
   expect hides_fault_on(tab, "{"W".repeat(80)} → Monitor")
   expect not tab.overflows_horizontally(css("html"))
+}
+
+test "the swatches wait for a stage, and are at the first one until there's an output" {
+  tab = open_tab("/")
+  open_example(tab, "Empty diagram")
+  expect tab.is_visible("Test swatches appear here once there's a stage.")
+  tab.click("Add Window buffer")
+  tab.click("Add Window buffer")
+  expect tab.texts(css(".stage strong")) == ["Window 1", "Window 2"]
+  expect tab.value("Stage to test") == "1"
+  tab.click("Add Output")
+  expect tab.texts(css("#stage-3 strong")) == ["Output 1"] and tab.value("Stage to test") == "3"
 }
