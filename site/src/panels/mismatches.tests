@@ -3,7 +3,10 @@ import ../helpers { matches, open_diagram, open_example, open_file }
 import ../rules/converter { Converter }
 import ../rules/diagram { Socket }
 import ../rules/format { Format, Pattern }
-import ../rules/helpers as diagrams { deep, first_wire, hdr, in_a_row, linear, old_photo, photo_to_monitor, screen, video_through_shrink, video_to_monitor }
+import ../rules/helpers as diagrams {
+  deep, first_wire, hdr, in_a_row, linear, old_photo, photo_to_monitor, screen,
+  video_through_shrink, video_to_monitor,
+}
 import ../rules/stock { stock_chain }
 
 with test_tabs

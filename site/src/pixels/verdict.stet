@@ -1,7 +1,8 @@
 // What the page says of the stage that's being tested.
 import ../rules/diagram { Diagram, Socket }
-import ../rules/findings { Finding, check_wires, is_clean }
+import ../rules/findings { Finding, check_wires }
 import ../rules/flow { flows }
+import ../rules/wire_meaning { is_clean }
 import ./swatch { Errors, tolerance }
 
 // Only `matches` is green. With `hides_fault` the pixels match too, but the wire into that socket

@@ -1,13 +1,13 @@
 // Puts chains into a diagram: those that are proposed, or one wire's into the wires like it.
 import ./converter { Converter }
 import ./diagram { Diagram, Socket }
-import ./findings {
-  Finding, check_wire, check_wires, declared_job, find_fault, is_candidate, is_cheapest,
-  is_cheapest_clean, is_clean, is_clean_candidate, job_for, works,
-}
-import ./flow
+import ./findings { Finding, check_wire, check_wires, find_fault, job_for }
 import ./job { Job }
 import ./meaning { carried }
+import ./wire_meaning {
+  declared_job, is_candidate, is_cheapest, is_cheapest_clean, is_clean, is_clean_candidate,
+  jobs_ignore_chains, keeps_clean_wires, works,
+}
 
 // The wire now has a cheapest chain, unless no chain would do, and then it's as it was.
 spec fn is_mended(before: Diagram, after: Diagram, socket: Socket) -> Bool {
@@ -15,13 +15,6 @@ spec fn is_mended(before: Diagram, after: Diagram, socket: Socket) -> Bool {
     after.wires.get(socket) is some(wire) and is_cheapest(before, socket, wire.chain)
   } else {
     after.wires.get(socket) == before.wires.get(socket)
-  }
-}
-
-// The harm that this rules out is that taking the page's advice brings banding back.
-spec fn keeps_clean_wires(before: Diagram, after: Diagram) -> Bool {
-  every socket, _ in before.wires {
-    if is_clean(before, socket) { is_clean(after, socket) }
   }
 }
 
@@ -43,7 +36,7 @@ pub fn insert_proposal(edit diagram: Diagram, socket: Socket) {
 
   finding = check_wire(diagram, socket) else return
   diagram.set_chain(socket, finding.proposal else return)
-  proof jobs_ignore_chains(old diagram, diagram, socket)
+  proof jobs_ignore_chains(old diagram, diagram)
 }
 
 pub fn insert_clean_chain(edit diagram: Diagram, socket: Socket) {
@@ -62,7 +55,7 @@ pub fn insert_clean_chain(edit diagram: Diagram, socket: Socket) {
 
   finding = check_wire(diagram, socket) else return
   diagram.set_chain(socket, finding.clean_chain else return)
-  proof jobs_ignore_chains(old diagram, diagram, socket)
+  proof jobs_ignore_chains(old diagram, diagram)
 }
 
 // A chain that works is left alone, since it may have been chosen for its precision.
@@ -97,16 +90,12 @@ pub fn insert_all_chains(edit diagram: Diagram) {
       }
     }
 
-    proof jobs_ignore_chains(old diagram, diagram, socket)
+    proof jobs_ignore_chains(old diagram, diagram)
     finding = check_wire(diagram, socket) else continue
     if finding.fault is not none { diagram.set_chain(socket, finding.proposal else continue) }
   }
 
-  prove every socket, _ in diagram.wires {
-    declared_job(diagram, socket) == declared_job(old diagram, socket)
-  } by {
-    jobs_ignore_chains(old diagram, diagram, socket)
-  }
+  proof jobs_ignore_chains(old diagram, diagram)
 }
 
 // Returns the chain that Insert all clean chains gives the finding's wire, or none if it's left.
@@ -186,11 +175,7 @@ pub fn insert_all_clean_chains(edit diagram: Diagram) {
   }
 
   diagram = with_clean_chains(diagram, check_wires(diagram))
-  prove every socket, _ in diagram.wires {
-    declared_job(diagram, socket) == declared_job(old diagram, socket)
-  } by {
-    jobs_ignore_chains(old diagram, diagram, socket)
-  }
+  proof jobs_ignore_chains(old diagram, diagram)
 }
 
 // Their sources give the same format, and their sockets take the same.
@@ -286,23 +271,5 @@ pub fn mend_more_like(edit diagram: Diagram, model: Socket) {
     diagram.set_chain(socket, chain)
   }
 
-  prove every socket, _ in diagram.wires {
-    declared_job(diagram, socket) == declared_job(old diagram, socket)
-  } by {
-    jobs_ignore_chains(old diagram, diagram, socket)
-  }
-}
-
-proof fn jobs_ignore_chains(before: Diagram, after: Diagram, socket: Socket) {
-  require after.differs_only_in_chains(before)
-  claim declared_job(after, socket) == declared_job(before, socket)
-
-  prove every id, _ in before.stages {
-    flow.flows(before.wires, socket.stage, id) == flow.flows(after.wires, socket.stage, id)
-  } by {
-    flow.more_wires_keep_a_flow(before.wires, after.wires, socket.stage, id)
-
-    // Each has all of the other's wires, so that holds both ways.
-    flow.more_wires_keep_a_flow(after.wires, before.wires, socket.stage, id)
-  }
+  proof jobs_ignore_chains(old diagram, diagram)
 }

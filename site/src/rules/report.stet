@@ -2,8 +2,9 @@
 // the views are given is what's proved here.
 import ./depth_steps { Step, are_the_losses, depth_losses }
 import ./diagram { Diagram }
-import ./findings { Finding, check_wires, is_clean, works }
+import ./findings { Finding, check_wires }
 import ./mending { is_cleaning_worth_offering, with_clean_chains }
+import ./wire_meaning { is_clean, works }
 
 pub type Report {
   pub readonly findings: List<Finding>,

@@ -1,7 +1,9 @@
 import test_tabs { BrowserTab, TestColor, css, open_tab }
 import ../helpers { matches, open_diagram, open_example, select_wire }
 import ../rules/format { Format }
-import ../rules/helpers as diagrams { deep, first_wire, in_a_row, photo_to_monitor, screen, video_through_shrink }
+import ../rules/helpers as diagrams {
+  deep, first_wire, in_a_row, photo_to_monitor, screen, video_through_shrink,
+}
 import ../rules/stage { Stage }
 import ../rules/stock { stock_chain }
 
