@@ -74,12 +74,15 @@ pub view StageBox(id: Int, stage: Stage) {
 }
 
 view SocketDot(socket: Socket, stage: Stage) {
+  live is_mismatch =
+    workspace.report.findings.any(it => it.socket == socket and it.state is :mismatch(_))
+
   <button
     class="plain port socket"
     aria-label="{stage.title()}, {socket.inlet.label}"
     id="socket-{socket.stage}-{socket.inlet.name}"
     class.wired={workspace.diagram.wires.has(socket)}
-    class.faulty={workspace.report.findings.any(it => it.socket == socket and it.fault is not none)}
+    class.faulty={@is_mismatch}
     style.top="{inlet_offset(socket.inlet)}px"
     data-tip="The {socket.inlet.label} takes {stage.takes(socket.inlet).label()}"
     on.click={if workspace.diagram.wires.has(socket) { workspace.select(:wire(socket)) }}

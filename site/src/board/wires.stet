@@ -25,6 +25,14 @@ fn Run.shown_chain(self) -> List<Converter> {
   if @wire.chain.is_empty() { @finding?.proposal else [] } else { @wire.chain }
 }
 
+// Returns the position of the converter that makes the wire a mismatch, if one does.
+fn Run.faulty_converter(self) -> Int? {
+  match try @finding?.state {
+    :mismatch(:converter_misreads(at) | :drops_transparency(at)) => at
+    else => none
+  }
+}
+
 pub view Pipes(run: Run) {
   count = run.shown_chain().size
 
@@ -49,7 +57,6 @@ pub view Fittings(run: Run) {
   if chain.is_empty() { return }
 
   is_proposed = run.wire.chain.is_empty()
-  fault = run.finding?.fault
   name = wire_name(workspace.diagram, run.socket)
   corner = stack_corner(run.start, run.end, chain.size)
 
@@ -78,7 +85,7 @@ pub view Fittings(run: Run) {
       spoils = run.ends.reason_against(output) is not none
       <span
         class="fitting curve-{output.curve.name}"
-        class.faulty={fault == :converter_misreads(at) or fault == :drops_transparency(at)}
+        class.faulty={run.faulty_converter() == at}
         class.lossy={output.depth.bits < input.depth.bits}
         class.spoiling={spoils}
         style.height="{fitting_height}px"

@@ -8,7 +8,7 @@ import ./chain_list { ChainList }
 
 pub view Mismatches() {
   live can_mend =
-    workspace.report.findings.any(it => it.fault is not none and it.proposal is not none)
+    workspace.report.findings.any(it => it.state is :mismatch(_) and it.proposal is not none)
   live inserted_cost = workspace.diagram.inserted_cost()
 
   <div class="entries" tabindex="-1">
@@ -51,8 +51,8 @@ view Mismatch(finding: Finding) {
 
   <article
     class="entry finding"
-    class.fault={finding.fault is not none}
-    class.spoiled={finding.fault is none and finding.spoiler is not none}
+    class.fault={finding.state is :mismatch(_)}
+    class.spoiled={finding.state is :spoils(_)}
   >
     <h3>
       <button class="plain" on.click={workspace.select(:wire(finding.socket))}>{name}</button>

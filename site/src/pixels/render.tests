@@ -133,7 +133,7 @@ test "with its proposed chain, a window in any format blends close to the refere
   insert_proposal(edit diagram, Socket(2, :top))
 
   // The cheapest way out of sRGB packs it to 8 bits for the sampler, which works but spoils.
-  expect check_wires(diagram).map(it => it.fault is none and it.spoiler?.reason == :fewer_bits)
+  expect check_wires(diagram).map(it => it.state is :spoils(first) and first.reason == :fewer_bits)
     == if window.curve == :srgb { [true] } else { [] }
   frame = last_frame(diagram)
   expect at_glass(frame.stored).blue.is_near(at_glass(frame.reference).blue, 0.01)

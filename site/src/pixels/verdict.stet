@@ -31,7 +31,7 @@ pub fn verdict_at(diagram: Diagram, findings: [Finding], id: Int, errors: Errors
   if errors.worst > tolerance { return :differs }
   upstream = diagram.leading_to([id])
   for finding in findings {
-    if not finding.is_clean() and upstream.has(finding.socket.stage) {
+    if finding.state != :clean and upstream.has(finding.socket.stage) {
       return :hides_fault(finding.socket)
     }
   }

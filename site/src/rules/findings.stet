@@ -7,21 +7,23 @@ import ./search { cheapest_chain, choose_chains, is_made_from }
 import ./spoiling { Ends, Spoiler, declared_ends, ends_of }
 import ./wire_meaning {
   declared_job, is_candidate, is_cheapest, is_cheapest_clean, is_clean, is_clean_candidate, works,
-  would_spoil, would_work,
+  would_spoil,
 }
 
 // A number here is a position in the wire's chain.
 pub type Fault = socket_misreads | converter_misreads(Int) | drops_transparency(Int)
 
+// A wire that spoils works, but has such a converter, and this is its first. A mismatch is a
+// mismatch whether or not its converters spoil.
+pub type State = mismatch(Fault) | spoils(Spoiler) | clean
+
+// A clean wire has a finding only if it could be cheaper.
 pub data Finding {
   key socket: Socket,
   wire: Wire,
   job: Job,
   ends: Ends,
-  // This is none for a wire that works, but spoils or could be cheaper.
-  fault: Fault?,
-  // The first converter of the wire's own chain that spoils.
-  spoiler: Spoiler?,
+  state: State,
   // The cheapest chain. A wire that works is offered it only for a saving, and a clean wire only if
   // it's clean too.
   proposal: List<Converter>?,
@@ -76,11 +78,22 @@ pub fn find_fault(job: Job, chain: [Converter]) -> Fault? {
   if job.socket.accepts(format) { none } else { :socket_misreads }
 }
 
+fn state_of(job: Job, ends: Ends, chain: [Converter]) -> State {
+  proved require job.clean_between is none
+
+  if find_fault(job, chain) is some(fault) { return :mismatch(fault) }
+  if ends.first_spoiler(chain) is some(spoiler) { :spoils(spoiler) } else { :clean }
+}
+
 // Returns none if the socket has no wire, or if its wire can't be improved.
 pub fn check_wire(diagram: Diagram, socket: Socket) -> Finding? {
-  // A wire is called faulty just when its chain doesn't do its job.
-  claim if diagram.wires.get(socket) is some(it) {
-    (result?.fault is none) == would_work(diagram, socket, it.chain)
+  // A wire that isn't clean is always listed, and in its true state.
+  claim if diagram.wires.has(socket) {
+    match result?.state else State.clean {
+      :mismatch(_) => not works(diagram, socket)
+      :spoils(_) => works(diagram, socket) and not is_clean(diagram, socket)
+      :clean => is_clean(diagram, socket)
+    }
   }
 
   claim if result is some(finding) {
@@ -88,7 +101,15 @@ pub fn check_wire(diagram: Diagram, socket: Socket) -> Finding? {
       and finding.wire == diagram.wires.get(socket)
       and finding.job == declared_job(diagram, socket)
       and finding.ends == declared_ends(diagram, socket)
-      and finding.spoiler == finding.ends.first_spoiler(finding.wire.chain)
+  }
+
+  // The fault or the converter that's named is the first.
+  claim if result is some(finding) and finding.state is :mismatch(fault) {
+    is_first_fault(finding.job, finding.wire.chain, fault)
+  }
+
+  claim if result is some(finding) and finding.state is :spoils(spoiler) {
+    finding.ends.first_spoiler(finding.wire.chain) == spoiler
   }
 
   claim if result?.proposal is some(chain) { is_cheapest(diagram, socket, chain) }
@@ -122,13 +143,8 @@ pub fn check_wire(diagram: Diagram, socket: Socket) -> Finding? {
     }
   }
 
-  // A wire is said to spoil just when it does, and then it's always listed.
-  claim if diagram.wires.get(socket) is some(it) {
-    (result?.spoiler is not none) == would_spoil(diagram, socket, it.chain)
-  }
-
   // A wire that works is proposed a chain only for a saving.
-  claim if result is some(finding) and finding.fault is none and finding.proposal is some(chain) {
+  claim if result is some(finding) and works(diagram, socket) and finding.proposal is some(chain) {
     cost_of(chain) < cost_of(finding.wire.chain)
   }
 
@@ -147,51 +163,42 @@ pub fn check_wire(diagram: Diagram, socket: Socket) -> Finding? {
       and if finding.proposal is some(chosen) {
         cost_of(chain) < cost_of(chosen)
       } else {
-        finding.fault is not none
+        not works(diagram, socket)
       }
   }
 
   // So it says that no chain fits only if that's so, even for a chain that drops transparency.
   claim every other: List<Converter> {
     if result is some(finding)
-        and finding.fault is not none
+        and not works(diagram, socket)
         and is_made_from(other, diagram.converters)
         and Job { ..finding.job, needs_transparency: false }.is_done_by(other) {
       finding.proposal is not none or finding.passed_over is not none
     }
   }
 
-  claim if result is some(finding) and finding.fault is some(it) {
-    is_first_fault(finding.job, finding.wire.chain, it)
-  }
-
   wire = try diagram.wires.get(socket)
   job = job_for(diagram, socket, wire)
-  fault = find_fault(job, wire.chain)
-  if fault is none and wire.chain.is_empty() { return none }
   ends = ends_of(diagram, socket)
-  spoiler = ends.first_spoiler(wire.chain)
+  state = state_of(job, ends, wire.chain)
+  if state == :clean and wire.chain.is_empty() { return none }
   choice = choose_chains(job, ends, diagram.converters)
   clean_chain = choice?.clean
-  is_already_clean = fault is none and spoiler is none
-  if is_already_clean and not is_cheaper(try clean_chain, wire.chain) { return none }
-  is_cheapest_offered = if is_already_clean {
-    choice?.cheapest == clean_chain
-  } else {
-    fault is not none or (choice is some(it) and is_cheaper(it.cheapest, wire.chain))
+  if state == :clean and not is_cheaper(try clean_chain, wire.chain) { return none }
+  is_cheapest_offered = match state {
+    :mismatch(_) => true
+    :spoils(_) => choice is some(it) and is_cheaper(it.cheapest, wire.chain)
+    :clean => choice?.cheapest == clean_chain
   }
 
   proposal = if is_cheapest_offered { choice?.cheapest } else { none }
   passed_over = if is_cheapest_offered { careless_chain(diagram, job, proposal) } else { none }
-  Finding { socket, wire, job, ends, fault, spoiler, proposal, clean_chain, passed_over }
+  Finding { socket, wire, job, ends, state, proposal, clean_chain, passed_over }
 }
-
-// The wire is listed only because it could be cheaper.
-pub fn Finding.is_clean(self) -> Bool { @fault is none and @spoiler is none }
 
 // The wire's chain or its proposal spoils, and there's no clean one to offer instead.
 pub fn Finding.lacks_clean_chain(self) -> Bool {
-  @clean_chain is none and (@spoiler is not none or @proposal is not none)
+  @clean_chain is none and (@proposal is not none or @ends.first_spoiler(@wire.chain) is not none)
 }
 
 // Returns a chain that would beat the proposal if transparency didn't matter.
@@ -212,18 +219,19 @@ pub fn check_wires(diagram: Diagram) -> List<Finding> {
 
   claim every socket, _ in diagram.wires {
     works(diagram, socket)
-      or any finding in result { finding.socket == socket and finding.fault is not none }
+      or any finding in result { finding.socket == socket and finding.state is :mismatch(_) }
   }
 
-  // Every wire that works but spoils is listed.
+  // Every wire whose chain spoils is listed, and not as clean.
   claim every socket, wire in diagram.wires {
     if would_spoil(diagram, socket, wire.chain) {
-      any finding in result { finding.socket == socket and finding.spoiler is not none }
+      any finding in result { finding.socket == socket and finding.state != :clean }
     }
   }
 
   claim every finding in result {
-    (finding.fault is none) == works(diagram, finding.socket) and diagram.wires.has(finding.socket)
+    diagram.wires.has(finding.socket)
+      and (finding.state is :mismatch(_)) == not works(diagram, finding.socket)
   }
 
   claim every finding in result { check_wire(diagram, finding.socket) == finding }

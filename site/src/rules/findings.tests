@@ -17,7 +17,7 @@ test "a stage that reads any depth still minds the curve" {
   read_any_depth(edit diagram, 2)
   expect check_wire(diagram, first_wire) is none
   set_format(edit diagram, 2, linear)
-  expect check_wire(diagram, first_wire)?.fault == :socket_misreads
+  expect check_wire(diagram, first_wire)?.state == :mismatch(:socket_misreads)
 }
 
 test "an opaque blend's top layer keeps its transparency, in the blend's curve and depth" {
@@ -28,7 +28,7 @@ test "an opaque blend's top layer keeps its transparency, in the blend's curve a
   read_any_depth(edit diagram, 2)
   expect check_wire(diagram, top) is none
   diagram.set_chain(top, stock_chain(["Drop alpha"]))
-  expect check_wire(diagram, top)?.fault == :drops_transparency(0)
+  expect check_wire(diagram, top)?.state == :mismatch(:drops_transparency(0))
   set_format(edit diagram, 2, Format(:linear, :half, :opaque))
   expect check_wire(diagram, top)?.proposal
     == stock_chain(["Unpremultiply", "Pack to 8-bit", "sRGB sampler", "Premultiply"])
@@ -59,7 +59,7 @@ test "a chain that dropped alpha becomes a fault once a blend is wired after it"
   expect check_wires(diagram) == []
   blend = add_named(edit diagram, "", :blend(100), linear)
   diagram.connect(2, Socket(blend, :bottom))
-  expect check_wire(diagram, first_wire)?.fault == :drops_transparency(0)
+  expect check_wire(diagram, first_wire)?.state == :mismatch(:drops_transparency(0))
   insert_proposal(edit diagram, first_wire)
   expect check_wires(diagram) == []
 }
@@ -68,14 +68,14 @@ test "a converter misreads once the buffer before it changes" {
   var diagram = in_a_row([(:buffer(:icon), client), (:scale(200), linear)])
   insert_proposal(edit diagram, first_wire)
   set_format(edit diagram, 1, Format { ..client, curve: :pq })
-  expect check_wire(diagram, first_wire)?.fault == :converter_misreads(1)
+  expect check_wire(diagram, first_wire)?.state == :mismatch(:converter_misreads(1))
 }
 
 test "a chain that works but costs more gets a proposal and no fault" {
   var diagram = in_a_row([(:buffer(:wallpaper), screen), (:scale(200), linear)])
   diagram.set_chain(first_wire, stock_chain(["Widen to 16F", "Decode sRGB"]))
   finding = check_wire(diagram, first_wire) else panic("a saving")
-  expect finding.fault is none and finding.proposal == stock_chain(["sRGB sampler"])
+  expect finding.state == :clean and finding.proposal == stock_chain(["sRGB sampler"])
 }
 
 test "a chain is proposed however long it has to be" {
@@ -98,7 +98,7 @@ fn finding_with(source: Format, chain: [Str], without: [Str] = []) -> Finding {
 test "a wire that spoils is offered the clean chain at any price, and the cheapest for a saving" {
   (cheap, clean) = (["Pack to 8-bit", "sRGB sampler"], stock_chain(["Widen to 16F", "Decode sRGB"]))
   finding = finding_with(deep, cheap)
-  expect finding.fault is none and finding.proposal is none and finding.clean_chain == clean
+  expect finding.state is :spoils(_) and finding.proposal is none and finding.clean_chain == clean
   costly = finding_with(deep, ["Decode sRGB", "Widen to 16F"])
   expect costly.proposal == stock_chain(cheap) and costly.clean_chain == clean
 }
@@ -106,5 +106,6 @@ test "a wire that spoils is offered the clean chain at any price, and the cheape
 test "a wire that spoils is listed even if the list has no chain for it at all" {
   finding =
     finding_with(deep, ["Decode sRGB", "Widen to 16F"], without: ["sRGB sampler", "Decode sRGB"])
-  expect finding.spoiler?.at == 0 and finding.proposal is none and finding.lacks_clean_chain()
+  expect finding.state is :spoils(first) and first.at == 0
+  expect finding.proposal is none and finding.lacks_clean_chain()
 }

@@ -107,7 +107,7 @@ pub proof fn lost_transparency_is_reported(diagram: Diagram, path: [Socket], wir
 
   spec start = diagram.stage(wire.from).format
   claim if start.alpha != :opaque and carried(start, wire.chain[..at + 1]).alpha == :opaque {
-    check_wire(diagram, path[0])?.fault is not none
+    check_wire(diagram, path[0])?.state is some(:mismatch(_))
   }
 
   every_path_is_found(diagram, path)

@@ -92,7 +92,7 @@ pub fn insert_all_chains(edit diagram: Diagram) {
 
     proof jobs_ignore_chains(old diagram, diagram)
     finding = check_wire(diagram, socket) else continue
-    if finding.fault is not none { diagram.set_chain(socket, finding.proposal else continue) }
+    if finding.state is :mismatch(_) { diagram.set_chain(socket, finding.proposal else continue) }
   }
 
   proof jobs_ignore_chains(old diagram, diagram)
@@ -100,13 +100,15 @@ pub fn insert_all_chains(edit diagram: Diagram) {
 
 // Returns the chain that Insert all clean chains gives the finding's wire, or none if it's left.
 fn cleaning(finding: Finding) -> List<Converter>? {
-  if finding.is_clean() { none } else { finding.clean_chain }
+  if finding.state == :clean { none } else { finding.clean_chain }
 }
 
 // Insert all clean chains would do something, and not just what Insert all chains would.
 pub fn is_cleaning_worth_offering(findings: [Finding]) -> Bool {
   findings.any(it => cleaning(it) is not none)
-    and findings.any(it => cleaning(it) != if it.fault is none { none } else { it.proposal })
+    and findings.any(
+      it => cleaning(it) != if it.state is :mismatch(_) { it.proposal } else { none }
+    )
 }
 
 spec fn can_be_cleaned(diagram: Diagram, socket: Socket) -> Bool {

@@ -18,7 +18,7 @@ test "inserting all chains goes on past a wire that has none, and leaves a costl
   insert_all_chains(edit diagram)
   expect chains(diagram)
     == ["", "Widen to 16F, Decode sRGB", "Drop alpha, Encode sRGB, Pack to 8-bit"]
-  expect check_wires(diagram).map(it => it.fault) == [some(:socket_misreads), none]
+  expect check_wires(diagram).map(it => it.state) == [:mismatch(:socket_misreads), :clean]
 }
 
 test "inserting all clean chains leaves a wire that can't be clean, and a costly one that is" {

@@ -30,8 +30,8 @@ pub fn Report.new(diagram: Diagram) -> Report {
   claim terminates
 
   findings = check_wires(diagram)
-  mismatch_count = findings.count(it => it.fault is not none)
-  is_all_clean = findings.all(it => it.is_clean())
+  mismatch_count = findings.count(it => it.state is :mismatch(_))
+  is_all_clean = findings.all(it => it.state == :clean)
   clean_cost = if is_cleaning_worth_offering(findings) {
     some(with_clean_chains(diagram, findings).inserted_cost())
   } else {

@@ -46,7 +46,7 @@ test "a chain that ends in narrow linear light spoils, if its stage reads any de
   read_any_depth(edit diagram, 2)
   insert_all_chains(edit diagram)
   expect cautions(diagram) == []
-  expect check_wire(diagram, first_wire)?.spoiler?.reason == :linear_light
+  expect check_wire(diagram, first_wire)?.state is some(:spoils(it)) and it.reason == :linear_light
 }
 
 test "a chain's narrowest linear light spoils, unless one of its ends is cautioned for as narrow" (
@@ -61,7 +61,10 @@ test "a chain's narrowest linear light spoils, unless one of its ends is caution
       if format.curve == :linear { bits = min(bits, format.depth.bits) }
     }
 
-    if bits == 16 or check_wire(diagram, socket)?.spoiler is not none { continue }
+    if bits == 16 or check_wire(diagram, socket)?.ends.first_spoiler(wire.chain) is not none {
+      continue
+    }
+
     expect [diagram.stage(wire.from), diagram.stage(socket.stage)].any(end => {
       own = end.format.depth.bits
       own <= bits and said.has("{end.title()} holds linear light in {own} bits, so shadows band.")

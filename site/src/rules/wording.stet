@@ -1,9 +1,9 @@
 // Puts a finding into words.
 import ./converter { Converter, format_after, total_cost }
 import ./diagram { Diagram, Socket }
-import ./findings { Finding }
+import ./findings { Fault, Finding }
 import ./format { Alpha, Curve, Format, Pattern }
-import ./spoiling { Reason, Spoiler }
+import ./spoiling { Reason }
 
 pub const curve_advice = "A plain curve needs straight pixels, and choosing premultiplied says that your converter undoes the multiplying itself."
 
@@ -60,16 +60,20 @@ pub fn reason_text(reason: Reason, gives: Format) -> Text {
   }
 }
 
-fn working_text(chain: [Converter], spoiler: Spoiler?) -> Text {
-  cost = total_cost(chain)
-  first = spoiler else return "This wire works, but its chain costs {cost}."
-  reason = reason_text(first.reason, first.gives)
-  "This wire works at a cost of {cost}, but {chain[first.at].name} spoils the picture by giving {reason}."
+pub fn problem_text(diagram: Diagram, finding: Finding) -> Text {
+  chain = finding.wire.chain
+  match finding.state {
+    :mismatch(fault) => fault_text(diagram, finding, fault)
+    :spoils(first) => {
+      (name, reason) = (chain[first.at].name, reason_text(first.reason, first.gives))
+      "This wire works at a cost of {total_cost(chain)}, but {name} spoils the picture by giving {reason}."
+    }
+    :clean => "This wire works, but its chain costs {total_cost(chain)}."
+  }
 }
 
-pub fn problem_text(diagram: Diagram, finding: Finding) -> Text {
+fn fault_text(diagram: Diagram, finding: Finding, fault: Fault) -> Text {
   (start, chain) = (finding.job.start, finding.wire.chain[..])
-  fault = finding.fault else return working_text(chain, finding.spoiler)
   match fault {
     :socket_misreads => {
       reader = diagram.stage(finding.socket.stage).title()
@@ -86,7 +90,7 @@ pub fn problem_text(diagram: Diagram, finding: Finding) -> Text {
 
 // Says why a mismatch has no proposal, or why a proposal isn't the very cheapest chain.
 pub fn proposal_note(diagram: Diagram, finding: Finding) -> Text? {
-  if finding.fault is none and finding.proposal is none { return none }
+  if finding.state is not :mismatch(_) and finding.proposal is none { return none }
   if finding.job.must_keep_transparency() and finding.job.socket.alpha == :opaque {
     stage = diagram.stage(finding.socket.stage).title()
     needed = needed_transparency(diagram, finding.socket)

@@ -67,7 +67,8 @@ test "where there's no chain, the advice is to add a converter just if one could
 ) {
   var diagram = sketch.diagram()
   remove_picked(edit diagram, missing)
-  for finding in check_wires(diagram).filter(it => it.fault is not none and it.proposal is none) {
+  for finding in check_wires(diagram)
+      .filter(it => it.state is :mismatch(_) and it.proposal is none) {
     (socket, note) = (finding.socket, proposal_note(diagram, finding) else "")
     expect note.contains("add a converter") == can_a_converter_help(diagram, socket)
     if note.contains("add a converter") { continue }
@@ -91,7 +92,7 @@ test "a wire that works is never told that no chain fits" (sketch: Sketch, missi
 
   // As in an example, the wires hold stock converters that the list may lack.
   for socket, wire in wires { diagram.set_chain(socket, wire.chain) }
-  for finding in check_wires(diagram).filter(it => it.fault is none) {
+  for finding in check_wires(diagram).filter(it => it.state is not :mismatch(_)) {
     expect (proposal_note(diagram, finding) is none) == (finding.passed_over is none)
   }
 }
