@@ -22,7 +22,7 @@ pub data Run {
 
 // A bare wire shows the chain that's proposed for it, in outline.
 fn Run.shown_chain(self) -> List<Converter> {
-  if @wire.chain.is_empty() { @finding?.proposal else [] } else { @wire.chain }
+  if @wire.chain.is_empty() { @finding?.proposal() else [] } else { @wire.chain }
 }
 
 // Returns the position of the converter that makes the wire a mismatch, if one does.

@@ -1,14 +1,15 @@
 // The wires that need attention, each with the chains that it's offered.
 import ../rules/cautions { cautions }
-import ../rules/converter { Converter, total_cost }
+import ../rules/converter { total_cost }
 import ../rules/findings { Finding }
+import ../rules/offers { Offer }
 import ../rules/wording { problem_text, proposal_note, wire_name }
 import ../workspace
 import ./chain_list { ChainList }
 
 pub view Mismatches() {
   live can_mend =
-    workspace.report.findings.any(it => it.state is :mismatch(_) and it.proposal is not none)
+    workspace.report.findings.any(it => it.state is :mismatch(_) and it.proposal() is not none)
   live inserted_cost = workspace.diagram.inserted_cost()
 
   <div class="entries" tabindex="-1">
@@ -58,10 +59,7 @@ view Mismatch(finding: Finding) {
       <button class="plain" on.click={workspace.select(:wire(finding.socket))}>{name}</button>
     </h3>
     <p>{problem_text(workspace.diagram, finding)}</p>
-    if finding.proposal is some(chain) { <Offer finding={finding} chain={chain}/> }
-    if finding.clean_chain is some(chain) and finding.proposal != chain {
-      <Offer finding={finding} chain={chain}/>
-    }
+    for offer in finding.offers { <OfferedChain finding={finding} offer={offer}/> }
     if finding.lacks_clean_chain() {
       <small class="no-clean-chain">"Your list allows no clean chain."</small>
     }
@@ -71,9 +69,9 @@ view Mismatch(finding: Finding) {
   </article>
 }
 
-// The chain is the finding's proposal, or its clean chain, or both.
-view Offer(finding: Finding, chain: [Converter]) {
-  is_proposal = finding.proposal == chain
+view OfferedChain(finding: Finding, offer: Offer) {
+  chain = offer.chain
+  is_proposal = offer.goal == :cheapest
   noun = if is_proposal { "chain" } else { "clean chain" }
   label = if finding.wire.chain.is_empty() {
     "Insert {noun}"
@@ -96,7 +94,7 @@ view Offer(finding: Finding, chain: [Converter]) {
             "Cheapest {noun}: {total_cost(chain)}"
           }
         </strong>
-        if is_proposal and finding.clean_chain == chain {
+        if is_proposal and offer.is_clean {
           " " <span class="badge success">"clean"</span>
         }
       </span>

@@ -1,8 +1,9 @@
 // Checks each wire of a diagram, and proposes a chain for any that needs one.
-import ./converter { Converter, cost_of, total_cost }
+import ./converter { Converter, cost_of }
 import ./diagram { Diagram, Socket, Wire }
 import ./job { Job }
 import ./meaning { carried, fits }
+import ./offers { Offer, is_cheaper, offers_for }
 import ./search { cheapest_chain, choose_chains, is_made_from }
 import ./spoiling { Ends, Spoiler, declared_ends, ends_of }
 import ./wire_meaning {
@@ -24,13 +25,25 @@ pub data Finding {
   job: Job,
   ends: Ends,
   state: State,
-  // The cheapest chain. A wire that works is offered it only for a saving, and a clean wire only if
-  // it's clean too.
-  proposal: List<Converter>?,
-  // The cheapest clean chain, which is the proposal if that's clean.
-  clean_chain: List<Converter>?,
-  // A chain that would have won, but for dropping transparency.
-  passed_over: List<Converter>?,
+  offers: List<Offer>,
+  // A chain that would have been proposed, but for dropping transparency. It's only mentioned.
+  passed_over: List<Converter>? = none,
+}
+
+// Returns the cheapest chain, if that's offered.
+pub fn Finding.proposal(self) -> List<Converter>? {
+  @offers.first_where(it => it.goal == :cheapest)?.chain
+}
+
+// Returns the cheapest clean chain, if that's offered. It may be the proposal too.
+pub fn Finding.clean_chain(self) -> List<Converter>? {
+  @offers.first_where(it => it.is_clean)?.chain
+}
+
+// The wire's chain or its proposal spoils, and there's no clean one to offer instead.
+pub fn Finding.lacks_clean_chain(self) -> Bool {
+  @offers.all(it => not it.is_clean)
+    and (not @offers.is_empty() or @ends.first_spoiler(@wire.chain) is not none)
 }
 
 pub fn job_for(diagram: Diagram, socket: Socket, wire: Wire) -> Job {
@@ -112,14 +125,23 @@ pub fn check_wire(diagram: Diagram, socket: Socket) -> Finding? {
     finding.ends.first_spoiler(finding.wire.chain) == spoiler
   }
 
-  claim if result?.proposal is some(chain) { is_cheapest(diagram, socket, chain) }
-  claim if result?.clean_chain is some(chain) { is_cheapest_clean(diagram, socket, chain) }
+  claim if result?.proposal() is some(chain) { is_cheapest(diagram, socket, chain) }
+  claim if result?.clean_chain() is some(chain) { is_cheapest_clean(diagram, socket, chain) }
+
+  // The page shows the offers, so each is one of those two, and is marked just if it's clean.
+  claim if result is some(finding) {
+    finding.offers.all_distinct(offer => offer.chain) and every offer in finding.offers {
+      offer.chain
+          == (if offer.goal == :cheapest { finding.proposal() } else { finding.clean_chain() })
+        and offer.is_clean == not would_spoil(diagram, socket, offer.chain)
+    }
+  }
 
   // A clean proposal stands alone, and one that spoils is strictly cheaper than any clean chain.
-  claim if result is some(finding) and finding.proposal is some(chain) {
+  claim if result is some(finding) and finding.proposal() is some(chain) {
     if not would_spoil(diagram, socket, chain) {
-      finding.clean_chain == chain
-    } else if finding.clean_chain is some(clean) {
+      finding.clean_chain() == chain
+    } else if finding.clean_chain() is some(clean) {
       cost_of(chain) < cost_of(clean)
     }
   }
@@ -130,7 +152,7 @@ pub fn check_wire(diagram: Diagram, socket: Socket) -> Finding? {
         and is_candidate(diagram, socket, other)
         and not is_clean(diagram, socket)
         and (not works(diagram, socket) or cost_of(other) < cost_of(it.chain)) {
-      result?.proposal is not none
+      result?.proposal() is not none
     }
   }
 
@@ -139,20 +161,22 @@ pub fn check_wire(diagram: Diagram, socket: Socket) -> Finding? {
     if diagram.wires.get(socket) is some(it)
         and is_clean_candidate(diagram, socket, other)
         and (not is_clean(diagram, socket) or cost_of(other) < cost_of(it.chain)) {
-      result?.clean_chain is not none
+      result?.clean_chain() is not none
     }
   }
 
   // A wire that works is proposed a chain only for a saving.
-  claim if result is some(finding) and works(diagram, socket) and finding.proposal is some(chain) {
+  claim if result is some(finding)
+      and works(diagram, socket)
+      and finding.proposal() is some(chain) {
     cost_of(chain) < cost_of(finding.wire.chain)
   }
 
   // A clean wire is mentioned only for a saving, and is offered nothing but the clean chain.
   claim if result is some(finding) and is_clean(diagram, socket) {
-    finding.clean_chain is some(chain)
+    finding.clean_chain() is some(chain)
       and cost_of(chain) < cost_of(finding.wire.chain)
-      and (finding.proposal is none or finding.proposal == chain)
+      and (finding.proposal() is none or finding.proposal() == chain)
   }
 
   // The page says that such a chain fits and costs less, but drops transparency.
@@ -160,7 +184,7 @@ pub fn check_wire(diagram: Diagram, socket: Socket) -> Finding? {
     is_made_from(chain, diagram.converters)
       and Job { ..finding.job, needs_transparency: false }.is_done_by(chain)
       and not finding.job.is_done_by(chain)
-      and if finding.proposal is some(chosen) {
+      and if finding.proposal() is some(chosen) {
         cost_of(chain) < cost_of(chosen)
       } else {
         not works(diagram, socket)
@@ -173,7 +197,7 @@ pub fn check_wire(diagram: Diagram, socket: Socket) -> Finding? {
         and not works(diagram, socket)
         and is_made_from(other, diagram.converters)
         and Job { ..finding.job, needs_transparency: false }.is_done_by(other) {
-      finding.proposal is not none or finding.passed_over is not none
+      finding.proposal() is not none or finding.passed_over is not none
     }
   }
 
@@ -183,33 +207,21 @@ pub fn check_wire(diagram: Diagram, socket: Socket) -> Finding? {
   state = state_of(job, ends, wire.chain)
   if state == :clean and wire.chain.is_empty() { return none }
   choice = choose_chains(job, ends, diagram.converters)
-  clean_chain = choice?.clean
-  if state == :clean and not is_cheaper(try clean_chain, wire.chain) { return none }
-  is_cheapest_offered = match state {
-    :mismatch(_) => true
-    :spoils(_) => choice is some(it) and is_cheaper(it.cheapest, wire.chain)
-    :clean => choice?.cheapest == clean_chain
-  }
-
-  proposal = if is_cheapest_offered { choice?.cheapest } else { none }
-  passed_over = if is_cheapest_offered { careless_chain(diagram, job, proposal) } else { none }
-  Finding { socket, wire, job, ends, state, proposal, clean_chain, passed_over }
+  offers = if choice is some(it) { offers_for(state, wire.chain, it) } else { [] }
+  if state == :clean and offers.is_empty() { return none }
+  var finding = Finding { socket, wire, job, ends, state, offers }
+  finding.passed_over = find_passed_over(finding, diagram.converters)
+  finding
 }
 
-// The wire's chain or its proposal spoils, and there's no clean one to offer instead.
-pub fn Finding.lacks_clean_chain(self) -> Bool {
-  @clean_chain is none and (@proposal is not none or @ends.first_spoiler(@wire.chain) is not none)
-}
-
-// Returns a chain that would beat the proposal if transparency didn't matter.
-fn careless_chain(diagram: Diagram, job: Job, proposal: [Converter]?) -> List<Converter>? {
-  if not job.must_keep_transparency() { return none }
-  chain = try cheapest_chain(Job { ..job, needs_transparency: false }, diagram.converters)
-  if is_cheaper(chain, proposal) { chain } else { none }
-}
-
-fn is_cheaper(chain: [Converter], other: [Converter]?) -> Bool {
-  total_cost(chain) < total_cost(other else return true)
+// Returns a chain that would beat the proposal, or mend a mismatch that has none, if transparency
+// didn't matter.
+fn find_passed_over(finding: Finding, converters: [Converter]) -> List<Converter>? {
+  if not finding.job.must_keep_transparency() { return none }
+  proposal = finding.proposal()
+  if proposal is none and finding.state is not :mismatch(_) { return none }
+  chain = try cheapest_chain(Job { ..finding.job, needs_transparency: false }, converters)
+  if proposal is some(chosen) and not is_cheaper(chain, chosen) { none } else { chain }
 }
 
 pub fn check_wires(diagram: Diagram) -> List<Finding> {

@@ -8,7 +8,7 @@ import ./wire_meaning { is_clean_candidate, would_spoil }
 
 // The first rule: a proposed chain turns the wire's exact format into one that the socket accepts.
 pub proof fn proposals_fit(diagram: Diagram, socket: Socket, wire: Wire, chain: List<Converter>) {
-  require diagram.wires.get(socket) == wire and check_wire(diagram, socket)?.proposal == chain
+  require diagram.wires.get(socket) == wire and check_wire(diagram, socket)?.proposal() == chain
 
   spec start = diagram.stage(wire.from).format
   spec end = carried(start, chain)
@@ -25,7 +25,7 @@ pub proof fn no_clean_chain_is_true(diagram: Diagram, socket: Socket, finding: F
   require check_wire(diagram, socket) == finding
 
   spec spoils = would_spoil(diagram, socket, finding.wire.chain)
-    or (finding.proposal is some(chain) and would_spoil(diagram, socket, chain))
+    or (finding.proposal() is some(chain) and would_spoil(diagram, socket, chain))
   spec has_clean_chain = any chain: List<Converter> { is_clean_candidate(diagram, socket, chain) }
   claim finding.lacks_clean_chain() == (spoils and not has_clean_chain)
 }
@@ -38,7 +38,7 @@ pub proof fn clean_chains_fit_and_never_band(
   wire: Wire,
   chain: List<Converter>,
 ) {
-  require diagram.wires.get(socket) == wire and check_wire(diagram, socket)?.clean_chain == chain
+  require diagram.wires.get(socket) == wire and check_wire(diagram, socket)?.clean_chain() == chain
 
   spec start = diagram.stage(wire.from).format
   spec target = diagram.stage(socket.stage)
@@ -89,7 +89,7 @@ pub proof fn proposals_keep_transparency(
   require is_path_to_alpha_reader(diagram, path)
   require diagram.wires.get(path[0]) == wire
   require check_wire(diagram, path[0]) is some(it)
-    and (it.proposal == chain or it.clean_chain == chain)
+    and (it.proposal() == chain or it.clean_chain() == chain)
 
   spec start = diagram.stage(wire.from).format
   claim if start.alpha != :opaque {

@@ -25,7 +25,7 @@ pub fn insert_proposal(edit diagram: Diagram, socket: Socket) {
     other == socket or diagram.wires.get(other) == wire
   }
 
-  claim if check_wire(old diagram, socket)?.proposal is some(chain) {
+  claim if check_wire(old diagram, socket)?.proposal() is some(chain) {
     diagram.wires.get(socket)?.chain == chain and works(diagram, socket)
   } else {
     identical(diagram, old diagram)
@@ -35,7 +35,7 @@ pub fn insert_proposal(edit diagram: Diagram, socket: Socket) {
   claim keeps_clean_wires(old diagram, diagram)
 
   finding = check_wire(diagram, socket) else return
-  diagram.set_chain(socket, finding.proposal else return)
+  diagram.set_chain(socket, finding.proposal() else return)
   proof jobs_ignore_chains(old diagram, diagram)
 }
 
@@ -45,7 +45,7 @@ pub fn insert_clean_chain(edit diagram: Diagram, socket: Socket) {
     other == socket or diagram.wires.get(other) == wire
   }
 
-  claim if check_wire(old diagram, socket)?.clean_chain is some(chain) {
+  claim if check_wire(old diagram, socket)?.clean_chain() is some(chain) {
     diagram.wires.get(socket)?.chain == chain and is_clean(diagram, socket)
   } else {
     identical(diagram, old diagram)
@@ -54,7 +54,7 @@ pub fn insert_clean_chain(edit diagram: Diagram, socket: Socket) {
   claim keeps_clean_wires(old diagram, diagram)
 
   finding = check_wire(diagram, socket) else return
-  diagram.set_chain(socket, finding.clean_chain else return)
+  diagram.set_chain(socket, finding.clean_chain() else return)
   proof jobs_ignore_chains(old diagram, diagram)
 }
 
@@ -92,7 +92,7 @@ pub fn insert_all_chains(edit diagram: Diagram) {
 
     proof jobs_ignore_chains(old diagram, diagram)
     finding = check_wire(diagram, socket) else continue
-    if finding.state is :mismatch(_) { diagram.set_chain(socket, finding.proposal else continue) }
+    if finding.state is :mismatch(_) { diagram.set_chain(socket, finding.proposal() else continue) }
   }
 
   proof jobs_ignore_chains(old diagram, diagram)
@@ -100,14 +100,14 @@ pub fn insert_all_chains(edit diagram: Diagram) {
 
 // Returns the chain that Insert all clean chains gives the finding's wire, or none if it's left.
 fn cleaning(finding: Finding) -> List<Converter>? {
-  if finding.state == :clean { none } else { finding.clean_chain }
+  if finding.state == :clean { none } else { finding.clean_chain() }
 }
 
 // Insert all clean chains would do something, and not just what Insert all chains would.
 pub fn is_cleaning_worth_offering(findings: [Finding]) -> Bool {
   findings.any(it => cleaning(it) is not none)
     and findings.any(
-      it => cleaning(it) != if it.state is :mismatch(_) { it.proposal } else { none }
+      it => cleaning(it) != if it.state is :mismatch(_) { it.proposal() } else { none }
     )
 }
 

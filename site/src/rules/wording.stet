@@ -90,14 +90,14 @@ fn fault_text(diagram: Diagram, finding: Finding, fault: Fault) -> Text {
 
 // Says why a mismatch has no proposal, or why a proposal isn't the very cheapest chain.
 pub fn proposal_note(diagram: Diagram, finding: Finding) -> Text? {
-  if finding.state is not :mismatch(_) and finding.proposal is none { return none }
+  if finding.state is not :mismatch(_) and finding.proposal() is none { return none }
   if finding.job.must_keep_transparency() and finding.job.socket.alpha == :opaque {
     stage = diagram.stage(finding.socket.stage).title()
     needed = needed_transparency(diagram, finding.socket)
     return "{stage} is opaque, so no chain can keep the {needed}. Declare {stage} with alpha."
   }
 
-  match (finding.proposal, finding.passed_over) {
+  match (finding.proposal(), finding.passed_over) {
     (some(_), none) => none
     (some(_), some(chain)) => {
       needed = needed_transparency(diagram, finding.socket)

@@ -58,7 +58,7 @@ fn can_a_converter_help(diagram: Diagram, socket: Socket) -> Bool {
   wanted = diagram.stage(socket.stage).takes(socket.inlet)
   helped.put_converter("Direct", Converter("Direct", 0, Pattern {}, wanted))
   finding = check_wire(helped, socket) else return true
-  finding.proposal is not none
+  finding.proposal() is not none
 }
 
 test "where there's no chain, the advice is to add a converter just if one could help" (
@@ -68,7 +68,7 @@ test "where there's no chain, the advice is to add a converter just if one could
   var diagram = sketch.diagram()
   remove_picked(edit diagram, missing)
   for finding in check_wires(diagram)
-      .filter(it => it.state is :mismatch(_) and it.proposal is none) {
+      .filter(it => it.state is :mismatch(_) and it.proposal() is none) {
     (socket, note) = (finding.socket, proposal_note(diagram, finding) else "")
     expect note.contains("add a converter") == can_a_converter_help(diagram, socket)
     if note.contains("add a converter") { continue }
