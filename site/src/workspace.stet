@@ -8,6 +8,7 @@ import ./rules/converter { Converter }
 import ./rules/diagram { Diagram, Socket }
 import ./rules/diagram_file { Parts, read_diagram }
 import ./rules/examples { Example }
+import ./rules/mend_more
 import ./rules/mending
 import ./rules/replacement { Replacement }
 import ./rules/report { Report }
@@ -137,7 +138,7 @@ pub fn insert_all_chains() { change(it => mending.insert_all_chains(edit it)) }
 
 pub fn insert_all_clean_chains() { change(it => mending.insert_all_clean_chains(edit it)) }
 
-pub fn mend_more_like(model: Socket) { change(it => mending.mend_more_like(edit it, model)) }
+pub fn mend_more_like(model: Socket) { change(it => mend_more.mend_more_like(edit it, model)) }
 
 pub fn select(chosen: Selection?) {
   @selection = chosen

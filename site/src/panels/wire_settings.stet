@@ -3,7 +3,7 @@ import icons { Icon }
 import widgets/menus
 import ../format_tag { FormatTag }
 import ../rules/diagram { Socket, Wire }
-import ../rules/mending { mismatches_like }
+import ../rules/mend_more { mismatches_like }
 import ../rules/spoiling { Ends }
 import ../workspace
 import ./chain_list { ChainList }
