@@ -10,6 +10,7 @@ import ./rules/diagram_file { Parts, read_diagram }
 import ./rules/examples { Example }
 import ./rules/mend_more
 import ./rules/mending
+import ./rules/offers { Goal }
 import ./rules/replacement { Replacement }
 import ./rules/report { Report }
 import ./rules/stage { Stage }
@@ -128,15 +129,11 @@ pub fn open(replacement: Replacement) -> Bool {
   true
 }
 
-pub fn insert_proposal(socket: Socket) { change(it => mending.insert_proposal(edit it, socket)) }
-
-pub fn insert_clean_chain(socket: Socket) {
-  change(it => mending.insert_clean_chain(edit it, socket))
+pub fn insert_offer(socket: Socket, goal: Goal) {
+  change(it => mending.insert_offer(edit it, socket, goal))
 }
 
-pub fn insert_all_chains() { change(it => mending.insert_all_chains(edit it)) }
-
-pub fn insert_all_clean_chains() { change(it => mending.insert_all_clean_chains(edit it)) }
+pub fn insert_all_chains(goal: Goal) { change(it => mending.insert_all_chains(edit it, goal)) }
 
 pub fn mend_more_like(model: Socket) { change(it => mend_more.mend_more_like(edit it, model)) }
 

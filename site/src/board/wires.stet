@@ -73,7 +73,7 @@ pub view Fittings(run: Run) {
     style.width="{fitting_width}px"
     on.click={
       if is_proposed {
-        workspace.insert_proposal(run.socket)
+        workspace.insert_offer(run.socket, :cheapest)
       } else {
         workspace.select(:wire(run.socket))
       }

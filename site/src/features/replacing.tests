@@ -42,7 +42,7 @@ fn downloaded(tab: BrowserTab) -> Diagram? {
 
 test "every control that would replace someone's own work asks first, and abides by the answer" {
   var mine = Example.fringes.diagram()
-  insert_all_chains(edit mine)
+  insert_all_chains(edit mine, :cheapest)
   restored = copy mine
   mine.put_converter("Premultiply", Converter { ..stock_converters[0], cost: 9 })
   (control, wanted) = each(

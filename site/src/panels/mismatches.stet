@@ -2,21 +2,21 @@
 import ../rules/cautions { cautions }
 import ../rules/converter { total_cost }
 import ../rules/findings { Finding }
+import ../rules/mending { is_any_chain_due }
 import ../rules/offers { Offer }
 import ../rules/wording { problem_text, proposal_note, wire_name }
 import ../workspace
 import ./chain_list { ChainList }
 
 pub view Mismatches() {
-  live can_mend =
-    workspace.report.findings.any(it => it.state is :mismatch(_) and it.proposal() is not none)
+  live can_mend = is_any_chain_due(workspace.report.findings, :cheapest)
   live inserted_cost = workspace.diagram.inserted_cost()
 
   <div class="entries" tabindex="-1">
     <div class="spread">
       <span class="muted" id="inserted-cost">"Inserted converters cost {@inserted_cost}"</span>
       if @can_mend {
-        <button class="primary" on.click={workspace.insert_all_chains()}>
+        <button class="primary" on.click={workspace.insert_all_chains(:cheapest)}>
           "Insert all chains"
         </button>
       }
@@ -24,7 +24,7 @@ pub view Mismatches() {
     if workspace.report.clean_cost is some(cost) {
       <div class="spread">
         <span class="muted" id="clean-cost">"With clean chains, the cost would be {cost}"</span>
-        <button aria-describedby="clean-cost" on.click={workspace.insert_all_clean_chains()}>
+        <button aria-describedby="clean-cost" on.click={workspace.insert_all_chains(:clean)}>
           "Insert all clean chains"
         </button>
       </div>
@@ -101,13 +101,7 @@ view OfferedChain(finding: Finding, offer: Offer) {
       <button
         class="small"
         aria-label="{label} on {wire_name(workspace.diagram, finding.socket)}"
-        on.click={
-          if is_proposal {
-            workspace.insert_proposal(finding.socket)
-          } else {
-            workspace.insert_clean_chain(finding.socket)
-          }
-        }
+        on.click={workspace.insert_offer(finding.socket, offer.goal)}
       >
         {label}
       </button>

@@ -4,7 +4,7 @@ import ../rules/format { Pattern }
 import ../rules/helpers {
   Sketch, add_named, client, first_wire, in_a_row, linear, screen, set_format,
 }
-import ../rules/mending { insert_proposal }
+import ../rules/mending { insert_offer }
 import ../rules/stage { Kind }
 import ../rules/stock { stock_chain }
 
@@ -130,7 +130,7 @@ test "with its proposed chain, a window in any format blends close to the refere
     each(format.Alpha.straight, :premultiplied, :opaque),
   )
   var diagram = glass_over_bars(window, linear)
-  insert_proposal(edit diagram, Socket(2, :top))
+  insert_offer(edit diagram, Socket(2, :top), :cheapest)
 
   // The cheapest way out of sRGB packs it to 8 bits for the sampler, which works but spoils.
   expect check_wires(diagram).map(it => it.state is :spoils(first) and first.reason == :fewer_bits)

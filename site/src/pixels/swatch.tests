@@ -1,7 +1,7 @@
 import ../rules/diagram { Socket }
 import ../rules/examples { Example }
 import ../rules/helpers { client, in_a_row, screen, set_format, window_on_desktop }
-import ../rules/mending { insert_proposal }
+import ../rules/mending { insert_offer }
 import ../rules/stock { stock_chain }
 
 const gray = Color(100, 100, 100)
@@ -21,7 +21,7 @@ test "the first example is wrong both ways, and matches at every stage once it's
   var diagram = Example.fringes.diagram()
   before = make_swatches(diagram).get(7)?.errors() else panic("the monitor")
   expect before.too_dark > 0 and before.too_bright > 0
-  for socket in diagram.wires.keys() { insert_proposal(edit diagram, socket) }
+  for socket in diagram.wires.keys() { insert_offer(edit diagram, socket, :cheapest) }
   for _, swatch in make_swatches(diagram) { expect swatch.errors().worst <= 1 }
 }
 

@@ -102,7 +102,7 @@ fn apply(edit diagram: Diagram, change: Edit) {
     }
     :delete(name) => diagram.remove_converter(name.text)
     :restore => for it in stock_converters { diagram.put_converter(it.name, it) }
-    :mend => insert_all_chains(edit diagram)
+    :mend => insert_all_chains(edit diagram, :cheapest)
   }
 }
 

@@ -2,7 +2,7 @@ import ./format { Format }
 import ./helpers {
   add_named, client, deep, first_wire, in_a_row, linear, read_any_depth, screen, set_format,
 }
-import ./mending { insert_proposal }
+import ./mending { insert_offer }
 import ./stock { stock_chain }
 
 test "wires that match have no findings" {
@@ -49,24 +49,24 @@ test "a blend three stages on rules out the cheaper chain" {
 test "an opaque stage before a blend gets no chain" {
   var diagram = in_a_row([(:buffer(:icon), client), (:scale(200), screen), (:blend(100), client)])
   expect check_wire(diagram, first_wire)?.passed_over == stock_chain(["Drop alpha"])
-  insert_proposal(edit diagram, first_wire)
+  insert_offer(edit diagram, first_wire, :cheapest)
   expect diagram.wires.get(first_wire) == Wire { from: 1 }
 }
 
 test "a chain that dropped alpha becomes a fault once a blend is wired after it" {
   var diagram = in_a_row([(:buffer(:icon), client), (:scale(200), linear)])
-  insert_proposal(edit diagram, first_wire)
+  insert_offer(edit diagram, first_wire, :cheapest)
   expect check_wires(diagram) == []
   blend = add_named(edit diagram, "", :blend(100), linear)
   diagram.connect(2, Socket(blend, :bottom))
   expect check_wire(diagram, first_wire)?.state == :mismatch(:drops_transparency(0))
-  insert_proposal(edit diagram, first_wire)
+  insert_offer(edit diagram, first_wire, :cheapest)
   expect check_wires(diagram) == []
 }
 
 test "a converter misreads once the buffer before it changes" {
   var diagram = in_a_row([(:buffer(:icon), client), (:scale(200), linear)])
-  insert_proposal(edit diagram, first_wire)
+  insert_offer(edit diagram, first_wire, :cheapest)
   set_format(edit diagram, 1, Format { ..client, curve: :pq })
   expect check_wire(diagram, first_wire)?.state == :mismatch(:converter_misreads(1))
 }

@@ -13,7 +13,7 @@ test "inserting all chains goes on past a wire that has none, and leaves a costl
     (:output, screen),
   ])
   diagram.set_chain(Socket(3, :top), stock_chain(["Widen to 16F", "Decode sRGB"]))
-  insert_all_chains(edit diagram)
+  insert_all_chains(edit diagram, :cheapest)
   expect chains(diagram)
     == ["", "Widen to 16F, Decode sRGB", "Drop alpha, Encode sRGB, Pack to 8-bit"]
   expect check_wires(diagram).map(it => it.state) == [:mismatch(:socket_misreads), :clean]
@@ -31,7 +31,7 @@ test "inserting all clean chains leaves a wire that can't be clean, and a costly
   diagram.set_chain(Socket(3, :main), stock_chain(["Pack to 8-bit", "Pack to 10-bit"]))
   diagram.set_chain(Socket(4, :main), stock_chain(["Pack to 8-bit", "Pack to 10-bit"]))
   expect Report(diagram).clean_cost == 3
-  insert_all_clean_chains(edit diagram)
+  insert_all_chains(edit diagram, :clean)
   expect chains(diagram) == ["", "Pack to 8-bit, Pack to 10-bit", "", "Pack to 8-bit"]
 }
 
@@ -42,10 +42,10 @@ test "Insert all clean chains is priced, unless it would do nothing or the same 
 ) {
   var diagram = sketch.diagram()
   remove_picked(edit diagram, missing)
-  if is_mended_first { insert_all_chains(edit diagram) }
+  if is_mended_first { insert_all_chains(edit diagram, :cheapest) }
   var mended = copy diagram, cleaned = copy diagram
-  insert_all_chains(edit mended)
-  insert_all_clean_chains(edit cleaned)
+  insert_all_chains(edit mended, :cheapest)
+  insert_all_chains(edit cleaned, :clean)
   if cleaned == diagram or cleaned == mended {
     expect Report(diagram).clean_cost is none
   } else {

@@ -3,7 +3,7 @@
 import ./depth_steps { Step, are_the_losses, depth_losses }
 import ./diagram { Diagram }
 import ./findings { Finding, check_wires }
-import ./mending { is_cleaning_worth_offering, with_clean_chains }
+import ./mending { is_cleaning_worth_offering, with_all_chains }
 import ./wire_meaning { is_clean, works }
 
 pub type Report {
@@ -21,7 +21,7 @@ pub fn Report.new(diagram: Diagram) -> Report {
   claim result.mismatch_count == result.findings.count(it => not works(diagram, it.socket))
   claim are_the_losses(result.losses, diagram)
   claim if result.clean_cost is some(cost) {
-    cost == with_clean_chains(diagram, check_wires(diagram)).inserted_cost()
+    cost == with_all_chains(diagram, check_wires(diagram), :clean).inserted_cost()
   }
 
   // The harm: the page never gives the all-clear while a wire is broken.
@@ -33,7 +33,7 @@ pub fn Report.new(diagram: Diagram) -> Report {
   mismatch_count = findings.count(it => it.state is :mismatch(_))
   is_all_clean = findings.all(it => it.state == :clean)
   clean_cost = if is_cleaning_worth_offering(findings) {
-    some(with_clean_chains(diagram, findings).inserted_cost())
+    some(with_all_chains(diagram, findings, :clean).inserted_cost())
   } else {
     none
   }

@@ -44,7 +44,7 @@ test "the first converter that spoils is found, and a loss of depth may be none"
 test "a chain that ends in narrow linear light spoils, if its stage reads any depth" {
   var diagram = in_a_row([(:buffer(:night), old_photo), (:scale(200), linear)])
   read_any_depth(edit diagram, 2)
-  insert_all_chains(edit diagram)
+  insert_all_chains(edit diagram, :cheapest)
   expect cautions(diagram) == []
   expect check_wire(diagram, first_wire)?.state is some(:spoils(it)) and it.reason == :linear_light
 }

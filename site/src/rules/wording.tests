@@ -2,7 +2,7 @@ import ./findings { check_wire, check_wires }
 import ./helpers {
   Picks, Sketch, client, first_wire, in_a_row, linear, remove_picked, screen, set_format,
 }
-import ./mending { insert_all_chains, insert_proposal }
+import ./mending { insert_all_chains, insert_offer }
 import ./stage { Kind }
 import ./stock { stock_chain }
 
@@ -86,7 +86,7 @@ test "where there's no chain, the advice is to add a converter just if one could
 
 test "a wire that works is never told that no chain fits" (sketch: Sketch, missing: Picks) {
   var diagram = sketch.diagram()
-  insert_all_chains(edit diagram)
+  insert_all_chains(edit diagram, :cheapest)
   wires = copy diagram.wires
   remove_picked(edit diagram, missing)
 
@@ -105,6 +105,6 @@ test "a wire that works is told of a chain that drops transparency only beside t
   ]))
   expect proposal_note(diagram, check_wires(diagram)[0])
     == "Drop alpha + Pack to 8-bit + sRGB sampler would cost 3, but drops transparency that an output needs."
-  insert_proposal(edit diagram, first_wire)
+  insert_offer(edit diagram, first_wire, :cheapest)
   expect proposal_note(diagram, check_wires(diagram)[0]) is none
 }
