@@ -1,6 +1,5 @@
 import icons { Icon }
-import ./rules/format { Format }
-import ./rules/spoiling { Reason }
+import ./rules/effects { Effect }
 import ./rules/wording { reason_text }
 
 // Marks a converter that spoils the picture. A loss of depth has a small solid arrow instead.
@@ -8,6 +7,9 @@ pub view SpoilMark() {
   <Icon class="spoil-mark" name={icons.triangle_alert}/>
 }
 
-pub view SpoilNote(reason: Reason, gives: Format) {
-  <small class="spoils"><SpoilMark/>"Spoils: {reason_text(reason, gives)}"</small>
+// Draws nothing unless the effect spoils.
+pub view SpoilNote(effect: Effect) {
+  if effect.spoils is some(reason) {
+    <small class="spoils"><SpoilMark/>"Spoils: {reason_text(reason, effect.output)}"</small>
+  }
 }

@@ -1,6 +1,7 @@
 // A wire, and the converters that are stacked on it.
 import ../rules/converter { Converter, format_after }
 import ../rules/diagram { Socket, Wire }
+import ../rules/effects { effects_along }
 import ../rules/findings { Finding }
 import ../rules/spoiling { Ends }
 import ../rules/stage { Point }
@@ -57,6 +58,7 @@ pub view Fittings(run: Run) {
   if chain.is_empty() { return }
 
   is_proposed = run.wire.chain.is_empty()
+  effects = effects_along(run.ends, chain)
   name = wire_name(workspace.diagram, run.socket)
   corner = stack_corner(run.start, run.end, chain.size)
 
@@ -80,13 +82,12 @@ pub view Fittings(run: Run) {
     }
   >
     for at, converter in chain key at {
-      input = format_after(run.ends.source, chain[..at])
-      output = converter.output(input)
-      spoils = run.ends.reason_against(output) is not none
+      effect = effects[at]
+      spoils = effect.spoils is not none
       <span
-        class="fitting curve-{output.curve.name}"
+        class="fitting curve-{effect.output.curve.name}"
         class.faulty={run.faulty_converter() == at}
-        class.lossy={output.depth.bits < input.depth.bits}
+        class.lossy={effect.loses_depth()}
         class.spoiling={spoils}
         style.height="{fitting_height}px"
       >

@@ -1,25 +1,25 @@
 import ../format_tag { FormatTag }
-import ../rules/converter { Converter, format_after }
+import ../rules/converter { Converter }
+import ../rules/effects { effects_along }
 import ../rules/spoiling { Ends }
 import ../spoil_mark { SpoilNote }
 
 // Lists a chain's converters, each with the format that it puts out and its cost.
 pub view ChainList(ends: Ends, chain: [Converter], button: view(Int)) {
+  effects = effects_along(ends, chain)
+
   <ol class="chain">
     for at, converter in chain key at {
-      input = format_after(ends.source, chain[..at])
-      output = converter.output(input)
-      <li class="curve-{output.curve.name}">
+      effect = effects[at]
+      <li class="curve-{effect.output.curve.name}">
         <span class="name">
           {converter.name}
-          if output.depth.bits < input.depth.bits { <small class="loss">" loses depth"</small> }
+          if effect.loses_depth() { <small class="loss">" loses depth"</small> }
         </span>
-        <FormatTag format={output}/>
+        <FormatTag format={effect.output}/>
         <span class="cost">"{converter.cost}"</span>
         button(at)
-        if ends.reason_against(output) is some(reason) {
-          <SpoilNote reason={reason} gives={output}/>
-        }
+        <SpoilNote effect={effect}/>
       </li>
     }
   </ol>

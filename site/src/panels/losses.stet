@@ -18,22 +18,22 @@ pub view Losses() {
 }
 
 view Loss(loss: Step) {
+  (from, to) = (loss.effect.input.depth, loss.effect.output.depth)
+
   <article class="entry depth-loss">
     <h3>
       <button class="plain" on.click={workspace.select(:wire(loss.socket))}>
-        "{loss.name(workspace.diagram)}: {loss.from.label} → {loss.to.label}"
+        "{loss.name(workspace.diagram)}: {from.label} → {to.label}"
       </button>
     </h3>
     <div class="bits" aria-hidden="true">
-      for bit in 0..loss.from.bits { <span class.lost={bit >= loss.to.bits}></span> }
+      for bit in 0..from.bits { <span class.lost={bit >= to.bits}></span> }
     </div>
-    if loss.spoiler(workspace.diagram) is some(it) {
-      <SpoilNote reason={it.reason} gives={it.gives}/>
-    }
+    <SpoilNote effect={loss.effect}/>
     <p>"On {wire_name(workspace.diagram, loss.socket)}."</p>
     if later_widening(workspace.diagram, loss) is some(later) {
       <p>
-        "{later.name(workspace.diagram)} comes later, but its {later.to.bits} bits can't bring back what's lost here."
+        "{later.name(workspace.diagram)} comes later, but its {later.effect.output.depth.bits} bits can't bring back what's lost here."
       </p>
     }
   </article>

@@ -4,7 +4,7 @@ import widgets/menus
 import ../format_tag { FormatTag }
 import ../rules/diagram { Socket, Wire }
 import ../rules/mend_more { mismatches_like }
-import ../rules/spoiling { Ends }
+import ../rules/spoiling { ends_of }
 import ../workspace
 import ./chain_list { ChainList }
 
@@ -15,7 +15,7 @@ pub view WireSettings(socket: Socket, wire: Wire) {
   <div class="spread end-format">
     <span>"{source.title()} gives"</span><FormatTag format={source.format}/>
   </div>
-  <ChainList ends={Ends { source: source.format, stage: target.format }} chain={wire.chain}>
+  <ChainList ends={ends_of(workspace.diagram, socket)} chain={wire.chain}>
     view button(at) {
       <button
         class="icon ghost small"

@@ -1,48 +1,35 @@
 // Follows the bit depth through every converter and stage, to list those that reduce it.
-import ./converter { format_after }
 import ./diagram { Diagram, Socket, Wire }
-import ./format { Depth, Format }
-import ./meaning { carried, narrows, spoilage }
-import ./spoiling { Spoiler, declared_ends, ends_of }
+import ./effects { Effect, effect_at, effects_along }
+import ./meaning { narrows }
+import ./spoiling { declared_ends, ends_of }
 
-// What one converter or stage does to the depth. `position` counts along the chain of the wire
-// into `socket`, and the position just past the last converter is the socket's own stage.
-pub data Step { socket: Socket, position: Int, from: Depth, to: Depth }
+// One converter or stage. `position` counts along the chain of the wire into `socket`, and the
+// position just past the last converter is the socket's own stage.
+pub data Step { socket: Socket, position: Int, effect: Effect }
 
 fn steps_along(diagram: Diagram, socket: Socket, wire: Wire) -> List<Step> {
-  start = diagram.stage(wire.from).format
-  end = diagram.stage(socket.stage).format
-  List.filled_by(wire.chain.size + 1, position => {
-    input = format_after(start, wire.chain[..position])
-    output = wire.chain.get(position)?.output(input) else end
-    Step { socket, position, from: input.depth, to: output.depth }
-  })
-}
-
-// The depth after this many steps along a wire, of which the last is the stage at its end.
-spec fn depth_after(start: Format, wire: Wire, end: Format, steps: Int) -> Depth {
-  if 0 <= steps <= wire.chain.size { carried(start, wire.chain[..steps]).depth } else { end.depth }
+  effects = effects_along(ends_of(diagram, socket), wire.chain)
+  List.filled_by(effects.size, position => Step { socket, position, effect: effects[position] })
 }
 
 spec fn lists_all(losses: [Step], diagram: Diagram, socket: Socket) -> Bool {
   wire = diagram.wires.get(socket) else return false
-  start = diagram.stages.get(wire.from)?.format else return false
-  end = diagram.stages.get(socket.stage)?.format else return false
+  ends = declared_ends(diagram, socket) else return false
   every position in 0..=wire.chain.size {
-    from = depth_after(start, wire, end, position)
-    to = depth_after(start, wire, end, position + 1)
-    if narrows(from, to) { losses.has(Step { socket, position, from, to }) }
+    effect = effect_at(ends, wire.chain, position)
+    if narrows(effect.input.depth, effect.output.depth) {
+      losses.has(Step { socket, position, effect })
+    }
   }
 }
 
 spec fn is_loss(step: Step, diagram: Diagram) -> Bool {
   wire = diagram.wires.get(step.socket) else return false
-  start = diagram.stages.get(wire.from)?.format else return false
-  end = diagram.stages.get(step.socket.stage)?.format else return false
+  ends = declared_ends(diagram, step.socket) else return false
   0 <= step.position <= wire.chain.size
-    and step.from == depth_after(start, wire, end, step.position)
-    and step.to == depth_after(start, wire, end, step.position + 1)
-    and narrows(step.from, step.to)
+    and step.effect == effect_at(ends, wire.chain, step.position)
+    and narrows(step.effect.input.depth, step.effect.output.depth)
 }
 
 // The third rule: every converter and stage that reduces bit depth is listed, whatever follows. So
@@ -62,7 +49,7 @@ pub fn depth_losses(diagram: Diagram) -> List<Step> {
     invariant losses.all_distinct(loss => loss)
     invariant every seen, _ in diagram.wires { _rest.has(seen) or lists_all(losses, diagram, seen) }
 
-    losses += steps_along(diagram, socket, wire).filter(step => step.to.bits < step.from.bits)
+    losses += steps_along(diagram, socket, wire).filter(step => step.effect.loses_depth())
   }
 
   losses
@@ -77,22 +64,6 @@ pub fn Step.name(self, diagram: Diagram) -> Text {
   diagram.wires.get(@socket)?.chain.get(@position)?.name else diagram.stage(@socket.stage).title()
 }
 
-// Returns none unless the step is a converter that spoils the picture.
-pub fn Step.spoiler(self, diagram: Diagram) -> Spoiler? {
-  claim if diagram.wires.get(@socket) is some(wire)
-      and declared_ends(diagram, @socket) is some(ends)
-      and 0 <= @position < wire.chain.size {
-    result?.reason == spoilage(carried(ends.source, wire.chain[..@position + 1]), ends)
-  } else {
-    result is none
-  }
-
-  chain = try diagram.wires.get(@socket)?.chain
-  ends = ends_of(diagram, @socket)
-  gives = (try chain.get(@position)).output(format_after(ends.source, chain[..@position]))
-  Spoiler { at: @position, gives, reason: try ends.reason_against(gives) }
-}
-
 // Returns the nearest later step that widens the pixels again, and so disguises the loss.
 pub fn later_widening(diagram: Diagram, loss: Step) -> Step? {
   var sockets: List<Socket> = [loss.socket], next = 0
@@ -101,7 +72,7 @@ pub fn later_widening(diagram: Diagram, loss: Step) -> Step? {
     next += 1
     for step in steps_along(diagram, socket, try diagram.wires.get(socket)) {
       is_later = socket != loss.socket or step.position > loss.position
-      if is_later and step.to.bits > step.from.bits { return step }
+      if is_later and step.effect.gains_depth() { return step }
     }
 
     for onward, wire in diagram.wires {

@@ -4,7 +4,8 @@ import ./stock { stock_chain }
 fn described(diagram: Diagram) -> List<Text> {
   depth_losses(diagram).map(loss => {
     widener = later_widening(diagram, loss)?.name(diagram) else "nothing"
-    "{loss.name(diagram)} {loss.from.bits} to {loss.to.bits}, widened by {widener}"
+    (from, to) = (loss.effect.input.depth, loss.effect.output.depth)
+    "{loss.name(diagram)} {from.bits} to {to.bits}, widened by {widener}"
   })
 }
 
