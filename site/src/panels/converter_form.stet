@@ -1,8 +1,7 @@
 // The dialog in which a converter is described. A new one starts with no name.
 import widgets/dialog
-import ../rules/converter { Converter, Cost }
+import ../rules/converter { Converter, Cost, curve_advice }
 import ../rules/format { Alpha, Curve, Depth, Pattern }
-import ../rules/wording { curve_advice }
 import ../workspace
 
 pub view ConverterForm(original: Converter, on.close) {

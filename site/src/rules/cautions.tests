@@ -1,4 +1,3 @@
-import ./converter { Converter }
 import ./examples { Example }
 import ./format { Format }
 import ./helpers { all_patterns, could_hide_fringes, in_a_row, linear, set_format }

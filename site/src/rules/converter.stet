@@ -24,6 +24,9 @@ pub fn Converter.changes_curve_of_any_alpha(self) -> Bool {
   @gives.curve is not none and @gives.curve != @takes.curve and @takes.alpha is none
 }
 
+// The form and the caution both say this of such a converter.
+pub const curve_advice = "A plain curve needs straight pixels, and choosing premultiplied says that your converter undoes the multiplying itself."
+
 pub spec fn is_proper_list(converters: [Converter]) -> Bool {
   every i, converter in converters {
     converter.is_complete() and every earlier in 0..i { converters[earlier].name != converter.name }

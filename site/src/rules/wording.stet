@@ -1,11 +1,9 @@
-// Puts a finding into words.
+// Puts a wire and its finding into words.
 import ./converter { Converter, format_after, total_cost }
 import ./diagram { Diagram, Socket }
 import ./findings { Fault, Finding }
 import ./format { Alpha, Curve, Format, Pattern }
 import ./spoiling { Reason }
-
-pub const curve_advice = "A plain curve needs straight pixels, and choosing premultiplied says that your converter undoes the multiplying itself."
 
 pub fn wire_name(diagram: Diagram, socket: Socket) -> Text {
   wire = diagram.wires.get(socket) else return "No wire"
