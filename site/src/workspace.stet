@@ -11,7 +11,7 @@ import ./rules/examples { Example }
 import ./rules/mend_more
 import ./rules/mending
 import ./rules/offers { Goal }
-import ./rules/replacement { Replacement }
+import ./rules/replacement { Question, Replacement }
 import ./rules/report { Report }
 import ./rules/stage { Stage }
 
@@ -104,15 +104,8 @@ pub fn redo_change() {
 
 // No copy outlasts the page, so this asks first. It returns false if the answer is no.
 fn replace_with(replacement: Replacement) -> Bool {
-  if replacement.question(@diagram) is some(question) {
-    var detail = "You can download what this replaces, with its converters, "
-    detail += "until you leave the page or press Replace again."
-    if @replaced is not none {
-      detail += " What you replaced before will no longer be offered."
-    }
-
-    is_wanted =
-      await dialog.confirm(question, detail: detail, accept: "Replace", is_destructive: true)
+  if replacement.question(@diagram, @replaced is not none) is some(Question { title, detail }) {
+    is_wanted = await dialog.confirm(title, detail: detail, accept: "Replace", is_destructive: true)
     if not is_wanted { return false }
     @replaced = @diagram
   }

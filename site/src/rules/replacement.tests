@@ -5,7 +5,7 @@ fn asked_after(change: fn(edit Diagram)) -> List<Bool> {
   var diagram = Example.fringes.diagram()
   change(edit diagram)
   [Replacement.example(:blank), :file(Diagram()), :stock].map(
-    it => it.question(diagram) is not none
+    it => it.question(diagram, has_replaced_before: false) is not none
   )
 }
 
