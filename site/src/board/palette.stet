@@ -1,11 +1,10 @@
 // The buttons that add a stage.
 import icons { Icon }
-import ../rules/stage { Point, Stage, new_stages }
+import ../rules/stage { Point, Stage, column_width, new_stages }
 import ../workspace
 import ./layout { stage_height, stage_width }
 import ./viewport
 
-const column_width = 304.0
 const gap = 14.0
 
 pub view Palette() {

@@ -2,7 +2,7 @@
 import ./converter { Converter }
 import ./diagram { Diagram, Socket }
 import ./format { Format }
-import ./stage { Inlet, Kind, Point, Stage }
+import ./stage { Inlet, Kind, Point, Stage, column_width }
 import ./stock { as_listed, stock_chain }
 
 pub table Example | title: Str          | summary: Str {
@@ -86,7 +86,7 @@ fn add_matching(edit diagram: Diagram) {
 
 // A row is half as high as a stage needs, so that one can sit between two others.
 fn stage_at(column: Int, row: Int, name: Str, kind: Kind, format: Format) -> Stage {
-  Stage { name, kind, format, place: Point { x: F64(column * 304), y: F64(row * 76) } }
+  Stage { name, kind, format, place: Point { x: F64(column) * column_width, y: F64(row * 76) } }
 }
 
 fn join(edit diagram: Diagram, from: Int, to: Int, inlet: Inlet, chain: [Str]) {

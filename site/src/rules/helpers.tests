@@ -2,7 +2,7 @@
 import ./converter { Converter }
 import ./diagram { Diagram, Socket }
 import ./format { Alpha, Curve, Depth, Format, Pattern }
-import ./stage { Card, Kind, Point, Stage }
+import ./stage { Card, Kind, Point, Stage, column_width }
 import ./stock { stock_converters }
 
 pub const client = Format(:srgb, :eight, :premultiplied)
@@ -18,7 +18,7 @@ pub const first_wire = Socket(2, :main)
 
 // Ids count from 1, and each stage gets a column of its own, so that a page test can click it.
 pub fn add_named(edit diagram: Diagram, name: Str, kind: Kind, format: Format) -> Int {
-  place = Point { x: F64(diagram.stages.size * 304) }
+  place = Point { x: F64(diagram.stages.size) * column_width }
   diagram.add_stage(Stage { name, kind, format, place })
 }
 
@@ -105,7 +105,7 @@ pub fn three_windows() -> Diagram {
     (lower, 1, 3),
     (upper, 2, 1),
   ] {
-    place = Point { x: F64(column * 304), y: F64(row * 90) }
+    place = Point { x: F64(column) * column_width, y: F64(row * 90) }
     diagram.replace_stage(id, Stage { ..diagram.stage(id), place })
   }
 

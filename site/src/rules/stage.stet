@@ -55,6 +55,9 @@ pub data Point is Json { x: F64 = 0.0, y: F64 = 0.0 }
 
 pub fn Point.moved(self, right: F64, down: F64) -> Point { Point { x: @x + right, y: @y + down } }
 
+// The examples and the buttons that add a stage use the same columns, so that their stages line up.
+pub const column_width = 304.0
+
 // A stage works in and writes its one format, and reads as `format_read_at` says. With
 // `reads_any_depth` it reads other depths too, as a texture sampler does, and still writes its own.
 pub data Stage is Json {
