@@ -34,7 +34,7 @@ pub view Mismatches() {
     } else if workspace.report.is_all_clean {
       <p class="all-clear">"Every wire carries a format that its socket accepts."</p>
     }
-    for finding in workspace.report.findings { <Mismatch finding={finding}/> }
+    for finding in workspace.report.findings { <Entry finding={finding}/> }
     <Cautions texts={cautions(workspace.diagram)}/>
   </div>
 }
@@ -47,7 +47,8 @@ view Cautions(texts: [Text]) {
   </article>
 }
 
-view Mismatch(finding: Finding) {
+// The wire is a mismatch, or spoils, or is clean but could be cheaper.
+view Entry(finding: Finding) {
   name = wire_name(workspace.diagram, finding.socket)
 
   <article

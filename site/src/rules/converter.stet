@@ -13,7 +13,7 @@ pub fn Converter.new(name: Str, cost: Cost, takes: Pattern, gives: Pattern) -> C
   Converter { name, cost, takes, gives }
 }
 
-// The form that describes a converter insists on all of this.
+// Every listed converter has to be, whether it comes from the form or from a file.
 pub fn Converter.is_complete(self) -> Bool {
   not @name.is_blank() and @name.trim() == @name and @gives != Pattern {}
 }

@@ -32,7 +32,8 @@ pub type Diagram {
     every converter in wire.chain { is_known(converter, @converters) }
   }
 
-// A wire holds the list's converters. An example's may also hold a stock one that the list lacks.
+// A wire holds the list's converters, and any stock one whose name the list lacks. Such a one comes
+// with an example or a file, and Mend more like this copies it to other wires.
 pub fn is_known(converter: Converter, list: [Converter]) -> Bool {
   list.has(converter)
     or (stock_converters.has(converter) and list.all(it => it.name != converter.name))

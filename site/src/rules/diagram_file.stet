@@ -68,8 +68,8 @@ pub proof fn parts_make_the_same_diagram(diagram: Diagram) {
     and it.converters == diagram.converters
 }
 
-// Returns none unless the page could have made its wires and converters. Its stages may have any
-// ids, names and places.
+// Returns none unless its wires and converters make a sound Diagram. That asks less than the page
+// does: a stage may have any id, name and place, and a converter may change the curve of any alpha.
 pub fn read_diagram(text: Str) -> Diagram? { json.try_decode<Parts>(text)?.assembled() }
 
 pub fn write_diagram(diagram: Diagram) -> Text { json.encode(Parts(diagram)) }

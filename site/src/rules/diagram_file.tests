@@ -50,11 +50,16 @@ test "a wire's converter is refused if it isn't the list's" {
   expect read_with_in_wire(Converter { ..premultiply, name: "Unlisted" }) is none
 }
 
-test "a listed converter is refused if the form wouldn't have saved it" {
+test "a listed converter is refused if its name is blank or padded, or if it gives nothing" {
   expect read_altered(it => it.converters[13].name = "Mine") is not none
   expect read_altered(it => it.converters[13].name = "") is none
   expect read_altered(it => it.converters[13].name = "Premultiply ") is none
   expect read_altered(it => it.converters[13].gives = Pattern {}) is none
+}
+
+test "a listed converter may change the curve of any alpha, though the form wouldn't save it" {
+  diagram = read_altered(it => it.converters[13].takes.alpha = none) else panic("it's read")
+  expect diagram.converters[13].changes_curve_of_any_alpha()
 }
 
 test "a stock converter in a wire gives way to the list's one of that name" {

@@ -1,4 +1,4 @@
-// Checks each wire of a diagram, and proposes a chain for any that needs one.
+// Checks each wire of a diagram: what state it's in, and which chains it's offered.
 import ./converter { Converter, cost_of }
 import ./diagram { Diagram, Socket, Wire }
 import ./job { Job }
@@ -14,8 +14,8 @@ import ./wire_meaning {
 // A number here is a position in the wire's chain.
 pub type Fault = socket_misreads | converter_misreads(Int) | drops_transparency(Int)
 
-// A wire that spoils works, but has such a converter, and this is its first. A mismatch is a
-// mismatch whether or not its converters spoil.
+// A wire is a mismatch if it doesn't work, whether or not its converters spoil. Otherwise it spoils
+// if one of them does. The fault or the spoiler is the first along its chain.
 pub type State = mismatch(Fault) | spoils(Spoiler) | clean
 
 // A clean wire has a finding only if it could be cheaper.
