@@ -1,6 +1,29 @@
-import test_tabs { css, open_tab, role }
+import test_tabs { BrowserTab, css, open_tab, role }
+import ./helpers { matches }
 
 with test_tabs
+
+// The tabs' counts, the cost and the verdict.
+fn summary(tab: BrowserTab) -> List<Text> {
+  tab.texts(css("[role=tab]:has(.badge), #inserted-cost")) + tab.texts(css("#verdict span"))
+}
+
+test "README.md's example runs as shown" {
+  tab = open_tab("/")
+  expect summary(tab) == [
+    "Mismatches 3", "Depth losses 1", "Inserted converters cost 9",
+    "4.0% too dark", "87.6% too bright", "off by up to 73 levels in 255",
+  ]
+  expect tab.texts(css(".finding:first-of-type :is(h3, .name, strong)")) == [
+    "Weather icon → Icon zoom",
+    "Unpremultiply",
+    "sRGB sampler",
+    "Premultiply",
+    "Cheapest chain: 6",
+  ]
+  tab.click("Insert all chains")
+  expect summary(tab) == ["Mismatches 0", "Depth losses 1", "Inserted converters cost 19", matches]
+}
 
 test "the help opens and closes" {
   tab = open_tab("/")
