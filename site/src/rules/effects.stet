@@ -35,7 +35,6 @@ pub fn effects_along(ends: Ends, chain: [Converter]) -> List<Effect> {
   var effects = List<Effect>(), input = ends.source
   for at, converter in chain {
     invariant input == carried(ends.source, chain[..at]) and effects.size == at
-    invariant every position, effect in effects { effect == effect_at(ends, chain, position) }
 
     output = converter.output(input)
     effects.push(Effect { input, output, spoils: ends.reason_against(output) })
