@@ -57,7 +57,9 @@ pub fn insert_offer(edit diagram: Diagram, socket: Socket, goal: Goal) {
     other == socket or diagram.wires.get(other) == wire
   }
 
-  claim if check_wire(old diagram, socket) is some(it) and offered_chain(it, goal) is some(chain) {
+  spec before = check_wire(old diagram, socket)
+  spec offered = if goal == :cheapest { before?.proposal() } else { before?.clean_chain() }
+  claim if offered is some(chain) {
     diagram.wires.get(socket)?.chain == chain and is_good_enough(diagram, socket, goal)
   } else {
     identical(diagram, old diagram)
